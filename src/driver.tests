@@ -1,0 +1,27 @@
+// Runs the view with no terminal, for the tests of the screen and the keys.
+import extra/term_ui as ui
+import extra/tui { Frame }
+import ./app { App }
+import ./view
+
+pub const up = "\x1b[A"
+pub const down = "\x1b[B"
+pub const right = "\x1b[C"
+pub const left = "\x1b[D"
+
+pub data Driver { state: App, session: ui.Session }
+
+pub fn Driver.new(take state: App, size: (Int, Int) = (80, 24)) -> Driver {
+  Driver { state, session: ui.Session.new(size) }
+}
+
+pub fn Driver.frame(edit self) -> Frame {
+  edit state = @state
+  @session.render((edit provider) => with ui.View = edit provider { view.show(edit state) })
+}
+
+// Types the keys, and returns the text on the screen.
+pub fn Driver.press(edit self, keys: Str) -> Text {
+  @session.send_keys(keys)
+  @frame().text()
+}
