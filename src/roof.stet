@@ -2,6 +2,7 @@
 //
 // Points in space are in meters from the left end of the eave, as seen from in front of the house.
 // x runs along the eave, y runs level toward the ridge, and z is straight up.
+import ./grid { Rect, cell_centimeters }
 
 pub type Number = Decimal(2)
 
@@ -27,6 +28,16 @@ pub data Roof {
   // The way that water runs off.
   facing: Bearing = 180,
   eave_height: EaveHeight = 3,
+}
+
+// The whole cells that fit on the roof.
+pub fn Roof.area(self) -> Rect {
+  Rect {
+    left: 0,
+    bottom: 0,
+    right: @width.units / cell_centimeters,
+    top: @length.units / cell_centimeters,
+  }
 }
 
 pub fn float(number: Number) -> F64 { F64(number.units) / 100.0 }

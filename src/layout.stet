@@ -1,0 +1,95 @@
+// A roof with its pieces. Only this module can make one, so every layout could really be built.
+import ./grid { Cell }
+import ./piece { Piece }
+import ./roof { Roof }
+
+pub type Layout { pub readonly site: Roof, pub readonly pieces: List<Piece> }
+  claim every each in @pieces { belongs(each, @site) },
+    "panels, chimneys and vents have to be on the roof, and trees off it"
+  claim every second in 0..@pieces.size {
+    every first in 0..second { not collide(@pieces[first], @pieces[second]) }
+  },
+    "two pieces overlap"
+
+pub Layout is Equal
+
+pub table Refusal | message: Str {
+  off_roof        | "It has to be wholly on the roof."
+  tree_on_roof    | "A tree has to stand off the roof."
+  overlap         | "Something else is in the way."
+  strands_pieces  | "That size would leave a piece off the roof, or a tree on it."
+}
+
+fn belongs(candidate: Piece, site: Roof) -> Bool {
+  if candidate.is_tree() {
+    not site.area().overlaps(candidate.footprint())
+  } else {
+    site.area().encloses(candidate.footprint())
+  }
+}
+
+fn collide(first: Piece, second: Piece) -> Bool { first.footprint().overlaps(second.footprint()) }
+
+pub fn Layout.new(site: Roof) -> Layout { Layout { site, pieces: [] } }
+
+// Says why the piece can't stand where it is. The piece that it's `replacing` isn't in its way.
+pub fn Layout.refusal(self, candidate: Piece, replacing: Size? = none) -> Refusal? {
+  claim (result is none)
+    == (belongs(candidate, @site) and every index in 0..@pieces.size {
+      index == replacing or not collide(@pieces[index], candidate)
+    })
+
+  if not belongs(candidate, @site) {
+    return if candidate.is_tree() { :tree_on_roof } else { :off_roof }
+  }
+
+  for index, other in @pieces {
+    if index != replacing and collide(other, candidate) { return :overlap }
+  }
+
+  none
+}
+
+pub fn Layout.adding(self, added: Piece) -> Layout {
+  claim succeeds == (@refusal(added) is none)
+  claim if succeeds { result.site == @site and result.pieces == @pieces + [added] }
+
+  if @refusal(added) is some(reason) { fail reason }
+  Layout { site: @site, pieces: @pieces + [added] }
+}
+
+pub fn Layout.replacing(self, index: Size, replacement: Piece) -> Layout {
+  if @refusal(replacement, replacing: index) is some(reason) { fail reason }
+  var pieces = @pieces
+  pieces[index] = replacement
+  Layout { site: @site, pieces }
+}
+
+pub fn Layout.without(self, index: Size) -> Layout {
+  var pieces = @pieces
+  _ = pieces.remove(index)
+  Layout { site: @site, pieces }
+}
+
+pub fn Layout.on_roof(self, site: Roof) -> Layout {
+  if not @pieces.all(each => belongs(each, site)) { fail Refusal.strands_pieces }
+  Layout { site, pieces: @pieces }
+}
+
+pub fn Layout.piece_on(self, cell: Cell) -> Size? {
+  @pieces.find_where(each => each.footprint().has(cell))
+}
+
+// The rule in the installer's terms, which doesn't rely on `belongs` or `collide` being right.
+pub proof fn panels_have_the_roof_to_themselves(
+  plan: Layout,
+  panel: Size,
+  other: Size,
+  cell: Cell,
+) {
+  require panel < plan.pieces.size, other < plan.pieces.size
+  require plan.pieces[panel].is_panel(), plan.pieces[panel].footprint().has(cell)
+  claim cell.x >= 0 and (cell.x + 1) * 25 <= plan.site.width.units
+  claim cell.y >= 0 and (cell.y + 1) * 25 <= plan.site.length.units
+  claim if other != panel { not plan.pieces[other].footprint().has(cell) }
+}

@@ -1,0 +1,62 @@
+// The things that can be placed: panels, and the obstacles that shade them.
+import ./grid { Cell, Rect, cell_centimeters }
+import ./roof { Number }
+
+// The grid reaches at least 50 m past each edge of the largest roof.
+pub type Coordinate = Int where -200 <= it <= 400
+
+pub data Spot { x: Coordinate, y: Coordinate }
+
+pub fn Spot.cell(self) -> Cell { Cell { x: @x, y: @y } }
+
+// Returns none past the end of the grid.
+pub fn Spot.shifted(self, right: Int, up: Int) -> Spot? {
+  Spot { x: try Coordinate.of(@x + right), y: try Coordinate.of(@y + up) }
+}
+
+// A panel is 1 m by 1.75 m.
+pub table Orientation | columns: Int | rows: Int {
+  portrait            | 4            | 7
+  landscape           | 7            | 4
+}
+
+// These two are in meters.
+pub type Height = Number where 0.05 <= it <= 100
+pub type Width = Number where 0.05 <= it <= 50
+
+pub table Kind | title: Str | usual_height: Height | usual_width: Width {
+  chimney      | "Chimney"  | 1.5                  | 0.75
+  vent         | "Vent"     | 0.5                  | 0.25
+  tree         | "Tree"     | 9                    | 5
+}
+
+// A tree's height is from the ground, and its width is its crown's. A chimney or a vent is square,
+// and its height is from the roof on its upper side.
+pub data Obstacle { kind: Kind, height: Height, width: Width }
+
+pub fn Obstacle.usual(kind: Kind) -> Obstacle {
+  Obstacle { kind, height: kind.usual_height, width: kind.usual_width }
+}
+
+pub type Shape = panel(Orientation) | obstacle(Obstacle)
+
+// `at` is the lower left cell of the piece's footprint.
+pub data Piece { at: Spot, shape: Shape }
+
+pub fn Piece.is_panel(self) -> Bool { @shape is :panel(_) }
+
+pub fn Piece.is_tree(self) -> Bool { @shape is :obstacle(obstacle) and obstacle.kind is :tree }
+
+// The cells that the piece stands on. For a tree, that's its trunk.
+pub fn Piece.footprint(self) -> Rect {
+  (columns, rows) = match @shape {
+    :panel(orientation) => (orientation.columns, orientation.rows)
+    :obstacle(_) if @is_tree() => (1, 1)
+    :obstacle(obstacle) => {
+      side = obstacle.width.units.ceil_div(cell_centimeters)
+      (side, side)
+    }
+  }
+
+  Rect { left: @at.x, bottom: @at.y, right: @at.x + columns, top: @at.y + rows }
+}

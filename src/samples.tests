@@ -1,0 +1,25 @@
+// Short ways for tests to build layouts.
+import ./layout { Layout }
+import ./piece { Coordinate, Height, Kind, Obstacle, Piece, Spot, Width }
+import ./roof { Roof }
+
+pub fn panel(x: Coordinate, y: Coordinate) -> Piece {
+  Piece { at: Spot { x, y }, shape: :panel(:portrait) }
+}
+
+pub fn obstacle(kind: Kind, x: Coordinate, y: Coordinate, height: Height, width: Width) -> Piece {
+  Piece { at: Spot { x, y }, shape: :obstacle(Obstacle { kind, height, width }) }
+}
+
+pub fn usual(kind: Kind, x: Coordinate, y: Coordinate) -> Piece {
+  Piece { at: Spot { x, y }, shape: :obstacle(Obstacle.usual(kind)) }
+}
+
+pub fn laid_out(site: Roof, pieces: [Piece]) -> Layout {
+  var plan = Layout.new(site)
+  for each in pieces {
+    plan = plan.adding(each) catch reason { panic("{reason.message}") }
+  }
+
+  plan
+}
