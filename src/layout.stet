@@ -1,6 +1,6 @@
 // A roof with its pieces. Only this module can make one, so every layout could really be built.
 import ./grid { Cell }
-import ./piece { Piece }
+import ./piece { Panel, Piece }
 import ./roof { Roof }
 
 pub type Layout { pub readonly site: Roof, pub readonly pieces: List<Piece> }
@@ -74,6 +74,12 @@ pub fn Layout.without(self, index: Size) -> Layout {
 pub fn Layout.on_roof(self, site: Roof) -> Layout {
   if not @pieces.all(each => belongs(each, site)) { fail Refusal.strands_pieces }
   Layout { site, pieces: @pieces }
+}
+
+pub fn Layout.panels(self) -> List<Panel> {
+  @pieces.filter_map(each => {
+    if each.shape is :panel(orientation) { Panel { at: each.at, orientation } } else { none }
+  })
 }
 
 pub fn Layout.piece_on(self, cell: Cell) -> Size? {

@@ -20,6 +20,19 @@ pub table Orientation | columns: Int | rows: Int {
   landscape           | 7            | 4
 }
 
+pub const cells_per_panel = 28
+
+pub data Panel { at: Spot, orientation: Orientation }
+
+pub fn Panel.area(self) -> Rect { Piece { at: @at, shape: :panel(@orientation) }.footprint() }
+
+// Numbers the panel's cells from 0, a row at a time.
+pub fn Panel.cell(self, index: Int) -> Cell {
+  claim if 0 <= index < cells_per_panel { @area().has(result) }
+
+  Cell { x: @at.x + index % @orientation.columns, y: @at.y + index / @orientation.columns }
+}
+
 // These two are in meters.
 pub type Height = Number where 0.05 <= it <= 100
 pub type Width = Number where 0.05 <= it <= 50
