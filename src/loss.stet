@@ -45,6 +45,17 @@ pub fn lost_at(now: Shade, panel: Panel) -> Int {
 // `unshaded` is the same for every panel, and `lost` has an entry for each.
 pub data Tally { unshaded: Int, lost: List<Int> }
 
+pub fn Tally.empty(panels: Size) -> Tally { Tally { unshaded: 0, lost: List.filled(panels, 0) } }
+
+pub fn Tally.plus(self, other: Tally) -> Tally {
+  require @lost.size == other.lost.size
+
+  Tally {
+    unshaded: @unshaded + other.unshaded,
+    lost: List.filled_by(@lost.size, index => @lost[index] + other.lost[index]),
+  }
+}
+
 pub fn Tally.total_unshaded(self) -> Int { @unshaded * @lost.size }
 
 pub fn Tally.total_lost(self) -> Int { @lost.sum() }
@@ -69,7 +80,7 @@ pub fn tally(scene: Scene, panels: [Panel], first: Int, end: Int) -> Tally {
     every lost in result.lost { lost == 0 }
   }
 
-  var sum = Tally { unshaded: 0, lost: List.filled(panels.size, 0) }
+  var sum = Tally.empty(panels.size)
   for when in first..end {
     invariant sum.lost.size == panels.size
     invariant every index, panel in panels {

@@ -1,0 +1,37 @@
+import ./calendar { at }
+import ./roof { Roof }
+import ./samples { laid_out, obstacle, panel, usual }
+
+test "the worst panel is on the side of the chimney that faces the pole" {
+  pieces = [panel(18, 0), obstacle(:chimney, 19, 9, 2, 0.75), panel(18, 13)]
+  expect Forecast.of(laid_out(Roof { pitch: 10 }, pieces)).worst() == 1
+  expect Forecast.of(laid_out(Roof { pitch: 10, latitude: -45 }, pieces)).worst() == 0
+}
+
+test "the worst panel over the year needn't be the worst on a December noon" {
+  plan = laid_out(Roof {}, [
+    panel(0, 0),
+    obstacle(:tree, 2, -60, 11, 2),
+    panel(30, 10),
+    usual(:chimney, 30, 7),
+  ])
+  now = Scene.of(plan).shade_at(at(11, 21, 12))
+  expect loss.lost_at(now, plan.panels()[0]) > loss.lost_at(now, plan.panels()[1])
+  expect Forecast.of(plan).worst() == 1
+}
+
+test "no panel is the worst if nothing is lost, and the first is if two tie" {
+  expect Forecast.of(Layout.new(Roof {})).worst() is none
+  expect Forecast.of(laid_out(Roof {}, [panel(0, 0), panel(4, 0)])).worst() is none
+  mirrored = laid_out(Roof {}, [obstacle(:chimney, 19, 8, 2, 0.5), panel(22, 9), panel(14, 9)])
+  expect Forecast.of(mirrored).worst() == 0
+}
+
+test "a distant tree costs in midwinter and not in midsummer, whichever months those are" {
+  pieces = [panel(18, 0), obstacle(:tree, 20, -40, 10, 5)]
+  north = Forecast.of(laid_out(Roof {}, pieces))
+  expect north.months[11].lost[0] > 0 and north.months[5].lost[0] == 0
+  south = Forecast.of(laid_out(Roof { latitude: -45, facing: 0 }, pieces))
+  expect south.months[5].lost[0] > 0 and south.months[11].lost[0] == 0
+  expect north.months.sum(month => month.unshaded) == north.year.unshaded
+}
