@@ -26,3 +26,22 @@ pub fn Rect.encloses(self, inner: Rect) -> Bool {
 
   @left <= inner.left and inner.right <= @right and @bottom <= inner.bottom and inner.top <= @top
 }
+
+pub fn Cell.area(self) -> Rect { Rect { left: @x, bottom: @y, right: @x + 1, top: @y + 1 } }
+
+pub fn Rect.grown(self, cells: Int) -> Rect {
+  Rect { left: @left - cells, bottom: @bottom - cells, right: @right + cells, top: @top + cells }
+}
+
+pub fn Rect.including(self, cell: Cell) -> Rect {
+  Rect {
+    left: min(@left, cell.x),
+    bottom: min(@bottom, cell.y),
+    right: max(@right, cell.x + 1),
+    top: max(@top, cell.y + 1),
+  }
+}
+
+pub fn Rect.nearest_to(self, cell: Cell) -> Cell {
+  Cell { x: cell.x.clamp(@left, @right - 1), y: cell.y.clamp(@bottom, @top - 1) }
+}

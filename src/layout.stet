@@ -82,8 +82,16 @@ pub fn Layout.panels(self) -> List<Panel> {
   })
 }
 
+// Returns the piece that the plan shows on a cell. Crowns are left out over the roof, where they
+// would hide it.
 pub fn Layout.piece_on(self, cell: Cell) -> Size? {
-  @pieces.find_where(each => each.footprint().has(cell))
+  if @pieces.find_where(each => each.footprint().has(cell)) is some(index) { return index }
+  if @site.area().has(cell) { none } else { @pieces.find_where(each => each.has_crown_over(cell)) }
+}
+
+// Returns a piece's position in `panels`, or none if it's an obstacle.
+pub fn Layout.panel_index(self, index: Size) -> Size? {
+  if @pieces[index].is_panel() { @pieces[..index].count(each => each.is_panel()) } else { none }
 }
 
 // The rule in the installer's terms, which doesn't rely on `belongs` or `collide` being right.

@@ -60,6 +60,11 @@ pub fn Piece.is_panel(self) -> Bool { @shape is :panel(_) }
 
 pub fn Piece.is_tree(self) -> Bool { @shape is :obstacle(obstacle) and obstacle.kind is :tree }
 
+pub fn Piece.has_crown_over(self, cell: Cell) -> Bool {
+  :obstacle(Obstacle { kind: :tree, width, .. }) = @shape else return false
+  F64(cell.x - @at.x).hypot(F64(cell.y - @at.y)) * grid.cell_meters <= roof.float(width) / 2.0
+}
+
 // The cells that the piece stands on. For a tree, that's its trunk.
 pub fn Piece.footprint(self) -> Rect {
   (columns, rows) = match @shape {
