@@ -2,6 +2,9 @@
 import extra/term_ui as ui
 import extra/tui { Frame }
 import ./app { App }
+import ./piece { Piece }
+import ./roof { Roof }
+import ./samples
 import ./view
 
 pub const up = "\x1b[A"
@@ -11,8 +14,8 @@ pub const left = "\x1b[D"
 
 pub data Driver { state: App, session: ui.Session }
 
-pub fn Driver.new(take state: App, size: (Int, Int) = (80, 24)) -> Driver {
-  Driver { state, session: ui.Session.new(size) }
+pub fn Driver.on(site: Roof, pieces: [Piece] = [], size: (Int, Int) = (80, 24)) -> Driver {
+  Driver { state: App.new(samples.laid_out(site, pieces)), session: ui.Session.new(size) }
 }
 
 pub fn Driver.frame(edit self) -> Frame {

@@ -1,7 +1,8 @@
 import ./driver { Driver, down, left, right, up }
+import ./roof { Roof }
 
 test "the arrows scrub through the hours and the seasons" {
-  var user = Driver.new(App {})
+  var user = Driver.on(Roof {})
   expect user.press("").contains("21 Dec 12:00")
   expect user.press("{right}{right}{left}").contains("21 Dec 12:15")
   expect user.press("{up}{up}{up}{down}").contains("4 Jan 12:15")

@@ -7,6 +7,8 @@ import screen_io { ScreenIo }
 import terminal
 import extra/term_ui as ui
 import ./app { App }
+import ./layout { Layout }
+import ./roof { Roof }
 import ./view
 
 // Plans solar panels around the shadows on a roof.
@@ -30,7 +32,7 @@ fn run_on_screen(edit app: App) -> ui.Ending {
 
 fn main() -> u8 {
   _ = cli.read<Options>("roofshade") catch e { return cli.report(e) }
-  var app = App {}
+  var app = App.new(Layout.new(Roof {}))
   ending = run_on_screen(edit app) catch e {
     return io.report(1, "roofshade: can't use the terminal: {e}")
   }

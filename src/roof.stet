@@ -42,6 +42,8 @@ pub fn Roof.area(self) -> Rect {
 
 pub fn float(number: Number) -> F64 { F64(number.units) / 100.0 }
 
+pub fn brief(number: Number) -> Text { number.text().without_trailing_zeros() }
+
 pub fn radians(degrees: Number) -> F64 { float(degrees).to_radians() }
 
 pub const compass_points: [Str; 16] = [

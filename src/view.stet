@@ -4,20 +4,42 @@ import extra/tui { Style }
 import ./app { App }
 import ./calendar { Instant }
 import ./keys
-import ./roof { Roof }
+import ./picture { Marks }
+import ./plan_view
+import ./roof { Roof, brief }
 import ./sun
 
 // This runs again after every key, so the state changes only inside a key's handler.
 pub fn show(edit state: App) {
-  header(state.site, state.when)
+  shown = state.working
+  header(shown.plan.site, state.when)
+  ui.canvas((edit frame) => {
+    plan_view.draw(edit frame, shown, state.when, state.cursor.cell(), Marks {
+      cursor: state.cursor.cell(),
+    })
+  })
+
   keys.handle(edit state)
 }
 
 fn header(site: Roof, when: Instant) {
+  ui.label(" {roof_summary(site)}")
   ui.label(" {calendar.describe(when)} solar time   {sun_summary(site, when)}", style: Style {
     reverse: true,
     bold: true,
   })
+}
+
+fn roof_summary(site: Roof) -> Text {
+  size = "{brief(site.width)} × {brief(site.length)} m"
+  facing = "{brief(site.facing)}° ({roof.compass_point(roof.float(site.facing))})"
+  latitude = if site.latitude < 0 {
+    "{brief(-site.latitude)}°S"
+  } else {
+    "{brief(site.latitude)}°N"
+  }
+
+  "Roof {size}, pitch {brief(site.pitch)}°, facing {facing}, at {latitude}"
 }
 
 fn sun_summary(site: Roof, when: Instant) -> Text {

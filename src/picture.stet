@@ -1,0 +1,133 @@
+// Paints the roof, its pieces and their shadows, at two pixels to a character.
+import extra/tui { Frame, Style }
+import ./calendar { Instant }
+import ./forecast { Forecast }
+import ./grid { Cell, Rect }
+import ./piece { Piece }
+import ./shade { Scene, Shade }
+import ./viewport { Viewport }
+
+// The colors are numbers in the terminal's palette of 256. A glyph is drawn in its own background's
+// color, so it shows only on a terminal that has no colors.
+table Surface | lit: u8 | dark: u8 | lit_glyph: Str | dark_glyph: Str {
+  ground      | 22      | 233      | "╌"            | "╌"
+  crown       | 34      | 22       | "╳"            | "╳"
+  roof        | 223     | 240      | "░"            | " "
+  panel       | 32      | 17       | "█"            | "▒"
+  panel_rim   | 117     | 60       | "█"            | "▒"
+  worst       | 160     | 52       | "█"            | "▒"
+  worst_rim   | 210     | 95       | "█"            | "▒"
+  chosen_rim  | 226     | 100      | "█"            | "▒"
+  chimney     | 166     | 130      | "╬"            | "╬"
+  vent        | 255     | 250      | "╬"            | "╬"
+}
+
+data Pixel { surface: Surface, is_lit: Bool }
+
+fn Pixel.color(self) -> tui.Color {
+  :numbered(if @is_lit { @surface.lit } else { @surface.dark })
+}
+
+// What's drawn over the layout while it's being edited.
+pub data Marks { cursor: Cell? = none, chosen: Size? = none }
+
+data Picture { shown: read Forecast, now: Shade, port: read Viewport, marks: Marks, worst: Size? }
+
+pub fn paint(shown: Forecast, when: Instant, port: Viewport, marks: Marks) -> Frame {
+  now = Scene.of(shown.plan).shade_at(when)
+  picture = Picture { shown, now, port, marks, worst: shown.worst() }
+  var frame = Frame.new((port.width, port.height / 2))
+  for row in 0..frame.rows {
+    for column in 0..frame.columns { picture.fill(edit frame, column, row) }
+  }
+
+  for index, each in shown.plan.pieces {
+    picture.write(edit frame, each.footprint(), picture.label(index, each))
+  }
+
+  if marks.cursor is some(cursor) {
+    (x, y) = port.middle_of(cursor.area())
+    frame.put(x, y.floor_div(2), "+", Style {
+      color: :black,
+      background: :numbered(231),
+      bold: true,
+    })
+  }
+
+  frame
+}
+
+fn Picture.fill(self, edit frame: Frame, column: Int, row: Int) {
+  (upper, lower) = (@pixel(column, 2 * row), @pixel(column, 2 * row + 1))
+  glyph = if upper != lower {
+    "▀"
+  } else if upper.is_lit {
+    upper.surface.lit_glyph
+  } else {
+    upper.surface.dark_glyph
+  }
+
+  frame.put(column, row, glyph, Style { color: upper.color(), background: lower.color() })
+}
+
+fn Picture.pixel(self, x: Int, y: Int) -> Pixel {
+  cell = @port.cell_at(x, y)
+  surface = @surface(cell, diagonal: @port.cell_at(x + 1, y + 1))
+  is_lit = match surface {
+    :ground | :crown | :chimney | :vent => @now.light.exposure is not :down
+    else => @now.light.exposure is :shining and not @now.covers(cell)
+  }
+
+  Pixel { surface, is_lit }
+}
+
+// `diagonal` is the cell of the next pixel down and to the right. A panel has a rim on those two
+// sides, to tell it from its neighbors.
+fn Picture.surface(self, cell: Cell, diagonal: Cell) -> Surface {
+  plan = @shown.plan
+  index = plan.piece_on(cell) else return if plan.site.area().has(cell) { :roof } else { :ground }
+  match plan.pieces[index].shape {
+    :obstacle(obstacle) => match obstacle.kind {
+      :chimney => :chimney
+      :vent => :vent
+      :tree => :crown
+    }
+    :panel(_) => panel_surface(
+      is_rim: not plan.pieces[index].footprint().has(diagonal),
+      is_chosen: index == @marks.chosen,
+      is_worst: plan.panel_index(index) == @worst,
+    )
+  }
+}
+
+table panel_surface(is_rim: Bool, is_chosen: Bool, is_worst: Bool) -> Surface {
+  true  | true  | _     => :chosen_rim
+  true  | false | true  => :worst_rim
+  true  | false | false => :panel_rim
+  false | _     | true  => :worst
+  false | _     | false => :panel
+}
+
+fn Picture.label(self, index: Size, placed: Piece) -> Text {
+  if placed.shape is :obstacle(obstacle) { return obstacle.kind.title.first_bytes(1) }
+  panel = @shown.plan.panel_index(index) else panic("it isn't an obstacle")
+  if panel == @worst { "{panel + 1}!" } else { "{panel + 1}" }
+}
+
+// Each letter keeps the color of the upper pixel that it covers, so shadows show through labels.
+fn Picture.write(self, edit frame: Frame, area: Rect, label: Str) {
+  (middle, y) = @port.middle_of(area)
+  row = y.floor_div(2)
+  for offset, letter in label.char_list() {
+    column = middle - (label.size - 1) / 2 + offset
+    under = @pixel(column, 2 * row)
+    is_pale = under.surface is :vent or (under.is_lit and under.surface is :roof | :chosen_rim)
+    style = Style {
+      color: :numbered(if is_pale { 16 } else { 231 }),
+      background: under.color(),
+      bold: true,
+    }
+
+    frame.put(column, row, "{letter}", style)
+  }
+}

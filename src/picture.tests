@@ -1,0 +1,72 @@
+// These tests read the shadows back from the colors that are drawn.
+import ./calendar { at }
+import ./layout { Layout }
+import ./roof { Roof }
+import ./samples { laid_out, obstacle, panel, usual }
+import ./sun
+
+// Returns the colors of the upper pixels, by row and column.
+fn upper_colors(frame: Frame) -> List<List<tui.Color>> {
+  frame.runs().map(runs => runs.flat_map(run => run.text.char_list().map(glyph => {
+    if glyph == '▀' { run.style.color } else { run.style.background }
+  })))
+}
+
+const dark_panel_colors: [tui.Color; 4] = [
+  :numbered(17),
+  :numbered(60),
+  :numbered(52),
+  :numbered(95),
+]
+
+// At two pixels to a cell, each row of characters shows one row of cells.
+fn double_scale(plan: Layout) -> Viewport {
+  area = plan.site.area()
+  Viewport.fitting(Layout.new(plan.site), Cell { x: 0, y: 0 }, 2 * area.right + 8, 2 * area.top + 8)
+}
+
+fn dark_cells_by_panel(shown: Forecast, when: Instant) -> List<Int> {
+  colors = upper_colors(paint(shown, when, double_scale(shown.plan), Marks {}))
+  shown.plan.panels().map(each => {
+    area = each.area()
+    var count = 0
+    for y in area.bottom..area.top {
+      for x in area.left..area.right {
+        if dark_panel_colors.has(colors[shown.plan.site.area().top + 1 - y][2 * x + 4]) {
+          count += 1
+        }
+      }
+    }
+
+    count
+  })
+}
+
+test "the year's losses and the worst panel follow from the shadows in every frame of the year" {
+  set_time_limit(120s)
+  site = Roof { latitude: -34, facing: 20, pitch: 25, width: 2.5, length: 2.25 }
+  plan = laid_out(site, [
+    obstacle(:chimney, 4, 0, 1.2, 0.5),
+    panel(0, 2),
+    usual(:tree, 24, -12),
+    panel(6, 2),
+  ])
+  shown = Forecast.of(plan)
+  var lost = [0, 0]
+  for when in 0..calendar.steps_per_year {
+    direct = sun.light_on(site, when).direct
+    if direct == 0 { continue }
+    for index, cells in dark_cells_by_panel(shown, when) { lost[index] += direct * cells }
+  }
+
+  expect shown.year.lost == [lost[0], lost[1]] and 0 < lost[0] < lost[1]
+  text = paint(shown, at(0, 1, 12), double_scale(plan), Marks {}).text()
+  expect text.contains("2!") and not text.contains("1!")
+}
+
+test "the whole roof is dark when the sun is down or behind it" {
+  shown = Forecast.of(laid_out(Roof { facing: 0 }, [panel(0, 0)]))
+  expect dark_cells_by_panel(shown, at(11, 21, 12)) == [28]
+  expect dark_cells_by_panel(shown, at(5, 21, 0)) == [28]
+  expect dark_cells_by_panel(shown, at(5, 21, 12)) == [0]
+}
