@@ -4,6 +4,7 @@ import extra/tui { Style }
 import ./app { App }
 import ./calendar { Instant }
 import ./keys
+import ./pane
 import ./picture { Marks }
 import ./plan_view
 import ./roof { Roof, brief }
@@ -11,15 +12,24 @@ import ./sun
 
 // This runs again after every key, so the state changes only inside a key's handler.
 pub fn show(edit state: App) {
-  shown = state.working
-  header(shown.plan.site, state.when)
-  ui.canvas((edit frame) => {
-    plan_view.draw(edit frame, shown, state.when, state.cursor.cell(), Marks {
-      cursor: state.cursor.cell(),
-    })
-  })
-
+  header(state.working.plan.site, state.when)
+  ui.row(height: :fill, () => plan_and_pane(state))
   keys.handle(edit state)
+}
+
+fn plan_and_pane(state: App) {
+  (shown, cursor) = (state.working, state.cursor.cell())
+  chosen = shown.plan.piece_on(cursor)
+  ui.canvas((edit frame) => plan_view.draw(edit frame, shown, state.when, cursor, Marks {
+    cursor,
+    chosen,
+  }))
+
+  chosen_panel = if chosen is some(index) { shown.plan.panel_index(index) } else { none }
+  ui.canvas(
+    width: :fixed(pane.width),
+    (edit frame) => pane.draw(edit frame, shown, state.when, chosen_panel),
+  )
 }
 
 fn header(site: Roof, when: Instant) {

@@ -1,0 +1,113 @@
+// The side pane, which puts numbers on the shadows.
+import extra/tui { Frame, Run, Style }
+import ./calendar { Instant, Month, month_names }
+import ./forecast { Forecast }
+import ./loss { Tally }
+import ./shade { Scene }
+
+pub const width = 33
+
+const heading = Style { bold: true }
+const muted = Style { dim: true }
+const alarm = Style { color: :red, bold: true }
+
+type Line = List<Run>
+
+fn line(text: Str, style: Style = Style {}) -> Line { [Run { text: " {text}", style }] }
+
+// `chosen` is the panel under the cursor.
+pub fn draw(edit frame: Frame, shown: Forecast, when: Instant, chosen: Size?) {
+  month = calendar.month_of(when)
+  var lines: List<Line> = [line("Lost to shade (estimates)", heading)]
+  below = [worst_line(shown)] + month_chart(shown, month) + energy_table(shown, month)
+  if shown.year.lost.is_empty() {
+    lines.push(line("No panels yet: p places one.", muted))
+  } else {
+    lines += share_table(shown, when, chosen, rows: frame.rows - lines.size - below.size)
+    lines += below
+  }
+
+  for row, runs in lines { frame.put_row(0, row, runs) }
+}
+
+// A loss that's too small to print still doesn't read as none.
+fn share(lost: Int, unshaded: Int) -> Text {
+  if unshaded == 0 { return "-" }
+  if lost == 0 { return "0%" }
+  percent = 100.0 * F64(lost) / F64(unshaded)
+  if percent < 0.05 { "<0.1%" } else { "{percent.to_fixed(1)}%" }
+}
+
+fn share_row(title: Str, cells: [Text]) -> Text {
+  title.pad_end(5) + cells.map(cell => cell.pad_start(7)).join("")
+}
+
+// If the panels don't all fit in `rows`, this shows those around the chosen one, or else the worst.
+fn share_table(shown: Forecast, when: Instant, chosen: Size?, rows: Int) -> List<Line> {
+  month = calendar.month_of(when)
+  now = loss.tally(Scene.of(shown.plan), shown.plan.panels(), when, when + 1)
+  spans: List<Tally> = [now, shown.months[month], shown.year]
+  (count, worst) = (shown.year.lost.size, shown.worst())
+  listed = if count <= rows - 2 { count } else { min(max(rows - 3, 1), count) }
+  first = ((chosen else worst else 0) - listed / 2).clamp(0, count - listed)
+
+  var lines: List<Line> = [line(share_row("Panel", ["Now", month_names[month], "Year"]), muted)]
+  for index in first..first + listed {
+    text = share_row("{index + 1}", spans.map(span => share(span.lost[index], span.unshaded)))
+    style = Style { reverse: index == chosen }
+    lines.push(
+      if index == worst {
+        line("{text} worst", Style { ..alarm, reverse: style.reverse })
+      } else {
+        line(text, style)
+      }
+    )
+  }
+
+  if listed < count {
+    lines.push(line("{count - listed} more: Tab goes through them", muted))
+  }
+
+  totals = spans.map(span => share(span.total_lost(), span.total_unshaded()))
+  lines + [line(share_row("All", totals), heading)]
+}
+
+fn worst_line(shown: Forecast) -> Line {
+  worst = shown.worst() else return line("No panel loses anything.", Style { color: :green })
+  line("Worst: #{worst + 1}, {energy(shown.year.lost[worst])} kWh a year", alarm)
+}
+
+const bars: [Str; 9] = ["·", "▁", "▂", "▃", "▄", "▅", "▆", "▇", "█"]
+
+// Each bar is the energy that's lost in a month, against the month that loses the most.
+fn month_chart(shown: Forecast, current: Month) -> List<Line> {
+  losses = shown.months.map(month => month.total_lost())
+  most = losses.max() else panic("a year has months")
+  var chart = line("Loss  ", muted), initials = line("      ")
+  for month, lost in losses {
+    bar = if lost == 0 { bars[0] } else { bars[(lost * 8).ceil_div(most)] }
+    style = if month == current { Style { color: :yellow, bold: true } } else { Style {} }
+    chart.push(Run { text: "{bar} ", style })
+    initials.push(Run { text: "{month_names[month].first_bytes(1)} ", style })
+  }
+
+  [chart, initials]
+}
+
+pub fn energy(amount: Int) -> Text {
+  kilowatt_hours = loss.kilowatt_hours(amount)
+  if 0.0 < kilowatt_hours < 0.05 { "<0.1" } else { kilowatt_hours.to_fixed(1) }
+}
+
+fn energy_row(title: Str, month: Str, year: Str) -> Text {
+  title.pad_end(14) + month.pad_start(8) + year.pad_start(9)
+}
+
+fn energy_table(shown: Forecast, month: Month) -> List<Line> {
+  (part, year) = (shown.months[month], shown.year)
+  [
+    line(energy_row("Clear-sky kWh", month_names[month], "Year"), muted),
+    line(energy_row("Lost", energy(part.total_lost()), energy(year.total_lost()))),
+    line(energy_row("Output", energy(part.total_output()), energy(year.total_output()))),
+  ]
+}
