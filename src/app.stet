@@ -1,13 +1,126 @@
 // The planner's state, and what the user can do to it. Nothing here knows about the screen.
 import ./calendar { Instant }
 import ./forecast { Forecast }
-import ./layout { Layout }
-import ./piece { Spot }
+import ./grid { Rect }
+import ./layout { Layout, Refusal }
+import ./piece { Orientation, Piece, Spot }
+
+// A piece that has been picked up. `held` follows the cursor anywhere, while the layout keeps the
+// piece at the last place where it fitted, so that it can be carried across others.
+pub data Carry { index: Size, held: Piece, before: Layout }
 
 pub data App {
   working: Forecast,
   when: Instant = calendar.at(11, 21, 12),
   cursor: Spot = Spot { x: 2, y: 2 },
+  carry: Carry? = none,
+  history: List<Frozen<Layout>> = [],
+  // Why the last key did nothing, or what it did if that can't be seen.
+  notice: Text = "",
 }
 
 pub fn App.new(take plan: Layout) -> App { App { working: Forecast.of(plan) } }
+
+// The piece that's being carried, or else the one under the cursor.
+pub fn App.chosen(self) -> Size? { @carry?.index else @working.plan.piece_on(@cursor.cell()) }
+
+// Why the piece that's being carried can't be put down here, and the cells that it would take.
+pub fn App.obstruction(self) -> (Refusal, Rect)? {
+  carry = try @carry
+  (try @working.plan.refusal(carry.held, replacing: carry.index), carry.held.footprint())
+}
+
+fn App.change_to(edit self, take plan: Layout) {
+  if plan == @working.plan { return }
+  @history.push(Frozen.of(@working.plan))
+  @working = Forecast.of(plan)
+}
+
+pub fn App.undo(edit self) {
+  previous = @history.pop() else return @say("There's nothing to undo.")
+  @working = Forecast.of(previous)
+}
+
+fn App.say(edit self, message: Str) { @notice = message }
+
+fn App.chosen_or_complain(edit self) -> Size? {
+  if @chosen() is none {
+    @say("Nothing is under the cursor. Tab goes to the next piece.")
+  }
+
+  @chosen()
+}
+
+pub fn App.move_cursor(edit self, right: Int, up: Int) {
+  target = @cursor.shifted(right, up) else return
+  if @carry is some(carry) {
+    @hold(Piece { ..carry.held, at: carry.held.at.shifted(right, up) else return })
+  }
+
+  @cursor = target
+}
+
+// Jumps to the next piece, or to the previous one if `step` is -1.
+pub fn App.choose_next(edit self, step: Int) {
+  pieces = @working.plan.pieces
+  if pieces.is_empty() { return @say("Nothing has been placed yet.") }
+  next = if @chosen() is some(index) { index + step } else { min(step, 0) }
+  @cursor = pieces[next.floor_mod(pieces.size)].at
+}
+
+// On a panel, this adds a matching one to its right, so that repeating the key lays a row.
+pub fn App.add_panel(edit self) {
+  var added = Piece { at: @cursor, shape: :panel(:portrait) }
+  if @chosen() is some(index) and @working.plan.pieces[index] is Piece { at, shape: :panel(turn) } {
+    beside = at.shifted(turn.columns, 0) else panic("the grid reaches past the roof")
+    added = Piece { at: beside, shape: :panel(turn) }
+  }
+
+  @change_to(@working.plan.adding(added) catch reason { return @say(reason.message) })
+  @cursor = added.at
+}
+
+pub fn App.remove(edit self) {
+  index = @chosen_or_complain() else return
+  @change_to(@working.plan.without(index))
+}
+
+pub fn App.rotate(edit self) {
+  index = @chosen_or_complain() else return
+  current = @carry?.held else @working.plan.pieces[index]
+  :panel(orientation) = current.shape else return @say("Only a panel can be turned.")
+  other: Orientation = if orientation is :portrait { :landscape } else { :portrait }
+  turned = Piece { ..current, shape: :panel(other) }
+  if @carry is none {
+    @change_to(@working.plan.replacing(index, turned) catch reason { return @say(reason.message) })
+  } else {
+    @hold(turned)
+  }
+
+  @cursor = turned.at  // The cell that the cursor was on may no longer be the panel's.
+}
+
+pub fn App.pick_up(edit self) {
+  index = @chosen_or_complain() else return
+  @carry = Carry { index, held: @working.plan.pieces[index], before: @working.plan }
+}
+
+fn App.hold(edit self, held: Piece) {
+  edit carry = @carry else panic("something is being carried")
+  carry.held = held
+
+  // If it doesn't fit, `obstruction` says why.
+  @working = Forecast.of(@working.plan.replacing(carry.index, held) catch _ { return })
+}
+
+pub fn App.put_down(edit self) {
+  if @obstruction() is not none { return }
+  carry = @carry.take() else return
+  if carry.before != @working.plan { @history.push(Frozen.of(carry.before)) }
+}
+
+pub fn App.put_back(edit self) {
+  carry = @carry.take() else return
+  @cursor = carry.before.pieces[carry.index].at
+  @working = Forecast.of(carry.before)
+}

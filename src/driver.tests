@@ -7,6 +7,7 @@ import ./roof { Roof }
 import ./samples
 import ./view
 
+pub const escape = "\x1b"
 pub const up = "\x1b[A"
 pub const down = "\x1b[B"
 pub const right = "\x1b[C"

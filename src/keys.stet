@@ -3,11 +3,34 @@ import extra/term_ui as ui
 import extra/tui { Key, Mods }
 import ./app { App }
 import ./calendar
+import ./grid
+
+// Returns two lines about the keys that work now.
+pub fn hints(state: App) -> [Str; 2] {
+  if state.carry is not none {
+    return ["wasd move (WASD 1 m)  r turn  Space put down  Esc put back", "←→ time  ↑↓ date"]
+  }
+
+  [
+    "←→ time  ↑↓ date  wasd cursor  Tab next  p panel",
+    "Space move  r turn  x delete  u undo  q quit",
+  ]
+}
 
 pub fn handle(edit state: App) {
+  // A notice lasts until the next key.
+  ui.intercept_keys(_ => {
+    state.notice.clear()
+    false
+  })
+
   scrub(edit state)
-  if ui.is_pressed(:char('q')) { ui.quit() }
+  steer(edit state)
+  if state.carry is none { arrange(edit state) } else { carry(edit state) }
+  if typed('q') { ui.quit() }
 }
+
+fn typed(letter: Char) -> Bool { ui.is_pressed(:char(letter)) }
 
 // Returns 1 or -1 if one of a pair of opposite keys was pressed.
 fn direction(back: Key, forward: Key, mods: Mods = :plain) -> Int? {
@@ -26,4 +49,34 @@ fn scrub(edit state: App) {
   if direction(:down, :up) is some(sign) { when = calendar.plus_days(when, sign * 7) }
   if direction(:down, :up, :shift) is some(sign) { when = calendar.plus_days(when, sign) }
   if direction(:page_down, :page_up) is some(sign) { when = calendar.plus_months(when, sign) }
+}
+
+const cells_per_meter = 100 / grid.cell_centimeters
+
+fn steer(edit state: App) {
+  if direction(:char('a'), :char('d')) is some(sign) { state.move_cursor(sign, 0) }
+  if direction(:char('s'), :char('w')) is some(sign) { state.move_cursor(0, sign) }
+  if direction(:char('A'), :char('D')) is some(sign) {
+    state.move_cursor(sign * cells_per_meter, 0)
+  }
+
+  if direction(:char('S'), :char('W')) is some(sign) {
+    state.move_cursor(0, sign * cells_per_meter)
+  }
+}
+
+fn arrange(edit state: App) {
+  if ui.is_pressed(:tab) { state.choose_next(1) }
+  if ui.is_pressed(:tab, mods: :shift) { state.choose_next(-1) }
+  if typed('p') { state.add_panel() }
+  if typed(' ') { state.pick_up() }
+  if typed('r') { state.rotate() }
+  if typed('x') or ui.is_pressed(:delete) { state.remove() }
+  if typed('u') { state.undo() }
+}
+
+fn carry(edit state: App) {
+  if typed('r') { state.rotate() }
+  if typed(' ') or ui.is_pressed(:enter) { state.put_down() }
+  if ui.is_pressed(:escape) { state.put_back() }
 }

@@ -1,5 +1,7 @@
-import ./driver { Driver, down, left, right, up }
+import ./driver { Driver, down, escape, left, right, up }
+import ./piece { Piece, Spot }
 import ./roof { Roof }
+import ./samples { panel, usual }
 
 test "the arrows scrub through the hours and the seasons" {
   var user = Driver.on(Roof {})
@@ -8,4 +10,64 @@ test "the arrows scrub through the hours and the seasons" {
   expect user.press("{up}{up}{up}{down}").contains("4 Jan 12:15")
   expect user.press("\x1b[1;2C\x1b[1;2B").contains("3 Jan 13:15")  // With Shift.
   expect user.press("\x1b[5~").contains("3 Feb 13:15")             // Page Up.
+}
+
+fn pieces_after(pieces: [Piece], keys: [Str]) -> List<Piece> {
+  var user = Driver.on(Roof {}, pieces)
+  for group in keys { _ = user.press(group) }
+  user.state.working.plan.pieces
+}
+
+test "the status line gives the cursor's place as a tape would" {
+  var user = Driver.on(Roof {})
+  expect user.press("Dw").contains("Cursor: 1.5 m from the left, 0.75 m up from the eave")
+  expect user.press("AASS").contains("0.5 m left of the roof, 1.25 m out from the eave")
+}
+
+test "p places a panel, and repeating it lays a row" {
+  expect pieces_after([], ["p"]) == [panel(2, 2)]
+  expect pieces_after([], ["pppWWp"]) == [panel(2, 2), panel(6, 2), panel(10, 2), panel(10, 10)]
+}
+
+test "a refusal is explained until the next key" {
+  var user = Driver.on(Roof {})
+  expect user.press("Ap").contains("It has to be wholly on the roof.")
+  expect not user.press(right).contains("wholly")
+  expect user.press("x").contains("Nothing is under the cursor.")
+}
+
+test "a panel can be carried across another, but not put down on it" {
+  var user = Driver.on(Roof {}, [panel(2, 2), panel(6, 2)])
+  expect user.press(" D ").contains("Something else is in the way.")
+    and user.state.carry is not none
+  _ = user.press("D ")
+  expect user.state.carry is none and user.state.working.plan.pieces == [panel(10, 2), panel(6, 2)]
+}
+
+test "the losses follow a panel while it's carried" {
+  var user = Driver.on(Roof {}, [panel(2, 8), panel(30, 8), usual(:chimney, 3, 4)])
+  expect user.press("").contains("Worst: #1")
+  expect user.press("\t\t AAAAAAASSS").contains("wholly")
+  expect user.press("{escape}").contains("Worst: #1")
+  expect user.press("\t DDDDDDD").contains("Worst: #2")
+}
+
+test "Esc puts a piece back, and u undoes a whole move" {
+  expect pieces_after([panel(2, 2)], [" ddwr", escape]) == [panel(2, 2)]
+  expect pieces_after([], ["p ddw u"]) == [panel(2, 2)]
+  expect pieces_after([], ["p ddw uuu"]) == []
+}
+
+test "r turns a panel if there's room" {
+  turned = Piece { at: Spot { x: 2, y: 2 }, shape: :panel(:landscape) }
+  expect pieces_after([], ["pWr"]) == [turned]
+  expect pieces_after([], ["pWrr"]) == [panel(2, 2)]
+  expect pieces_after([], ["ppAr"]) == [panel(2, 2), panel(6, 2)]
+}
+
+test "Tab reaches every piece, and x removes it" {
+  pieces = [panel(20, 10), usual(:tree, -60, -60), usual(:vent, 0, 0)]
+  expect pieces_after(pieces, ["\t\tx"]) == [pieces[0], pieces[2]]
+  expect pieces_after(pieces, ["\x1b[Zx"]) == [pieces[0], pieces[1]]  // Shift-Tab.
+  expect pieces_after(pieces, ["\t\txu"]) == pieces
 }

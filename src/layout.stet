@@ -60,7 +60,7 @@ pub fn Layout.adding(self, added: Piece) -> Layout {
 
 pub fn Layout.replacing(self, index: Size, replacement: Piece) -> Layout {
   if @refusal(replacement, replacing: index) is some(reason) { fail reason }
-  var pieces = @pieces
+  var pieces = copy @pieces
   pieces[index] = replacement
   Layout { site: @site, pieces }
 }

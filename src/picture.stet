@@ -19,6 +19,7 @@ table Surface | lit: u8 | dark: u8 | lit_glyph: Str | dark_glyph: Str {
   worst_rim   | 210     | 95       | "█"            | "▒"
   chosen_rim  | 226     | 100      | "█"            | "▒"
   chimney     | 166     | 130      | "╬"            | "╬"
+  blocked     | 201     | 127      | "▚"            | "▚"
   vent        | 255     | 250      | "╬"            | "╬"
 }
 
@@ -28,8 +29,9 @@ fn Pixel.color(self) -> tui.Color {
   :numbered(if @is_lit { @surface.lit } else { @surface.dark })
 }
 
-// What's drawn over the layout while it's being edited.
-pub data Marks { cursor: Cell? = none, chosen: Size? = none }
+// What's drawn over the layout while it's being edited. `blocked` is a piece that's held where it
+// doesn't fit.
+pub data Marks { cursor: Cell? = none, chosen: Size? = none, blocked: Rect? = none }
 
 data Picture { shown: read Forecast, now: Shade, port: read Viewport, marks: Marks, worst: Size? }
 
@@ -84,6 +86,7 @@ fn Picture.pixel(self, x: Int, y: Int) -> Pixel {
 // `diagonal` is the cell of the next pixel down and to the right. A panel has a rim on those two
 // sides, to tell it from its neighbors.
 fn Picture.surface(self, cell: Cell, diagonal: Cell) -> Surface {
+  if @marks.blocked is some(area) and area.has(cell) { return :blocked }
   plan = @shown.plan
   index = plan.piece_on(cell) else return if plan.site.area().has(cell) { :roof } else { :ground }
   match plan.pieces[index].shape {

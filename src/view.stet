@@ -3,9 +3,11 @@ import extra/term_ui as ui
 import extra/tui { Style }
 import ./app { App }
 import ./calendar { Instant }
+import ./grid { cell_centimeters }
 import ./keys
 import ./pane
 import ./picture { Marks }
+import ./piece { Obstacle, Spot }
 import ./plan_view
 import ./roof { Roof, brief }
 import ./sun
@@ -14,16 +16,16 @@ import ./sun
 pub fn show(edit state: App) {
   header(state.working.plan.site, state.when)
   ui.row(height: :fill, () => plan_and_pane(state))
+  status_line(state)
+  for hint in keys.hints(state) { ui.label(" {hint}", style: Style { dim: true }) }
   keys.handle(edit state)
 }
 
 fn plan_and_pane(state: App) {
   (shown, cursor) = (state.working, state.cursor.cell())
-  chosen = shown.plan.piece_on(cursor)
-  ui.canvas((edit frame) => plan_view.draw(edit frame, shown, state.when, cursor, Marks {
-    cursor,
-    chosen,
-  }))
+  chosen = state.chosen()
+  marks = Marks { cursor, chosen, blocked: state.obstruction().map(((_, area)) => area) }
+  ui.canvas((edit frame) => plan_view.draw(edit frame, shown, state.when, cursor, marks))
 
   chosen_panel = if chosen is some(index) { shown.plan.panel_index(index) } else { none }
   ui.canvas(
@@ -61,4 +63,47 @@ fn sun_summary(site: Roof, when: Instant) -> Text {
     :behind_roof => "{place}, behind the roof"
     :shining => "{place}, about {light.direct} W/m² direct"
   }
+}
+
+fn status_line(state: App) {
+  warning = Style { color: :yellow, bold: true }
+  if state.obstruction() is some((reason, _)) {
+    return ui.label(" {reason.message}", style: warning)
+  }
+
+  if not state.notice.is_empty() { return ui.label(" {state.notice}", style: warning) }
+  ui.label(" {cursor_summary(state)}")
+}
+
+fn cursor_summary(state: App) -> Text {
+  plan = state.working.plan
+  index = state.chosen() else return "Cursor: {place(plan.site, state.cursor)}"
+  chosen = plan.pieces[index]
+  match chosen.shape {
+    :panel(_) => {
+      number = (plan.panel_index(index) else panic("it's a panel")) + 1
+      "Panel {number}: {place(plan.site, chosen.at)}"
+    }
+    :obstacle(Obstacle { kind, height, .. }) => "{kind.title}, {brief(height)} m high"
+  }
+}
+
+// Gives the distances that someone would measure with a tape.
+fn place(site: Roof, spot: Spot) -> Text {
+  (x, y) =
+    (roof.Number.units(spot.x * cell_centimeters), roof.Number.units(spot.y * cell_centimeters))
+  across = if x < 0 {
+    "{brief(-x)} m left of the roof"
+  } else if x > site.width {
+    "{brief(x - site.width)} m right of the roof"
+  } else {
+    "{brief(x)} m from the left"
+  }
+
+  if y < 0 { return "{across}, {brief(-y)} m out from the eave" }
+  if y > site.length {
+    return "{across}, {brief(y - site.length)} m behind the ridge"
+  }
+
+  "{across}, {brief(y)} m up from the eave"
 }
