@@ -1,19 +1,26 @@
 // The planner's state, and what the user can do to it. Nothing here knows about the screen.
 import ./calendar { Instant }
 import ./forecast { Forecast }
+import ./form { BadAnswer, Form }
 import ./grid { Rect }
 import ./layout { Layout, Refusal }
-import ./piece { Orientation, Piece, Spot }
+import ./piece { Kind, Obstacle, Orientation, Piece, Spot }
 
 // A piece that has been picked up. `held` follows the cursor anywhere, while the layout keeps the
 // piece at the last place where it fitted, so that it can be carried across others.
 pub data Carry { index: Size, held: Piece, before: Layout }
+
+// An obstacle has the index of the piece that it replaces, unless it's new.
+pub type Subject = roof | obstacle(Kind, Spot, Size?)
+
+pub data Asking { subject: Subject, form: Form }
 
 pub data App {
   working: Forecast,
   when: Instant = calendar.at(11, 21, 12),
   cursor: Spot = Spot { x: 2, y: 2 },
   carry: Carry? = none,
+  asking: Asking? = none,
   history: List<Frozen<Layout>> = [],
   // Why the last key did nothing, or what it did if that can't be seen.
   notice: Text = "",
@@ -123,4 +130,50 @@ pub fn App.put_back(edit self) {
   carry = @carry.take() else return
   @cursor = carry.before.pieces[carry.index].at
   @working = Forecast.of(carry.before)
+}
+
+pub fn App.ask_about_roof(edit self) {
+  @asking = Asking { subject: :roof, form: Form.for_roof(@working.plan.site) }
+}
+
+pub fn App.ask_about_new(edit self, kind: Kind) {
+  // There's no use in asking for its size if not even the smallest would fit.
+  smallest = Piece { at: @cursor, shape: :obstacle(Obstacle { kind, height: 0.05, width: 0.05 }) }
+  if @working.plan.refusal(smallest) is some(reason) { return @say(reason.message) }
+  @asking = Asking {
+    subject: :obstacle(kind, @cursor, none),
+    form: Form.for_obstacle(Obstacle.usual(kind)),
+  }
+}
+
+pub fn App.ask_about_chosen(edit self) {
+  index = @chosen_or_complain() else return
+  chosen = @working.plan.pieces[index]
+  :obstacle(obstacle) = chosen.shape else return @say("Every panel is 1 × 1.75 m.")
+  @asking = Asking {
+    subject: :obstacle(obstacle.kind, chosen.at, index),
+    form: Form.for_obstacle(obstacle),
+  }
+}
+
+// The form stays open if its answers are refused.
+pub fn App.submit(edit self) {
+  edit asking = @asking else return
+  plan = answered(@working.plan, asking) catch problem {
+    match problem {
+      BadAnswer(answer) => asking.form.reject(answer)
+      Refusal(reason) => asking.form.problem = reason.message
+    }
+
+    return
+  }
+
+  @asking = none
+  @change_to(plan)
+}
+
+fn answered(plan: Layout, asking: Asking) -> Layout {
+  :obstacle(kind, at, index) = asking.subject else return plan.on_roof(asking.form.roof())
+  placed = Piece { at, shape: :obstacle(asking.form.obstacle(kind)) }
+  if index is some(replaced) { plan.replacing(replaced, placed) } else { plan.adding(placed) }
 }

@@ -12,8 +12,8 @@ pub fn hints(state: App) -> [Str; 2] {
   }
 
   [
-    "←→ time  ↑↓ date  wasd cursor  Tab next  p panel",
-    "Space move  r turn  x delete  u undo  q quit",
+    "←→ time  ↑↓ date  wasd cursor  Tab next  p panel  c chimney  v vent  t tree",
+    "Space move  r turn  e edit  x delete  u undo  o roof  q quit",
   ]
 }
 
@@ -69,6 +69,11 @@ fn arrange(edit state: App) {
   if ui.is_pressed(:tab) { state.choose_next(1) }
   if ui.is_pressed(:tab, mods: :shift) { state.choose_next(-1) }
   if typed('p') { state.add_panel() }
+  if typed('c') { state.ask_about_new(:chimney) }
+  if typed('v') { state.ask_about_new(:vent) }
+  if typed('t') { state.ask_about_new(:tree) }
+  if typed('e') { state.ask_about_chosen() }
+  if typed('o') { state.ask_about_roof() }
   if typed(' ') { state.pick_up() }
   if typed('r') { state.rotate() }
   if typed('x') or ui.is_pressed(:delete) { state.remove() }

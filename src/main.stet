@@ -33,6 +33,7 @@ fn run_on_screen(edit app: App) -> ui.Ending {
 fn main() -> u8 {
   _ = cli.read<Options>("roofshade") catch e { return cli.report(e) }
   var app = App.new(Layout.new(Roof {}))
+  app.ask_about_roof()
   ending = run_on_screen(edit app) catch e {
     return io.report(1, "roofshade: can't use the terminal: {e}")
   }

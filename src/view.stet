@@ -3,6 +3,7 @@ import extra/term_ui as ui
 import extra/tui { Style }
 import ./app { App }
 import ./calendar { Instant }
+import ./dialogs
 import ./grid { cell_centimeters }
 import ./keys
 import ./pane
@@ -19,6 +20,7 @@ pub fn show(edit state: App) {
   status_line(state)
   for hint in keys.hints(state) { ui.label(" {hint}", style: Style { dim: true }) }
   keys.handle(edit state)
+  dialogs.show(edit state)
 }
 
 fn plan_and_pane(state: App) {

@@ -29,7 +29,9 @@ fn main() {
   :started(child) = exec.start(program, options) else panic("it didn't start")
   terminal = Exec.stream(child, :input) else panic("it has no terminal")
   var screen = tui.Pane.new(80, 24, 0)
-  wait_for(terminal, edit screen, "21 Dec 12:00")
+  wait_for(terminal, edit screen, "Latitude")
+  terminal.add("-34\r".bytes)
+  wait_for(terminal, edit screen, "at 34°S")
   terminal.add("\x1b[C".bytes)
   wait_for(terminal, edit screen, "21 Dec 12:15")
   terminal.add("q".bytes)

@@ -1,0 +1,57 @@
+// The boxes that open over the plan.
+import extra/term_ui as ui
+import extra/tui { Style }
+import ./app { App, Subject }
+import ./form { Form }
+
+pub fn show(edit state: App) {
+  if state.asking is some(asking) { form_dialog(edit state, copy asking.form, asking.subject) }
+}
+
+fn title_of(subject: Subject) -> Str {
+  match subject {
+    :roof => "Roof"
+    :obstacle(kind, _, _) => kind.title
+  }
+}
+
+fn form_dialog(edit state: App, shown: Form, subject: Subject) {
+  ui.dialog("form", title_of(subject), width: :fixed(66), () => {
+    for index, field in shown.fields {
+      is_active = index == shown.active
+      ui.row(gap: 1, () => {
+        ui.label(field.question.title, style: Style { bold: is_active }, width: :fixed(12))
+        text = if is_active and field.is_edited { "{field.text}_" } else { field.text }
+        ui.label(text, style: Style { reverse: is_active }, width: :fixed(11))
+        ui.label(field.question.hint, style: Style { dim: true })
+      })
+    }
+
+    ui.label("")
+    if not shown.problem.is_empty() {
+      ui.text(shown.problem, style: Style { color: :red, bold: true })
+    }
+
+    ui.label("Type to replace  Tab or ↑↓ field  Enter done  Esc cancel", style: Style { dim: true })
+    if ui.is_pressed(:enter) { state.submit() }
+    if ui.is_pressed(:escape) { state.asking = none }
+    ui.intercept_keys(event => {
+      edit asking = state.asking else return false
+      fill_in(edit asking.form, event)
+    })
+  })
+}
+
+// Returns whether the event was one that edits a form.
+fn fill_in(edit current: Form, event: tui.Event) -> Bool {
+  match event {
+    :key(:char(letter), :plain) => current.type_char(letter)
+    :paste(text) => for letter in text.trim().chars { current.type_char(letter) }
+    :key(:backspace, :plain) => current.erase()
+    :key(:tab | :down, :plain) => current.go_to(current.active + 1)
+    :key(:tab, :shift) | :key(:up, :plain) => current.go_to(current.active - 1)
+    else => return false
+  }
+
+  true
+}
