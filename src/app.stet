@@ -1,10 +1,12 @@
 // The planner's state, and what the user can do to it. Nothing here knows about the screen.
+import io
 import ./calendar { Instant }
 import ./forecast { Forecast }
 import ./form { BadAnswer, Form }
 import ./grid { Rect }
 import ./layout { Layout, Refusal }
 import ./piece { Kind, Obstacle, Orientation, Piece, Spot }
+import ./roof { Roof }
 
 // A piece that has been picked up. `held` follows the cursor anywhere, while the layout keeps the
 // piece at the last place where it fitted, so that it can be carried across others.
@@ -17,6 +19,9 @@ pub data Asking { subject: Subject, form: Form }
 
 pub data App {
   working: Forecast,
+  // What the file holds.
+  saved: Forecast? = none,
+  is_confirming_quit: Bool = false,
   when: Instant = calendar.at(11, 21, 12),
   cursor: Spot = Spot { x: 2, y: 2 },
   carry: Carry? = none,
@@ -27,6 +32,23 @@ pub data App {
 }
 
 pub fn App.new(take plan: Layout) -> App { App { working: Forecast.of(plan) } }
+
+// With nothing saved, it begins by asking about the roof.
+pub fn App.start(saved: Layout?) -> App {
+  var state = App.new(saved else Layout.new(Roof {}))
+  if saved is none { state.ask_about_roof() } else { state.saved = state.working }
+  state
+}
+
+pub fn App.has_unsaved_work(self) -> Bool {
+  @working.plan != (@saved?.plan else Layout.new(Roof {}))
+}
+
+pub fn App.save(edit self, write: fn(Layout) fails io.Error) {
+  write(@working.plan) catch e { return @say("Not saved: {e}") }
+  @saved = @working
+  @say("Saved.")
+}
 
 // The piece that's being carried, or else the one under the cursor.
 pub fn App.chosen(self) -> Size? { @carry?.index else @working.plan.piece_on(@cursor.cell()) }

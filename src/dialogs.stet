@@ -6,6 +6,7 @@ import ./form { Form }
 
 pub fn show(edit state: App) {
   if state.asking is some(asking) { form_dialog(edit state, copy asking.form, asking.subject) }
+  if state.is_confirming_quit { quit_dialog(edit state) }
 }
 
 fn title_of(subject: Subject) -> Str {
@@ -54,4 +55,16 @@ fn fill_in(edit current: Form, event: tui.Event) -> Bool {
   }
 
   true
+}
+
+fn quit_dialog(edit state: App) {
+  ui.dialog("quit", "Quit without saving?", () => {
+    ui.text("This layout has changes that aren't saved. To keep them, go back and press k.")
+    if ui.is_pressed(:char('y'), help: "quit") { ui.quit() }
+    if ui.is_pressed(:escape, help: "go back") or ui.is_pressed(:char('n')) {
+      state.is_confirming_quit = false
+    }
+
+    ui.key_help()
+  })
 }

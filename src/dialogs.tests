@@ -55,3 +55,11 @@ test "letters in a form aren't commands" {
   _ = user.press("oqpx")
   expect not user.session.has_quit() and user.state.working.plan.pieces.is_empty()
 }
+
+test "q asks first if there's work to lose" {
+  var user = Driver.on(Roof {})
+  expect user.press("pq").contains("Quit without saving?")
+  expect not user.press("n").contains("Quit without") and not user.session.has_quit()
+  _ = user.press(each("qy", "kq", "uq"))
+  expect user.session.has_quit()
+}

@@ -21,7 +21,9 @@ pub fn Driver.on(site: Roof, pieces: [Piece] = [], size: (Int, Int) = (80, 24)) 
 
 pub fn Driver.frame(edit self) -> Frame {
   edit state = @state
-  @session.render((edit provider) => with ui.View = edit provider { view.show(edit state) })
+  @session.render((edit provider) => with ui.View = edit provider {
+    view.show(edit state, _ => {})
+  })
 }
 
 // Types the keys, and returns the text on the screen.

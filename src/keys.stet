@@ -1,9 +1,11 @@
 // What each key does.
+import io
 import extra/term_ui as ui
 import extra/tui { Key, Mods }
 import ./app { App }
 import ./calendar
 import ./grid
+import ./layout { Layout }
 
 // Returns two lines about the keys that work now.
 pub fn hints(state: App) -> [Str; 2] {
@@ -13,11 +15,11 @@ pub fn hints(state: App) -> [Str; 2] {
 
   [
     "←→ time  ↑↓ date  wasd cursor  Tab next  p panel  c chimney  v vent  t tree",
-    "Space move  r turn  e edit  x delete  u undo  o roof  q quit",
+    "Space move  r turn  e edit  x delete  u undo  o roof  k save  q quit",
   ]
 }
 
-pub fn handle(edit state: App) {
+pub fn handle(edit state: App, write: fn(Layout) fails io.Error) {
   // A notice lasts until the next key.
   ui.intercept_keys(_ => {
     state.notice.clear()
@@ -27,7 +29,10 @@ pub fn handle(edit state: App) {
   scrub(edit state)
   steer(edit state)
   if state.carry is none { arrange(edit state) } else { carry(edit state) }
-  if typed('q') { ui.quit() }
+  if state.carry is none and typed('k') { state.save(write) }
+  if typed('q') {
+    if state.has_unsaved_work() { state.is_confirming_quit = true } else { ui.quit() }
+  }
 }
 
 fn typed(letter: Char) -> Bool { ui.is_pressed(:char(letter)) }

@@ -1,4 +1,5 @@
 // A roof with its pieces. Only this module can make one, so every layout could really be built.
+import json { Json }
 import ./grid { Cell }
 import ./piece { Panel, Piece }
 import ./roof { Roof }
@@ -6,12 +7,14 @@ import ./roof { Roof }
 pub type Layout { pub readonly site: Roof, pub readonly pieces: List<Piece> }
   claim every each in @pieces { belongs(each, @site) },
     "panels, chimneys and vents have to be on the roof, and trees off it"
+  // allow(slow-guard): the largest roof holds about 1,400 panels.
   claim every second in 0..@pieces.size {
     every first in 0..second { not collide(@pieces[first], @pieces[second]) }
   },
     "two pieces overlap"
 
 pub Layout is Equal
+pub Layout is Json { is_saved = true }
 
 pub table Refusal | message: Str {
   off_roof        | "It has to be wholly on the roof."

@@ -1,28 +1,36 @@
-// roofshade
+// roofshade [FILE]
 //
 // Plans solar panels on a roof, and estimates what shade will cost them.
 import cli
 import io
+import json
 import screen_io { ScreenIo }
 import terminal
 import extra/term_ui as ui
 import ./app { App }
-import ./layout { Layout }
-import ./roof { Roof }
+import ./layout_file
 import ./view
 
 // Plans solar panels around the shadows on a roof.
-data Options is cli.Cli {}
+data Options {
+  file: cli.File?,  // where the layout is saved (default: roof-layout.json)
+}
+
+Options is cli.Cli { file as "FILE" }
 
 // How long the program has to finish after a signal such as SIGTERM.
 const time_to_stop = 5s
 
 // Takes over the terminal, runs the view until it ends, and then puts the terminal back.
-fn run_on_screen(edit app: App) -> ui.Ending {
+fn run_on_screen(edit app: App, path: Path) -> ui.Ending {
   (ending, received) = terminal.full_screen(time_to_stop, screen => with ScreenIo = screen.io() {
-    ui.run(edit app, (edit draft, edit provider) => with ui.View = edit provider {
-      view.show(edit draft)
-    })
+    ui.run(
+      edit app,
+      ui.Options { uses_mouse: false, uses_alt: false },
+      (edit draft, edit provider) => with ui.View = edit provider {
+        view.show(edit draft, plan => layout_file.save(path, plan))
+      },
+    )
   })
 
   // If a signal stopped the program, it exits by that signal once main has returned.
@@ -31,10 +39,18 @@ fn run_on_screen(edit app: App) -> ui.Ending {
 }
 
 fn main() -> u8 {
-  _ = cli.read<Options>("roofshade") catch e { return cli.report(e) }
-  var app = App.new(Layout.new(Roof {}))
-  app.ask_about_roof()
-  ending = run_on_screen(edit app) catch e {
+  options = cli.read<Options>("roofshade") catch e { return cli.report(e) }
+  path: Path = options.file?.path() else "roof-layout.json"
+  saved = layout_file.load(path) catch e {
+    return match e {
+      io.Error(reason) => io.report(1, "roofshade: {reason}")
+      json.Error(problem) =>
+        io.report(1, "roofshade: {path.display()} isn't a roof layout: {problem}")
+    }
+  }
+
+  var app = App.start(saved)
+  ending = run_on_screen(edit app, path) catch e {
     return io.report(1, "roofshade: can't use the terminal: {e}")
   }
 

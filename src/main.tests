@@ -1,9 +1,12 @@
 // These tests run the real main on a fake terminal. Time is simulated, so waiting takes no time.
 import sockets { FakeSignals }
-import system { FakeEnv, FakeLog, FakeStdin, FakeStdout }
+import system { FakeDisk, FakeEnv, FakeLog, FakeStdin, FakeStdout }
 import unix { FakeTerminal }
+import ./roof { Roof }
+import ./samples { laid_out, obstacle, panel }
 
 with Env = FakeEnv.new(),
+  Fs, Disk = FakeDisk.new(),
   Log = FakeLog.new(),
   Signals = FakeSignals.new(),
   Stdin = FakeStdin { input: [], stays_open: true },
@@ -35,4 +38,36 @@ test "the terminal is put back after SIGTERM" {
 test "it says so if there's no terminal" {
   Terminal.attached = false
   expect main() == 1 and Log.lines.any(line => line.contains("can't use the terminal"))
+}
+
+const default_file = "roof-layout.json"
+
+test "a saved layout comes back, and later changes reach the file only when they're saved" {
+  run_as_written()
+  Stdin.after(1s, "-34\rpWWc2\rkDp")
+  Stdin.after(2s, "qy")
+  expect main() == 0
+  first = laid_out(Roof { latitude: -34 }, [panel(2, 2), obstacle(:chimney, 2, 10, 2, 0.75)])
+  expect layout_file.load(default_file) == first
+
+  Stdin.after(1s, "xkq")
+  expect main() == 0 and layout_file.load(default_file) == first.without(0)
+}
+
+test "a save that fails says so, and the work still counts as unsaved" {
+  run_as_written()
+  Fs.free_bytes = 0
+  Stdin.after(1s, "\rpk")
+  Stdin.after(2s, "q")
+  Stdin.after(3s, "y")
+  expect main() == 0 and Stdout.out.contains("saved:") and Stdout.out.contains("saving?")
+  expect not Fs.files.has(default_file)
+}
+
+test "a file that isn't a layout is left alone" {
+  run_as_written()
+  Fs.files[default_file] = copy "shopping list".bytes
+  Stdin.after(1s, "\rpkq")
+  expect main() == 1 and Fs.files[default_file] == "shopping list"
+  expect Log.lines.any(line => line.contains("isn't a roof layout"))
 }

@@ -1,4 +1,5 @@
 // The things that can be placed: panels, and the obstacles that shade them.
+import json { Json }
 import ./grid { Cell, Rect, cell_centimeters }
 import ./roof { Number }
 
@@ -55,6 +56,8 @@ pub type Shape = panel(Orientation) | obstacle(Obstacle)
 
 // `at` is the lower left cell of the piece's footprint.
 pub data Piece { at: Spot, shape: Shape }
+
+Piece is Json
 
 pub fn Piece.is_panel(self) -> Bool { @shape is :panel(_) }
 

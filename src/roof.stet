@@ -2,6 +2,7 @@
 //
 // Points in space are in meters from the left end of the eave, as seen from in front of the house.
 // x runs along the eave, y runs level toward the ridge, and z is straight up.
+import json { Json }
 import ./grid { Rect, cell_centimeters }
 
 pub type Number = Decimal(2)
@@ -29,6 +30,8 @@ pub data Roof {
   facing: Bearing = 180,
   eave_height: EaveHeight = 3,
 }
+
+Roof is Json
 
 // The whole cells that fit on the roof.
 pub fn Roof.area(self) -> Rect {

@@ -1,4 +1,5 @@
 // Arranges the screen.
+import io
 import extra/term_ui as ui
 import extra/tui { Style }
 import ./app { App }
@@ -6,6 +7,7 @@ import ./calendar { Instant }
 import ./dialogs
 import ./grid { cell_centimeters }
 import ./keys
+import ./layout { Layout }
 import ./pane
 import ./picture { Marks }
 import ./piece { Obstacle, Spot }
@@ -14,12 +16,13 @@ import ./roof { Roof, brief }
 import ./sun
 
 // This runs again after every key, so the state changes only inside a key's handler.
-pub fn show(edit state: App) {
+// `write` saves a layout.
+pub fn show(edit state: App, write: fn(Layout) fails io.Error) {
   header(state.working.plan.site, state.when)
   ui.row(height: :fill, () => plan_and_pane(state))
   status_line(state)
   for hint in keys.hints(state) { ui.label(" {hint}", style: Style { dim: true }) }
-  keys.handle(edit state)
+  keys.handle(edit state, write)
   dialogs.show(edit state)
 }
 

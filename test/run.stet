@@ -34,6 +34,8 @@ fn main() {
   wait_for(terminal, edit screen, "at 34°S")
   terminal.add("\x1b[C".bytes)
   wait_for(terminal, edit screen, "21 Dec 12:15")
+  terminal.add("pk".bytes)
+  wait_for(terminal, edit screen, "Saved.")
   terminal.add("q".bytes)
 
   // Read to the end, since it can't end while the terminal's buffer is full.

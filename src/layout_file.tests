@@ -1,0 +1,44 @@
+import system { FakeDisk }
+import ./piece { Piece }
+import ./roof { Roof }
+import ./samples { laid_out, panel, usual }
+
+with Fs, Disk = FakeDisk.new()
+
+const example = `
+  {"site":{"latitude":-33.87,"width":10,"length":6,"pitch":30,"facing":0,"eave_height":3},
+  "pieces":[{"at":{"x":2,"y":2},"shape":{"panel":"portrait"}},
+  {"at":{"x":9,"y":2},"shape":{"obstacle":{"kind":"vent","height":0.5,"width":0.25}}}]}
+  `
+
+fn load_text(text: Str) -> Layout? {
+  io.save("plan.json", text)
+  load("plan.json")
+}
+
+test "any layout reads back as it was saved" (site: Roof, pieces: List<Piece>) {
+  var plan = Layout.new(site)
+  for each in pieces {
+    plan = plan.adding(each) catch _ { continue }
+  }
+
+  save("plan.json", plan)
+  expect load("plan.json") == plan
+}
+
+test "the file's format" {
+  expect load_text(example)
+    == laid_out(Roof { latitude: -33.87, facing: 0 }, [panel(2, 2), usual(:vent, 9, 2)])
+}
+
+test "a file that breaks a rule is refused" {
+  (good, bad) = each(
+    (`"x":9`, `"x":3`),
+    (`"x":9`, `"x":40`),
+    (`"x":9`, `"x":9223372036854775807`),
+    (`"vent"`, `"tree"`),
+    ("-33.87", "-91"),
+    ("latitude", "lattitude"),
+  )
+  expect load_text(example.replace(good, bad)) fails json.Error { .. }
+}
