@@ -21,6 +21,7 @@ pub data App {
   working: Forecast,
   // What the file holds.
   saved: Forecast? = none,
+  is_showing_saved: Bool = false,
   is_confirming_quit: Bool = false,
   when: Instant = calendar.at(11, 21, 12),
   cursor: Spot = Spot { x: 2, y: 2 },
@@ -50,8 +51,27 @@ pub fn App.save(edit self, write: fn(Layout) fails io.Error) {
   @say("Saved.")
 }
 
+// The plan and the pane both show this one.
+pub fn App.shown(self) -> read Forecast {
+  if @is_showing_saved and @saved is some(saved) { saved } else { @working }
+}
+
+const nothing_saved = "Nothing is saved yet. k saves this layout, to compare others with."
+
+pub fn App.flip(edit self) {
+  if @saved is none { return @say(nothing_saved) }
+  @is_showing_saved = not @is_showing_saved
+}
+
+pub fn App.restore_saved(edit self) {
+  plan = @saved?.plan else return @say(nothing_saved)
+  @change_to(plan)
+  @is_showing_saved = false
+  @say("Back at the saved layout.")
+}
+
 // The piece that's being carried, or else the one under the cursor.
-pub fn App.chosen(self) -> Size? { @carry?.index else @working.plan.piece_on(@cursor.cell()) }
+pub fn App.chosen(self) -> Size? { @carry?.index else @shown().plan.piece_on(@cursor.cell()) }
 
 // Why the piece that's being carried can't be put down here, and the cells that it would take.
 pub fn App.obstruction(self) -> (Refusal, Rect)? {
@@ -91,7 +111,7 @@ pub fn App.move_cursor(edit self, right: Int, up: Int) {
 
 // Jumps to the next piece, or to the previous one if `step` is -1.
 pub fn App.choose_next(edit self, step: Int) {
-  pieces = @working.plan.pieces
+  pieces = @shown().plan.pieces
   if pieces.is_empty() { return @say("Nothing has been placed yet.") }
   next = if @chosen() is some(index) { index + step } else { min(step, 0) }
   @cursor = pieces[next.floor_mod(pieces.size)].at

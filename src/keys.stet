@@ -13,9 +13,16 @@ pub fn hints(state: App) -> [Str; 2] {
     return ["wasd move (WASD 1 m)  r turn  Space put down  Esc put back", "←→ time  ↑↓ date"]
   }
 
+  if state.is_showing_saved {
+    return [
+      "f flip to your layout  b go back to this one",
+      "←→ time  ↑↓ date  wasd cursor  Tab next  q quit",
+    ]
+  }
+
   [
     "←→ time  ↑↓ date  wasd cursor  Tab next  p panel  c chimney  v vent  t tree",
-    "Space move  r turn  e edit  x delete  u undo  o roof  k save  q quit",
+    "Space move  r turn  e edit  x delete  u undo  o roof  k save  f flip  q quit",
   ]
 }
 
@@ -28,8 +35,13 @@ pub fn handle(edit state: App, write: fn(Layout) fails io.Error) {
 
   scrub(edit state)
   steer(edit state)
-  if state.carry is none { arrange(edit state) } else { carry(edit state) }
-  if state.carry is none and typed('k') { state.save(write) }
+  if state.carry is not none {
+    carry(edit state)
+  } else {
+    browse(edit state)
+    if not state.is_showing_saved { arrange(edit state, write) }
+  }
+
   if typed('q') {
     if state.has_unsaved_work() { state.is_confirming_quit = true } else { ui.quit() }
   }
@@ -70,9 +82,15 @@ fn steer(edit state: App) {
   }
 }
 
-fn arrange(edit state: App) {
+// These keys work while the saved layout is on show, too.
+fn browse(edit state: App) {
   if ui.is_pressed(:tab) { state.choose_next(1) }
   if ui.is_pressed(:tab, mods: :shift) { state.choose_next(-1) }
+  if typed('f') or (state.is_showing_saved and ui.is_pressed(:escape)) { state.flip() }
+  if typed('b') { state.restore_saved() }
+}
+
+fn arrange(edit state: App, write: fn(Layout) fails io.Error) {
   if typed('p') { state.add_panel() }
   if typed('c') { state.ask_about_new(:chimney) }
   if typed('v') { state.ask_about_new(:vent) }
@@ -83,6 +101,7 @@ fn arrange(edit state: App) {
   if typed('r') { state.rotate() }
   if typed('x') or ui.is_pressed(:delete) { state.remove() }
   if typed('u') { state.undo() }
+  if typed('k') { state.save(write) }
 }
 
 fn carry(edit state: App) {

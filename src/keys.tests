@@ -71,3 +71,40 @@ test "Tab reaches every piece, and x removes it" {
   expect pieces_after(pieces, ["\x1b[Zx"]) == [pieces[0], pieces[1]]  // Shift-Tab.
   expect pieces_after(pieces, ["\t\txu"]) == pieces
 }
+
+// Returns the words that follow a title in the side pane.
+fn figures(screen: Str, title: Str) -> List<Text> {
+  rest = screen.cut_text(" {title}  ").1 else panic("{title} isn't on the screen")
+  rest.cut('\n').0.words().map(word => "{word}")
+}
+
+test "a move out of the shade shows as a gain over the saved layout" {
+  var user = Driver.on(Roof {}, [panel(2, 8), usual(:chimney, 3, 4)])
+  before = user.press("k")
+  expect figures(before, "Output change") == ["same", "same"]
+  after = user.press("\t DDDDDDD ")
+  expect figures(after, "Output change").all(figure => figure.starts_with("+"))
+  expect figures(after, "Saved: lost") == figures(before, "Lost")
+  expect figures(after, "Saved: output") == figures(before, "Output")
+}
+
+test "taking away a shaded panel isn't a gain" {
+  var user = Driver.on(Roof {}, [panel(2, 8), panel(30, 8), usual(:chimney, 3, 4)])
+  expect figures(user.press("k\tx"), "Output change").all(figure => figure.starts_with("-"))
+}
+
+test "f shows the saved layout with its own worst panel, and nothing can be changed there" {
+  var user = Driver.on(Roof {}, [panel(2, 8), panel(30, 8), usual(:chimney, 3, 4)])
+  expect user.press("f").contains("Nothing is saved yet.")
+  expect user.press("k\t\t\t DDDDDDD ").contains("Worst: #2")
+  before = user.state.working.plan
+  screen = user.press("f\txpuk")
+  expect screen.contains("SAVED LAYOUT") and screen.contains("Worst: #1") and screen.contains("1!")
+  expect user.state.working.plan == before and user.state.has_unsaved_work()
+  expect user.press("f").contains("Worst: #2")
+}
+
+test "b goes back to the saved layout, and can be undone" {
+  expect pieces_after([], ["pkppb"]) == [panel(2, 2)]
+  expect pieces_after([], ["pkpfbu"]) == [panel(2, 2), panel(6, 2)]
+}

@@ -15,19 +15,26 @@ type Line = List<Run>
 
 fn line(text: Str, style: Style = Style {}) -> Line { [Run { text: " {text}", style }] }
 
-// `chosen` is the panel under the cursor.
-pub fn draw(edit frame: Frame, shown: Forecast, when: Instant, chosen: Size?) {
+// `chosen` is the panel under the cursor, and `saved` is a layout to compare with.
+pub fn draw(edit frame: Frame, shown: Forecast, when: Instant, chosen: Size?, saved: Forecast?) {
   month = calendar.month_of(when)
+  var totals = energy_table(shown, month)
+  if saved is some(baseline) { totals += comparison(shown, baseline, month) }
+
   var lines: List<Line> = [line("Lost to shade (estimates)", heading)]
-  below = [worst_line(shown)] + month_chart(shown, month) + energy_table(shown, month)
   if shown.year.lost.is_empty() {
     lines.push(line("No panels yet: p places one.", muted))
   } else {
-    lines += share_table(shown, when, chosen, rows: frame.rows - lines.size - below.size)
-    lines += below
+    lines += share_table(shown, when, chosen, rows: frame.rows - totals.size - 2)
+    lines.push(worst_line(shown))
+
+    // The chart and the gaps get only the room that the panels leave.
+    chart = month_chart(shown, month)
+    spare = frame.rows - lines.size - totals.size - chart.size
+    if spare >= 2 { lines += [line("")] + chart + [line("")] } else if spare >= 0 { lines += chart }
   }
 
-  for row, runs in lines { frame.put_row(0, row, runs) }
+  for row, runs in lines + totals { frame.put_row(0, row, runs) }
 }
 
 // A loss that's too small to print still doesn't read as none.
@@ -110,4 +117,24 @@ fn energy_table(shown: Forecast, month: Month) -> List<Line> {
     line(energy_row("Lost", energy(part.total_lost()), energy(year.total_lost()))),
     line(energy_row("Output", energy(part.total_output()), energy(year.total_output()))),
   ]
+}
+
+// The change is in output and not in loss, since taking a panel away lowers both.
+fn comparison(shown: Forecast, saved: Forecast, month: Month) -> List<Line> {
+  (part, year) = (saved.months[month], saved.year)
+  month_gain = shown.months[month].total_output() - part.total_output()
+  year_gain = shown.year.total_output() - year.total_output()
+  color: tui.Color = if year_gain > 0 { :green } else if year_gain < 0 { :red } else { :usual }
+  [
+    line(energy_row("Saved: lost", energy(part.total_lost()), energy(year.total_lost()))),
+    line(energy_row("Saved: output", energy(part.total_output()), energy(year.total_output()))),
+    line(energy_row("Output change", change(month_gain), change(year_gain)), Style {
+      color,
+      bold: true,
+    }),
+  ]
+}
+
+fn change(gain: Int) -> Text {
+  if gain == 0 { "same" } else if gain > 0 { "+{energy(gain)}" } else { "-{energy(-gain)}" }
 }

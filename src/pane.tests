@@ -6,7 +6,7 @@ import ./samples { laid_out, obstacle, panel }
 // Returns the pane's lines, with single spaces between their words.
 fn lines_for(pieces: [Piece], when: Instant, chosen: Size? = none) -> List<Text> {
   var frame = Frame.new((width, 18))
-  draw(edit frame, Forecast.of(laid_out(Roof { pitch: 0 }, pieces)), when, chosen)
+  draw(edit frame, Forecast.of(laid_out(Roof { pitch: 0 }, pieces)), when, chosen, saved: none)
   frame.text().lines().map(text => text.words().list().join(" "))
 }
 
@@ -38,7 +38,7 @@ test "a long list shows the worst panel, or the one that's chosen" {
   pieces.push(obstacle(:vent, 38, 14, 1, 0.25))
   lines = lines_for(pieces, at(2, 21, 12))
   expect lines.any(text => text.ends_with("% worst"))
-    and lines.has("12 more: Tab goes through them")
+    and lines.has("10 more: Tab goes through them")
   expect lines_for(pieces, at(2, 21, 12), chosen: 0)[2].starts_with("1 ")
 }
 

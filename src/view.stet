@@ -18,7 +18,7 @@ import ./sun
 // This runs again after every key, so the state changes only inside a key's handler.
 // `write` saves a layout.
 pub fn show(edit state: App, write: fn(Layout) fails io.Error) {
-  header(state.working.plan.site, state.when)
+  header(state)
   ui.row(height: :fill, () => plan_and_pane(state))
   status_line(state)
   for hint in keys.hints(state) { ui.label(" {hint}", style: Style { dim: true }) }
@@ -27,20 +27,27 @@ pub fn show(edit state: App, write: fn(Layout) fails io.Error) {
 }
 
 fn plan_and_pane(state: App) {
-  (shown, cursor) = (state.working, state.cursor.cell())
+  (shown, cursor) = (state.shown(), state.cursor.cell())
   chosen = state.chosen()
   marks = Marks { cursor, chosen, blocked: state.obstruction().map(((_, area)) => area) }
   ui.canvas((edit frame) => plan_view.draw(edit frame, shown, state.when, cursor, marks))
 
+  baseline = if state.is_showing_saved { none } else { state.saved }
   chosen_panel = if chosen is some(index) { shown.plan.panel_index(index) } else { none }
   ui.canvas(
     width: :fixed(pane.width),
-    (edit frame) => pane.draw(edit frame, shown, state.when, chosen_panel),
+    (edit frame) => pane.draw(edit frame, shown, state.when, chosen_panel, baseline),
   )
 }
 
-fn header(site: Roof, when: Instant) {
-  ui.label(" {roof_summary(site)}")
+fn header(state: App) {
+  (site, when) = (state.shown().plan.site, state.when)
+  if state.is_showing_saved {
+    ui.label(" SAVED LAYOUT  {roof_summary(site)}", style: Style { color: :cyan, reverse: true })
+  } else {
+    ui.label(" {roof_summary(site)}")
+  }
+
   ui.label(" {calendar.describe(when)} solar time   {sun_summary(site, when)}", style: Style {
     reverse: true,
     bold: true,
@@ -81,7 +88,7 @@ fn status_line(state: App) {
 }
 
 fn cursor_summary(state: App) -> Text {
-  plan = state.working.plan
+  plan = state.shown().plan
   index = state.chosen() else return "Cursor: {place(plan.site, state.cursor)}"
   chosen = plan.pieces[index]
   match chosen.shape {
