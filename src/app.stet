@@ -22,6 +22,8 @@ pub data App {
   // What the file holds.
   saved: Forecast? = none,
   is_showing_saved: Bool = false,
+  // The last forecast that `obstacle_cost` made, so that scrubbing doesn't make it again.
+  without_obstacle: Forecast? = none,
   is_confirming_quit: Bool = false,
   when: Instant = calendar.at(11, 21, 12),
   cursor: Spot = Spot { x: 2, y: 2 },
@@ -77,6 +79,22 @@ pub fn App.chosen(self) -> Size? { @carry?.index else @shown().plan.piece_on(@cu
 pub fn App.obstruction(self) -> (Refusal, Rect)? {
   carry = try @carry
   (try @working.plan.refusal(carry.held, replacing: carry.index), carry.held.footprint())
+}
+
+// Returns the energy that taking the chosen obstacle away would win back, this month and over the
+// year. That leaves out what another obstacle would shade anyway.
+pub fn App.obstacle_cost(edit self) -> (Int, Int)? {
+  index = try @chosen()
+  if @shown().plan.pieces[index].is_panel() { return none }
+  plan = @shown().plan.without(index)
+  if @without_obstacle?.plan != plan { @without_obstacle = Forecast.of(plan) }
+
+  (shown, cleared) = (@shown(), @without_obstacle else panic("it was just made"))
+  month = calendar.month_of(@when)
+  (
+    shown.months[month].total_lost() - cleared.months[month].total_lost(),
+    shown.year.total_lost() - cleared.year.total_lost(),
+  )
 }
 
 fn App.change_to(edit self, take plan: Layout) {

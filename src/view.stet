@@ -15,12 +15,12 @@ import ./plan_view
 import ./roof { Roof, brief }
 import ./sun
 
-// This runs again after every key, so the state changes only inside a key's handler.
-// `write` saves a layout.
+// This runs again after every key, so apart from a cache, the state changes only in a key's
+// handler. `write` saves a layout.
 pub fn show(edit state: App, write: fn(Layout) fails io.Error) {
   header(state)
   ui.row(height: :fill, () => plan_and_pane(state))
-  status_line(state)
+  status_line(edit state)
   for hint in keys.hints(state) { ui.label(" {hint}", style: Style { dim: true }) }
   keys.handle(edit state, write)
   dialogs.show(edit state)
@@ -77,14 +77,17 @@ fn sun_summary(site: Roof, when: Instant) -> Text {
   }
 }
 
-fn status_line(state: App) {
+fn status_line(edit state: App) {
   warning = Style { color: :yellow, bold: true }
   if state.obstruction() is some((reason, _)) {
     return ui.label(" {reason.message}", style: warning)
   }
 
   if not state.notice.is_empty() { return ui.label(" {state.notice}", style: warning) }
-  ui.label(" {cursor_summary(state)}")
+  (in_month, in_year) = state.obstacle_cost() else return ui.label(" {cursor_summary(state)}")
+  month = calendar.month_names[calendar.month_of(state.when)]
+  cost = "{pane.energy(in_month)} kWh in {month}, {pane.energy(in_year)} kWh a year"
+  ui.label(" {cursor_summary(state)}: costs an estimated {cost}", style: Style { bold: true })
 }
 
 fn cursor_summary(state: App) -> Text {

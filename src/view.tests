@@ -1,5 +1,5 @@
 import ./driver { Driver, left, right }
-import ./samples { laid_out, panel, usual }
+import ./samples { laid_out, obstacle, panel, usual }
 
 test "the header says where the sun is" {
   var user = Driver.on(Roof {})
@@ -34,4 +34,28 @@ test "a tree that's out of view is marked on the border" {
 test "a screen of any size can be drawn" (columns: u8, rows: u8) {
   var user = Driver.on(Roof {}, [panel(0, 0), usual(:tree, -9, -9)], (Int(columns), Int(rows) / 3))
   _ = user.frame()
+}
+
+// Returns the last two words of the pane's row of lost energy.
+fn lost_figures(screen: Str) -> (Text, Text) {
+  rest = screen.cut_text(" Lost  ").1 else panic("the pane has that row")
+  [month, year] = rest.cut('\n').0.words().list() else panic("it has two figures")
+  (month, year)
+}
+
+test "a lone chimney costs all that's lost, in the month on show" {
+  var user = Driver.on(Roof {}, [panel(2, 6), usual(:chimney, 2, 2)])
+  for (keys, name) in [("", "Dec"), ("\x1b[5~\x1b[5~", "Feb"), ("e3\r", "Feb")] {
+    screen = user.press(keys)
+    (month, year) = lost_figures(screen)
+    expect year != "0.0"
+    expect screen.contains("costs an estimated {month} kWh in {name}, {year} kWh a year")
+  }
+}
+
+test "an obstacle isn't blamed for what another would shade anyway" {
+  // The chimney is wholly inside the crown.
+  var user = Driver.on(Roof {}, [panel(2, 6), usual(:chimney, 2, 2), obstacle(:tree, 2, -1, 6, 50)])
+  expect user.press("")
+    .contains("Chimney, 1.5 m high: costs an estimated 0.0 kWh in Dec, 0.0 kWh a year")
 }
