@@ -65,7 +65,7 @@ pub fn Piece.is_tree(self) -> Bool { @shape is :obstacle(obstacle) and obstacle.
 
 pub fn Piece.has_crown_over(self, cell: Cell) -> Bool {
   :obstacle(Obstacle { kind: :tree, width, .. }) = @shape else return false
-  F64(cell.x - @at.x).hypot(F64(cell.y - @at.y)) * grid.cell_meters <= roof.float(width) / 2.0
+  F64(cell.x - @at.x).hypot(F64(cell.y - @at.y)) * grid.cell_meters < roof.float(width) / 2.0
 }
 
 // The cells that the piece stands on. For a tree, that's its trunk.

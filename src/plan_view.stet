@@ -3,6 +3,7 @@ import extra/tui { Frame, Style }
 import ./calendar { Instant }
 import ./forecast { Forecast }
 import ./grid { Cell }
+import ./layout { Layout }
 import ./picture { Marks }
 import ./roof { Roof }
 import ./sun
@@ -13,19 +14,30 @@ pub fn draw(edit frame: Frame, shown: Forecast, when: Instant, focus: Cell, mark
   port = Viewport.fitting(shown.plan, focus, frame.columns - 2, (frame.rows - 2) * 2)
   frame.put_frame(1, 1, picture.paint(shown, when, port, marks))
   border(edit frame)
-  sun_at = sun_on_border(frame, sun.light_on(shown.plan.site, when))
-  compass(edit frame, shown.plan.site, sun_at)
-  for tree in shown.plan.pieces.filter(each => each.is_tree()) {
-    (x, y) = port.middle_of(tree.footprint())
-    if 0 <= x < port.width and 0 <= y < port.height { continue }
-    (column, row) =
-      ((x + 1).clamp(0, frame.columns - 1), (y.floor_div(2) + 1).clamp(0, frame.rows - 1))
-    frame.put(column, row, "T", Style { color: :green, bold: true, reverse: true })
+  var markers = trees_out_of_view(frame, shown.plan, port)
+  if sun_on_border(frame, sun.light_on(shown.plan.site, when)) is some((column, row)) {
+    markers.push(Marker { column, row, glyph: "☼", background: :numbered(226) })
   }
 
-  if sun_at is some((column, row)) {
-    frame.put(column, row, "☼", Style { color: :black, background: :numbered(226), bold: true })
+  compass(edit frame, shown.plan.site, markers)
+  for Marker { column, row, glyph, background } in markers {
+    frame.put(column, row, glyph, Style { color: :black, background, bold: true })
   }
+}
+
+data Marker { column: Int, row: Int, glyph: Text, background: tui.Color }
+
+fn trees_out_of_view(frame: Frame, plan: Layout, port: Viewport) -> List<Marker> {
+  plan.pieces.filter_map(each => {
+    (x, y) = port.middle_of(each.footprint())
+    if not each.is_tree() or (0 <= x < port.width and 0 <= y < port.height) { return none }
+    Marker {
+      column: (x + 1).clamp(0, frame.columns - 1),
+      row: (y.floor_div(2) + 1).clamp(0, frame.rows - 1),
+      glyph: "T",
+      background: :green,
+    }
+  })
 }
 
 fn border(edit frame: Frame) {
@@ -39,25 +51,25 @@ fn border(edit frame: Frame) {
 }
 
 // The ridge is always at the top, so the compass turns with the roof.
-fn compass(edit frame: Frame, site: Roof, sun_at: (Int, Int)?) {
+fn compass(edit frame: Frame, site: Roof, markers: [Marker]) {
   (facing, style) = (roof.float(site.facing), Style { bold: true })
   for (row, name, turn) in [(0, "ridge", 180.0), (frame.rows - 1, "eave", 0.0)] {
     label = " {name}: {roof.compass_point(facing + turn)} "
-    taken = if sun_at is some((x, y)) and y == row { x } else { none }
+    taken = markers.filter(marker => marker.row == row).map(marker => marker.column)
     frame.put(label_start(label.size, frame.columns, taken), row, label, style)
   }
 
   for (column, turn) in [(0, 90.0), (frame.columns - 1, -90.0)] {
     label = roof.compass_point(facing + turn)
-    taken = if sun_at is some((x, y)) and x == column { y } else { none }
+    taken = markers.filter(marker => marker.column == column).map(marker => marker.row)
     start = label_start(label.size, frame.rows, taken)
     for offset, letter in label.char_list() { frame.put(column, start + offset, "{letter}", style) }
   }
 }
 
-// A label moves to the other end of its side while the sun is in its way.
-fn label_start(size: Int, side: Int, taken: Int?) -> Int {
-  if taken is some(at) and 2 <= at < 2 + size { side - 2 - size } else { 2 }
+// A label moves to the other end of its side while a marker is in its way.
+fn label_start(size: Int, side: Int, taken: [Int]) -> Int {
+  if taken.any(at => 2 <= at < 2 + size) { side - 2 - size } else { 2 }
 }
 
 // Returns where a line from the middle of the plan toward the sun crosses the border.

@@ -29,6 +29,8 @@ test "the sun goes round the border, from the east to the west" {
 test "a tree that's out of view is marked on the border" {
   var user = Driver.on(Roof {}, [usual(:tree, 30, -80)])
   expect user.press("").contains("─T─")
+  user = Driver.on(Roof {}, [usual(:tree, 4, -80)])
+  expect user.press("").contains("─T─") and user.press("").contains(" eave: S ")
 }
 
 test "a screen of any size can be drawn" (columns: u8, rows: u8) {
