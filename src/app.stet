@@ -100,12 +100,12 @@ pub fn App.obstacle_cost(edit self) -> (Int, Int)? {
 fn App.change_to(edit self, take plan: Layout) {
   if plan == @working.plan { return }
   @history.push(Frozen.of(@working.plan))
-  @working = Forecast.of(plan)
+  @working = @working.revised(plan)
 }
 
 pub fn App.undo(edit self) {
   previous = @history.pop() else return @say("There's nothing to undo.")
-  @working = Forecast.of(previous)
+  @working = @working.revised(previous)
 }
 
 fn App.say(edit self, message: Str) { @notice = message }
@@ -177,7 +177,7 @@ fn App.hold(edit self, held: Piece) {
   carry.held = held
 
   // If it doesn't fit, `obstruction` says why.
-  @working = Forecast.of(@working.plan.replacing(carry.index, held) catch _ { return })
+  @working = @working.revised(@working.plan.replacing(carry.index, held) catch _ { return })
 }
 
 pub fn App.put_down(edit self) {
@@ -189,7 +189,7 @@ pub fn App.put_down(edit self) {
 pub fn App.put_back(edit self) {
   carry = @carry.take() else return
   @cursor = carry.before.pieces[carry.index].at
-  @working = Forecast.of(carry.before)
+  @working = @working.revised(carry.before)
 }
 
 pub fn App.ask_about_roof(edit self) {

@@ -1,7 +1,8 @@
 // A layout together with its losses. Only this module can pair the two, so they never disagree.
+import cores
 import ./calendar { Month, month_start, steps_per_year }
 import ./layout { Layout }
-import ./loss { Tally, lost_between }
+import ./loss { Tally, lost_between, unshaded_between }
 import ./piece { Panel }
 import ./shade { Scene }
 
@@ -10,52 +11,74 @@ pub type Forecast {
   pub readonly months: List<Tally>,
   pub readonly year: Tally,
 }
-  claim is_tally_of(@year, @plan, 0, steps_per_year)
-  claim @months.size == 12
-  claim every month in 0..12 {
-    is_tally_of(@months[month], @plan, month_start(month), month_start(month + 1))
-  }
+  claim are_months_of(@months, @plan)
+  claim @year.is_for(Scene.of(@plan), @plan.panels(), 0, steps_per_year)
 
-spec fn is_tally_of(sum: Tally, plan: Layout, first: Int, end: Int) -> Bool {
-  sum.lost.size == plan.panels().size and every index, panel in plan.panels() {
-    sum.lost[index] == lost_between(Scene.of(plan), panel, first, end)
-      and 0 <= sum.lost[index] <= sum.unshaded
+spec fn are_months_of(months: [Tally], plan: Layout) -> Bool {
+  months.size == 12 and every month in 0..12 {
+    months[month].is_for(Scene.of(plan), plan.panels(), month_start(month), month_start(month + 1))
   }
 }
+
+const all_months: [Month; 12] = [0, 1, 2, 3, 4, 5, 6, 7, 8, 9, 10, 11]
 
 pub fn Forecast.of(take plan: Layout) -> Forecast {
   claim result.plan == plan
 
   (scene, panels) = (Scene.of(plan), plan.panels())
-  var months = List<Tally>(), year = Tally.empty(panels.size)
+  months = cores.map(all_months, month => {
+    loss.tally(scene, panels, month_start(month), month_start(month + 1))
+  })
+
+  with_year(plan, months)
+}
+
+// Gives the same answer as `Forecast.of`, and much sooner if only some panels have changed.
+pub fn Forecast.revised(self, take plan: Layout) -> Forecast {
+  claim result.plan == plan
+
+  if Scene.of(plan) != Scene.of(@plan) { return Forecast.of(plan) }
+  panels = plan.panels()
+  months = cores.map(all_months, month => @month_with(month, panels))
+  with_year(plan, months)
+}
+
+fn Forecast.month_with(self, month: Month, panels: [Panel]) -> Tally {
+  claim result.is_for(Scene.of(@plan), panels, month_start(month), month_start(month + 1))
+
+  (first, end) = (month_start(month), month_start(month + 1))
+  @months[month].revised(@plan.panels(), Scene.of(@plan), panels, first, end)
+}
+
+fn with_year(take plan: Layout, take months: List<Tally>) -> Forecast {
+  proved require are_months_of(months, plan)
+  claim result.plan == plan
+
+  spec scene = Scene.of(plan)
+  panels = plan.panels()
+  var year = Tally.empty(panels.size)
   for month in 0..12 {
-    invariant months.size == month and is_tally_of(year, plan, 0, month_start(month))
-    invariant every past in 0..month {
-      is_tally_of(months[past], plan, month_start(past), month_start(past + 1))
-    }
+    invariant year.is_for(scene, panels, 0, month_start(month))
 
-    (first, end) = (month_start(month), month_start(month + 1))
-    sum = loss.tally(scene, panels, first, end)
-    prove every panel in panels {
-      lost_between(scene, panel, 0, end)
-        == lost_between(scene, panel, 0, first) + lost_between(scene, panel, first, end)
-    } by {
-      spans_join(scene, panel, first, end)
-    }
-
-    year = year.plus(sum)
-    months.push(sum)
+    spec first = month_start(month)
+    spec end = month_start(month + 1)
+    proof spans_join(scene, first, end)
+    year = year.plus(months[month])
   }
 
   Forecast { plan, months, year }
 }
 
-proof fn spans_join(scene: Scene, panel: Panel, middle: Int, end: Int) {
+proof fn spans_join(scene: Scene, middle: Int, end: Int) {
   require 0 <= middle <= end <= steps_per_year
-  claim lost_between(scene, panel, 0, end)
-    == lost_between(scene, panel, 0, middle) + lost_between(scene, panel, middle, end)
+  claim unshaded_between(scene, 0, end)
+    == unshaded_between(scene, 0, middle) + unshaded_between(scene, middle, end)
+  claim every panel: Panel {
+    lost_between(scene, panel, 0, end)
+      == lost_between(scene, panel, 0, middle) + lost_between(scene, panel, middle, end)
+  }
 
-  if middle < end { spans_join(scene, panel, middle, end - 1) }
+  if middle < end { spans_join(scene, middle, end - 1) }
 }
 
 pub spec fn yearly_loss(plan: Layout, index: Int) -> Int {

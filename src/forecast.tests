@@ -35,3 +35,17 @@ test "a distant tree costs in midwinter and not in midsummer, whichever months t
   expect south.months[5].lost[0] > 0 and south.months[11].lost[0] == 0
   expect north.months.sum(month => month.unshaded) == north.year.unshaded
 }
+
+test "a revised forecast is the one that a fresh start gives" {
+  chimney = usual(:chimney, 10, 4)
+  before = Forecast.of(laid_out(Roof {}, [panel(6, 8), chimney, panel(10, 8), panel(14, 8)]))
+  plan = each(
+    before.plan.without(0),
+    before.plan.without(1),
+    before.plan.replacing(2, panel(10, 9)),
+    before.plan.replacing(1, usual(:chimney, 11, 4)),
+    before.plan.adding(panel(6, 0)),
+    before.plan.on_roof(Roof { latitude: 50 }),
+  )
+  expect before.revised(plan) == Forecast.of(plan)
+}

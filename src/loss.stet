@@ -19,14 +19,23 @@ fn shaded_cells(now: Shade, panel: Panel) -> Int {
 
   // Most of the time, no shadow is anywhere near.
   area = panel.area()
-  if not now.shadows.any(shadow => shadow.bounds.overlaps(area)) { return 0 }
+  first = now.shadows.find_where(shadow => shadow.bounds.overlaps(area)) else return 0
 
-  var count = 0
-  for index in 0..cells_per_panel {
-    if now.covers(panel.cell(index)) { count += 1 }
+  var is_shaded = [false; cells_per_panel]
+  for at in first..now.shadows.size {
+    invariant every index in 0..cells_per_panel {
+      is_shaded[index]
+        == any earlier in 0..at { now.falls_on(now.shadows[earlier], panel.cell(index)) }
+    }
+
+    shadow = now.shadows[at]
+    if not shadow.bounds.overlaps(area) { continue }
+    for index in 0..cells_per_panel {
+      if not is_shaded[index] { is_shaded[index] = now.falls_on(shadow, panel.cell(index)) }
+    }
   }
 
-  count
+  is_shaded.count(each => each)
 }
 
 // What a panel makes in one step if nothing shades it.
@@ -67,35 +76,58 @@ pub spec fn lost_between(scene: Scene, panel: Panel, first: Int, end: Int) -> In
   lost_between(scene, panel, first, end - 1) + lost_at(scene.shade_at(end - 1), panel)
 }
 
-// Adds up the instants from `first` to just before `end`.
+pub spec fn unshaded_between(scene: Scene, first: Int, end: Int) -> Int {
+  if not 0 <= first < end <= steps_per_year { return 0 }
+  unshaded_between(scene, first, end - 1) + unshaded(scene.shade_at(end - 1).light)
+}
+
+// Whether this adds up the instants from `first` to just before `end`.
+pub spec fn Tally.is_for(self, scene: Scene, panels: [Panel], first: Int, end: Int) -> Bool {
+  @unshaded == unshaded_between(scene, first, end)
+    and @lost.size == panels.size
+    and every index, panel in panels {
+      @lost[index] == lost_between(scene, panel, first, end)
+        and 0 <= @lost[index] <= @unshaded
+        and (@lost[index] == 0 or not scene.obstacles.is_empty())
+    }
+}
+
 pub fn tally(scene: Scene, panels: [Panel], first: Int, end: Int) -> Tally {
   require 0 <= first <= end <= steps_per_year
-  claim result.lost.size == panels.size
-  claim every index, panel in panels {
-    result.lost[index] == lost_between(scene, panel, first, end)
-  }
-
-  claim every lost in result.lost { 0 <= lost <= result.unshaded }
-  claim if scene.solids.is_empty() {
-    every lost in result.lost { lost == 0 }
-  }
+  claim result.is_for(scene, panels, first, end)
 
   var sum = Tally.empty(panels.size)
   for when in first..end {
-    invariant sum.lost.size == panels.size
-    invariant every index, panel in panels {
-      sum.lost[index] == lost_between(scene, panel, first, when)
-    }
-
-    invariant every lost in sum.lost { 0 <= lost <= sum.unshaded }
-    invariant if scene.solids.is_empty() {
-      every lost in sum.lost { lost == 0 }
-    }
+    invariant sum.is_for(scene, panels, first, when)
 
     sum.add(scene.shade_at(when), panels)
   }
 
   sum
+}
+
+// Gives the same answer as `tally`, but only works out the panels that aren't among those `known`,
+// for which this is already the tally.
+pub fn Tally.revised(
+  self,
+  known: [Panel],
+  scene: Scene,
+  panels: [Panel],
+  first: Int,
+  end: Int,
+) -> Tally {
+  require 0 <= first <= end <= steps_per_year
+  proved require @is_for(scene, known, first, end)
+  claim result.is_for(scene, panels, first, end)
+
+  fresh = panels.filter(panel => not known.has(panel))
+  added = tally(scene, fresh, first, end)
+  lost = panels.map(panel => match known.find(panel) {
+    some(index) => @lost[index]
+    none => added.lost[fresh.find(panel) else panic("a panel is either known or fresh")]
+  })
+
+  Tally { unshaded: @unshaded, lost }
 }
 
 fn Tally.add(edit self, now: Shade, panels: [Panel]) {

@@ -3,15 +3,16 @@ import vectors { Vec3, vec3 }
 import ./calendar { Instant }
 import ./grid { Cell, Rect, cell_meters }
 import ./layout { Layout }
+import ./piece { Piece }
 import ./roof { Roof, radians }
 import ./solid { Solid }
 import ./sun { Light }
 
 // All that decides where shadows fall. Panels lie flush with the roof, and cast none.
-pub data Scene { site: Roof, solids: List<Solid> }
+pub data Scene { site: Roof, obstacles: List<Piece> }
 
 pub fn Scene.of(plan: Layout) -> Scene {
-  Scene { site: plan.site, solids: plan.pieces.flat_map(each => solid.solids_of(plan.site, each)) }
+  Scene { site: plan.site, obstacles: plan.pieces.filter(each => not each.is_panel()) }
 }
 
 // The shadow lies within `bounds`, which spares most cells a ray.
@@ -29,7 +30,8 @@ pub fn Scene.shade_at(self, when: Instant) -> Shade {
   if light.exposure is not :shining { return Shade { light, upslope: Vec3.zero(), shadows: [] } }
 
   upslope = vec3(0.0, radians(@site.pitch).cos(), radians(@site.pitch).sin())
-  shadows = @solids.map(caster => Shadow {
+  solids = @obstacles.flat_map(each => solid.solids_of(@site, each))
+  shadows = solids.map(caster => Shadow {
     caster,
     bounds: shadow_bounds(caster, @site.area(), upslope, light.toward_sun),
   })

@@ -1,5 +1,5 @@
 import ./calendar { at }
-import ./piece { Kind, Piece }
+import ./piece { Kind }
 import ./roof { float }
 import ./samples { laid_out, obstacle }
 
