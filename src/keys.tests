@@ -1,4 +1,5 @@
 import ./driver { Driver, down, escape, left, right, up }
+import ./forecast
 import ./piece { Piece, Spot }
 import ./roof { Roof }
 import ./samples { panel, usual }
@@ -107,4 +108,28 @@ test "f shows the saved layout with its own worst panel, and nothing can be chan
 test "b goes back to the saved layout, and can be undone" {
   expect pieces_after([], ["pkppb"]) == [panel(2, 2)]
   expect pieces_after([], ["pkpfbu"]) == [panel(2, 2), panel(6, 2)]
+}
+
+test "whatever keys are pressed, the flag is on the worst panel of the layout on show" (
+  choices: List<u8>,
+) {
+  set_time_limit(120s)
+  var user = Driver.on(Roof { width: 4, length: 3 }, [panel(2, 2), usual(:vent, 6, 1), panel(8, 3)])
+  _ = user.press("k")
+  for choice in choices.first_items(25) {
+    events = user.session.active_events()
+    user.session.send_event(events[choice % events.size])
+    _ = user.frame()
+    if user.session.has_quit() { return }
+  }
+
+  // This closes any dialog, which could hide the pane.
+  screen = user.press(escape)
+  lost = forecast.Forecast.of(user.state.shown().plan).year.lost
+  most = lost.max() else 0
+  if most == 0 {
+    expect not screen.contains("orst")
+  } else {
+    expect screen.contains("Worst: #{(lost.find(most) else panic("it's in the list")) + 1},")
+  }
 }

@@ -1,4 +1,6 @@
+import sim
 import system { FakeDisk }
+import tasks
 import ./piece { Piece }
 import ./roof { Roof }
 import ./samples { laid_out, panel, usual }
@@ -41,4 +43,23 @@ test "a file that breaks a rule is refused" {
     ("latitude", "lattitude"),
   )
   expect load_text(example.replace(good, bad)) fails json.Error { .. }
+}
+
+fn with_panel_at(x: piece.Coordinate) -> Layout { laid_out(Roof {}, [panel(x, 0)]) }
+
+test "a save that crashes or fails leaves the old layout or the new one" {
+  save("plan.json", with_panel_at(0))
+  simulate(() => sim.with_crashes(() => {
+    save("plan.json", with_panel_at(1)) catch _ {}  // It may fail, but the file has to stay whole.
+  }))
+
+  Disk.restart(Sim.below(9))
+  kept = load("plan.json")
+  expect kept == with_panel_at(0) or kept == with_panel_at(1)
+}
+
+test "two planners that save at once leave one of their layouts whole" {
+  _ = tasks.map([1, 2], x => save("plan.json", with_panel_at(x)))
+  kept = load("plan.json")
+  expect kept == with_panel_at(1) or kept == with_panel_at(2)
 }
