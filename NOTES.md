@@ -13,3 +13,23 @@
 5. Shade never costs a panel more than it could make, and with no obstacles it costs nothing.
 6. Every panel lies wholly on the roof, and never on another panel, a chimney or a vent.
 7. My saved layout changes only when I save, and it comes back as I saved it.
+
+## Other rules that a user would notice
+- A roof's sides are 1 to 50 m and its pitch is 0° to 89°. Numbers are rounded to two places.
+- A strip at the roof's right or top that's narrower than a cell isn't used.
+- The cursor, and so a tree, can go at least 50 m past each edge. Distances off the roof are level.
+- A chimney's or a vent's width is measured along the roof, and its height from its upper side. It
+  takes up whole cells. One that's thinner than a cell casts a broken shadow.
+- A tree's crown is the top 70% of its height. It may overhang the roof, but isn't drawn there.
+- A change of roof size that would leave a piece off the roof, or a tree on it, is refused.
+- Panels are numbered in the order they were placed, and deleting one renumbers those after it.
+- If panels tie for worst, the lowest number is flagged. If none loses anything, none is.
+- An obstacle's cost is what removing it would win back, so shade that it shares isn't counted.
+- The saved layout has its own roof, so the comparison includes any change to the roof.
+- The whole roof is drawn dark when the sun is down or behind it. At night, a share shows as `-`.
+- A roof that doesn't fit the screen scrolls with the cursor. So does a long list of panels.
+- The planner always opens at noon on 21 December.
+- There's one saved layout to a file, and `k` replaces it without asking. If two planners share a
+  file, the last to save wins.
+- `q` asks before it drops unsaved changes. Ctrl-C and signals don't ask, and don't save.
+- A file that doesn't hold a valid layout stops the planner from starting, and is left alone.
