@@ -34,6 +34,15 @@ pub fn Panel.cell(self, index: Int) -> Cell {
   Cell { x: @at.x + index % @orientation.columns, y: @at.y + index / @orientation.columns }
 }
 
+// So a count over the numbers misses none of the panel's cells, and takes none twice.
+pub proof fn each_cell_has_one_number(panel: Panel, cell: Cell, index: Int) {
+  require panel.area().has(cell), 0 <= index < cells_per_panel
+
+  spec number = (cell.y - panel.at.y) * panel.orientation.columns + cell.x - panel.at.x
+  claim 0 <= number < cells_per_panel
+  claim (panel.cell(index) == cell) == (index == number)
+}
+
 // These two are in meters.
 pub type Height = Number where 0.05 <= it <= 100
 pub type Width = Number where 0.05 <= it <= 50
