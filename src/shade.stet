@@ -12,6 +12,11 @@ import ./sun { Light }
 pub data Scene { site: Roof, obstacles: List<Piece> }
 
 pub fn Scene.of(plan: Layout) -> Scene {
+  claim result.site == plan.site
+  claim every each: Piece {
+    result.obstacles.has(each) == (plan.pieces.has(each) and each.shape is :obstacle(_))
+  }
+
   Scene { site: plan.site, obstacles: plan.pieces.filter(each => not each.is_panel()) }
 }
 
@@ -26,10 +31,22 @@ pub data Shade {
 }
 
 pub fn Scene.shade_at(self, when: Instant) -> Shade {
+  claim identical(result.light, sun.light_on(@site, when))
+
+  // Every obstacle casts its shadow, whatever else is there, and nothing else casts one.
+  claim every cell: Cell {
+    result.covers(cell)
+      == (result.light.exposure is :shining and any each in @obstacles {
+        any caster in solid.solids_of(@site, each) {
+          shades(caster, cell, @site, result.light.toward_sun)
+        }
+      })
+  }
+
   light = sun.light_on(@site, when)
   if light.exposure is not :shining { return Shade { light, upslope: Vec3.zero(), shadows: [] } }
 
-  upslope = vec3(0.0, radians(@site.pitch).cos(), radians(@site.pitch).sin())
+  upslope = upslope_of(@site)
   solids = @obstacles.flat_map(each => solid.solids_of(@site, each))
   shadows = solids.map(caster => Shadow {
     caster,
@@ -37,6 +54,16 @@ pub fn Scene.shade_at(self, when: Instant) -> Shade {
   })
 
   Shade { light, upslope, shadows }
+}
+
+// Whether one solid shades a cell. The floating-point geometry in here is tested, and not proved.
+spec fn shades(caster: Solid, cell: Cell, site: Roof, toward_sun: Vec3<F64>) -> Bool {
+  shadow_bounds(caster, site.area(), upslope_of(site), toward_sun).has(cell)
+    and caster.blocks(center_of(cell, upslope_of(site)), toward_sun)
+}
+
+fn upslope_of(site: Roof) -> Vec3<F64> {
+  vec3(0.0, radians(site.pitch).cos(), radians(site.pitch).sin())
 }
 
 // A cell is in shadow if the ray from its center toward the sun meets an obstacle.

@@ -132,7 +132,7 @@ fn Model.is_met(self, from: Vec3<F64>, toward: Vec3<F64>, margin: F64) -> Bool {
 
 // Returns how many cells are in shadow. A cell within a stride of a shadow's edge can go either
 // way.
-fn check_against_model(site: Roof, caster: Piece, when: Instant) -> Int {
+fn check_against_model(site: Roof, casters: [Piece], when: Instant) -> Int {
   (elevation, bearing) = sun.position(site.latitude, when)
   toward = horizontal(bearing).scale(elevation.to_radians().cos())
     + vec3(0.0, 0.0, elevation.to_radians().sin())
@@ -140,16 +140,17 @@ fn check_against_model(site: Roof, caster: Piece, when: Instant) -> Int {
   normal = (on_roof(site, 1.0, 0.0) - corner).cross(on_roof(site, 0.0, 1.0) - corner)
   is_sunny = toward.z > 1e-9 and normal.dot(toward) > 1e-9
 
-  (shade, model) = (shade_of(site, caster, when), Model.new(site, caster))
+  shade = Scene.of(laid_out(site, casters)).shade_at(when)
+  models = casters.map(caster => Model.new(site, caster))
   var shaded = 0
   for y in 0..site.area().top {
     for x in 0..site.area().right {
       point = on_roof(site, F64(x) / 4.0 + 0.125, F64(y) / 4.0 + 0.125)
       if shade.covers(Cell { x, y }) {
-        expect is_sunny and model.is_met(point, toward, stride)
+        expect is_sunny and models.any(model => model.is_met(point, toward, stride))
         shaded += 1
       } else if is_sunny {
-        expect not model.is_met(point, toward, -1e-6)
+        expect not models.any(model => model.is_met(point, toward, -1e-6))
       }
     }
   }
@@ -174,11 +175,33 @@ test "shadows match the slow model all round the compass, in both hemispheres" {
     obstacle(:tree, 12, 16, 12, 5),
   ] {
     for when in [at(11, 21, 10), at(5, 21, 14, 30), at(8, 1, 7, 15), at(2, 9, 17)] {
-      shaded += check_against_model(site, caster, when)
+      shaded += check_against_model(site, [caster], when)
     }
   }
 
   expect shaded > 100
+}
+
+test "shadows that cross each other match the slow model" {
+  site = each(Roof { width: 4, length: 3 }, Roof { latitude: -34, facing: 20, width: 4, length: 3 })
+  casters = [
+    obstacle(:vent, 1, 1, 0.5, 0.25),
+    obstacle(:tree, -6, -4, 6, 2),
+    obstacle(:chimney, 4, 2, 1.2, 0.6),
+    obstacle(:vent, 5, 6, 1, 0.25),
+    obstacle(:chimney, 10, 3, 0.8, 0.5),
+    obstacle(:tree, 20, -5, 7, 1.5),
+    obstacle(:vent, 14, 8, 0.4, 0.25),
+  ]
+  for when in [at(11, 21, 10), at(5, 21, 14, 30), at(2, 9, 16)] {
+    expect 0 < check_against_model(site, casters, when) < 16 * 12
+  }
+}
+
+test "each of a hundred vents casts a shadow of its own" {
+  vents = List.filled_by(100, index => obstacle(:vent, 2 * index, 10, 2, 0.25))
+  shade = Scene.of(laid_out(Roof { pitch: 0, width: 50 }, vents)).shade_at(equinox_noon)
+  for x in 0..200 { expect shade.covers(Cell { x, y: 18 }) == (x % 2 == 0) }
 }
 
 type Nearby = Int where -20 <= it <= 30
@@ -204,5 +227,5 @@ test "shadows match the slow model on any roof" (
   if Layout.new(site).refusal(caster) is not none { return }
 
   // Small numbers are drawn most often, and they would all be night in January.
-  _ = check_against_model(site, caster, (when * 7919 + 48) % calendar.steps_per_year)
+  _ = check_against_model(site, [caster], (when * 7919 + 48) % calendar.steps_per_year)
 }
