@@ -1,3 +1,4 @@
+import random { Rng }
 import ./calendar { at }
 import ./piece { Kind }
 import ./roof { float }
@@ -122,17 +123,30 @@ fn Model.contains(self, point: Vec3<F64>, margin: F64) -> Bool {
 
 const stride = 0.04
 
+// No obstacle's top is as much as 240 m from a cell.
 fn Model.is_met(self, from: Vec3<F64>, toward: Vec3<F64>, margin: F64) -> Bool {
-  for step in 0..800 {
-    if @contains(from + toward.scale(F64(step) * stride), margin) { return true }
+  top = @prism.top + (@crown.map(((_, rise)) => rise) else 0.0)
+  for step in 0..6000 {
+    point = from + toward.scale(F64(step) * stride)
+    if @contains(point, margin) { return true }
+    if point.z > top { break }
   }
 
   false
 }
 
-// Returns how many cells are in shadow. A cell within a stride of a shadow's edge can go either
-// way.
+fn cells_of(site: Roof) -> List<Cell> {
+  Rect { right, top, .. } = site.area()
+  List.filled_by(right * top, index => Cell { x: index % right, y: index / right })
+}
+
 fn check_against_model(site: Roof, casters: [Piece], when: Instant) -> Int {
+  check_cells(site, casters, when, cells_of(site))
+}
+
+// Returns how many of the cells are in shadow. A cell within a stride of a shadow's edge can go
+// either way.
+fn check_cells(site: Roof, casters: [Piece], when: Instant, cells: [Cell]) -> Int {
   (elevation, bearing) = sun.position(site.latitude, when)
   toward = horizontal(bearing).scale(elevation.to_radians().cos())
     + vec3(0.0, 0.0, elevation.to_radians().sin())
@@ -143,15 +157,13 @@ fn check_against_model(site: Roof, casters: [Piece], when: Instant) -> Int {
   shade = Scene.of(laid_out(site, casters)).shade_at(when)
   models = casters.map(caster => Model.new(site, caster))
   var shaded = 0
-  for y in 0..site.area().top {
-    for x in 0..site.area().right {
-      point = on_roof(site, F64(x) / 4.0 + 0.125, F64(y) / 4.0 + 0.125)
-      if shade.covers(Cell { x, y }) {
-        expect is_sunny and models.any(model => model.is_met(point, toward, stride))
-        shaded += 1
-      } else if is_sunny {
-        expect not models.any(model => model.is_met(point, toward, -1e-6))
-      }
+  for cell in cells {
+    point = on_roof(site, F64(cell.x) / 4.0 + 0.125, F64(cell.y) / 4.0 + 0.125)
+    if shade.covers(cell) {
+      expect is_sunny and models.any(model => model.is_met(point, toward, stride))
+      shaded += 1
+    } else if is_sunny {
+      expect not models.any(model => model.is_met(point, toward, -1e-6))
     }
   }
 
@@ -228,4 +240,82 @@ test "shadows match the slow model on any roof" (
 
   // Small numbers are drawn most often, and they would all be night in January.
   _ = check_against_model(site, [caster], (when * 7919 + 48) % calendar.steps_per_year)
+}
+
+// The tests below draw evenly from all that the forms accept, and go on until there's a shadow.
+
+fn between(edit rng: Rng, low: roof.Number, high: roof.Number) -> roof.Number {
+  roof.Number.units(low.units + rng.below(high.units - low.units + 1))
+}
+
+fn any_roof(edit rng: Rng) -> Roof {
+  Roof {
+    latitude: between(edit rng, -90, 90),
+    width: between(edit rng, 1, 50),
+    length: between(edit rng, 1, 50),
+    pitch: between(edit rng, 0, 89),
+    facing: between(edit rng, 0, 360),
+    eave_height: between(edit rng, 0, if rng.below(2) == 0 { 10 } else { 100 }),
+  }
+}
+
+fn any_obstacle(edit rng: Rng, site: Roof) -> Piece {
+  kind = Kind.all[rng.below(3)]
+  loop {
+    (tallest, widest): (roof.Number, roof.Number) = if rng.below(2) == 0 {
+      (5, 2)
+    } else {
+      (100, 50)
+    }
+
+    (height, width) = (between(edit rng, 0.05, tallest), between(edit rng, 0.05, widest))
+    placed = obstacle(kind, rng.below(601) - 200, rng.below(601) - 200, height, width)
+    if Layout.new(site).refusal(placed) is none { return placed }
+  }
+}
+
+fn any_shadow(seed: u64, check: fn(Roof, Piece, Instant, Shade) -> Bool) {
+  var rng = random.new(seed)
+  for _ in 0..200 {
+    site = any_roof(edit rng)
+    (caster, when) = (any_obstacle(edit rng, site), rng.below(calendar.steps_per_year))
+    shade = shade_of(site, caster, when)
+    if shade.light.exposure is :shining and check(site, caster, when, shade) { return }
+  }
+
+  panic("nothing cast a shadow")
+}
+
+fn spread_over(cells: [Cell], count: Size) -> List<Cell> {
+  List.filled_by(
+    min(count, cells.size),
+    index => cells[index * cells.size / min(count, cells.size)],
+  )
+}
+
+test "the edges of shadows match the slow model at any size, distance and eave height" (seed: u64) {
+  any_shadow(seed, (site, caster, when, shade) => {
+    cells = cells_of(site)
+    var edge = List<Cell>()
+    for cell in cells {
+      for next in [Cell { ..cell, x: cell.x + 1 }, Cell { ..cell, y: cell.y + 1 }] {
+        if site.area().has(next) and shade.covers(cell) != shade.covers(next) {
+          edge.extend([cell, next])
+        }
+      }
+    }
+
+    check_cells(site, [caster], when, spread_over(edge, 41) + spread_over(cells, 23)) > 0
+  })
+}
+
+test "a shadow's bounds cut off none of it" (seed: u64) {
+  any_shadow(seed, (site, _, _, shade) => {
+    shaded = cells_of(site).filter(cell => shade.shadows.any(shadow => {
+      shadow.caster.blocks(center_of(cell, shade.upslope), shade.light.toward_sun)
+    }))
+
+    expect shaded.all(cell => shade.covers(cell))
+    not shaded.is_empty()
+  })
 }
