@@ -89,6 +89,12 @@ pub fn light_on(site: Roof, when: Instant) -> Light {
   claim if incidence(site, result.toward_sun) <= 0.0 { result.direct == 0 }
   claim if result.exposure is not :shining { result.direct == 0 }
 
+  // At any other time, the sun does shine on the roof.
+  claim identical(result.toward_sun, toward_sun(site, when))
+  claim if result.toward_sun.z > 1e-9 and incidence(site, result.toward_sun) > 1e-9 {
+    result.exposure is :shining
+  }
+
   direction = toward_sun(site, when)
   if direction.z <= grazing {
     return Light { toward_sun: direction, exposure: :down, direct: 0, diffuse: 0 }

@@ -67,3 +67,49 @@ test "the sun meets the roof at the textbook's angle" (site: Roof, when: Instant
   expect (incidence(site, light.toward_sun) - expected).abs() < 1e-9
   if expected <= 0.0 or position(site.latitude, when).0 <= 0.0 { expect light.direct == 0 }
 }
+
+// The Astronomical Almanac's short formula for the declination at noon, in 2027. It follows the
+// earth round its orbit, and shares nothing with Spencer's series.
+fn almanac_declination(day: Int) -> F64 {
+  since_2000 = F64(27 * 365 + 7 + day)
+  anomaly = (357.528 + 0.9856003 * since_2000).to_radians()
+  longitude = 280.46 + 0.9856474 * since_2000 + 1.915 * anomaly.sin() + 0.02 * (2.0 * anomaly).sin()
+  ((23.439).to_radians().sin() * longitude.to_radians().sin()).asin()
+}
+
+test "on every day, the sun is within 0.4 degrees of the almanac's" {
+  for day in 0..365 {
+    miss = declination(day * 96 + 48) - almanac_declination(day)
+    expect miss.to_degrees().abs() < 0.4
+  }
+}
+
+// The slow model of shadows starts from `position`, so this checks it by spherical trigonometry.
+test "at every instant, the sun has the textbook's height and bearing, and sets when it should" {
+  latitude: Latitude = each(-89, -66.6, -33.87, -5, 0, 19.43, 51.5, 78)
+  (site, place) = (Roof { latitude, pitch: 0 }, radians(latitude))
+  for when in 0..calendar.steps_per_year {
+    (season, hour) = (declination(when), (F64(when % 96 - 48) * 3.75).to_radians())
+    height = place.sin() * season.sin() + place.cos() * season.cos() * hour.cos()
+    from_south = hour.sin().atan2(hour.cos() * place.sin() - season.tan() * place.cos())
+
+    (elevation, bearing) = position(latitude, when)
+    expect elevation.to_radians().sin().is_near(height, 1e-9)
+    expect (bearing.to_radians() - from_south).cos().is_near(-1.0, 1e-9)
+    expect (light_on(site, when).exposure is :down) == (height < 1e-9)
+  }
+}
+
+// These were worked out apart from the program, from the almanac's sun and its distance.
+test "the light is as strong as Meinel's formula says, to within 2 W/m²" {
+  for (site, when, direct, diffuse) in [
+    (Roof {}, at(11, 21, 12), 544, 65),
+    (Roof {}, at(5, 21, 12), 891, 84),
+    (Roof {}, at(11, 21, 8), 41, 11),
+    (Roof { latitude: -34, pitch: 60, facing: 20 }, at(5, 21, 9, 30), 632, 50),
+    (Roof { latitude: 0, pitch: 0 }, at(2, 21, 17, 30), 45, 35),
+  ] {
+    light = light_on(site, when)
+    expect (light.direct - direct).abs() <= 2 and (light.diffuse - diffuse).abs() <= 2
+  }
+}
