@@ -97,6 +97,10 @@ pub fn Forecast.worst(self) -> Size? {
       }
   }
 
+  claim if result is some(worst) {
+    every earlier in 0..worst { yearly_loss(@plan, earlier) < yearly_loss(@plan, worst) }
+  }
+
   claim if result is none {
     every other in 0..@plan.panels().size { yearly_loss(@plan, other) == 0 }
   }

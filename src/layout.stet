@@ -62,6 +62,12 @@ pub fn Layout.adding(self, added: Piece) -> Layout {
 }
 
 pub fn Layout.replacing(self, index: Size, replacement: Piece) -> Layout {
+  claim succeeds == (@refusal(replacement, replacing: index) is none)
+  claim if succeeds {
+    result.site == @site
+      and result.pieces == @pieces[..index] + [replacement] + @pieces[index + 1..]
+  }
+
   if @refusal(replacement, replacing: index) is some(reason) { fail reason }
   var pieces = copy @pieces
   pieces[index] = replacement
@@ -69,17 +75,31 @@ pub fn Layout.replacing(self, index: Size, replacement: Piece) -> Layout {
 }
 
 pub fn Layout.without(self, index: Size) -> Layout {
+  claim result.site == @site and result.pieces == @pieces[..index] + @pieces[index + 1..]
+
   var pieces = @pieces
   _ = pieces.remove(index)
   Layout { site: @site, pieces }
 }
 
 pub fn Layout.on_roof(self, site: Roof) -> Layout {
+  claim succeeds == every each in @pieces { belongs(each, site) }
+  claim if succeeds { result.site == site and result.pieces == @pieces }
+
   if not @pieces.all(each => belongs(each, site)) { fail Refusal.strands_pieces }
   Layout { site, pieces: @pieces }
 }
 
 pub fn Layout.panels(self) -> List<Panel> {
+  // It has every panel, in the order that they were placed.
+  claim result.size == @pieces.count(each => each.shape is :panel(_))
+  claim every index, each in @pieces {
+    if each.shape is :panel(orientation) {
+      result.get(@pieces[..index].count(earlier => earlier.shape is :panel(_)))
+        == Panel { at: each.at, orientation }
+    }
+  }
+
   @pieces.filter_map(each => {
     if each.shape is :panel(orientation) { Panel { at: each.at, orientation } } else { none }
   })
@@ -88,12 +108,28 @@ pub fn Layout.panels(self) -> List<Panel> {
 // Returns the piece that the plan shows on a cell. Crowns are left out over the roof, where they
 // would hide it.
 pub fn Layout.piece_on(self, cell: Cell) -> Size? {
+  claim every index, each in @pieces {
+    if each.footprint().has(cell) { result == index }
+  }
+
+  claim if result is some(index) {
+    index < @pieces.size
+      and (@pieces[index].footprint().has(cell)
+        or (@pieces[index].is_tree() and not @site.area().has(cell)))
+  }
+
   if @pieces.find_where(each => each.footprint().has(cell)) is some(index) { return index }
   if @site.area().has(cell) { none } else { @pieces.find_where(each => each.has_crown_over(cell)) }
 }
 
 // Returns a piece's position in `panels`, or none if it's an obstacle.
 pub fn Layout.panel_index(self, index: Size) -> Size? {
+  claim match @pieces[index].shape {
+    :panel(orientation) => result is some(number)
+      and @panels().get(number) == Panel { at: @pieces[index].at, orientation }
+    :obstacle(_) => result is none
+  }
+
   if @pieces[index].is_panel() { @pieces[..index].count(each => each.is_panel()) } else { none }
 }
 
