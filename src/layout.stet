@@ -133,6 +133,31 @@ pub fn Layout.panel_index(self, index: Size) -> Size? {
   if @pieces[index].is_panel() { @pieces[..index].count(each => each.is_panel()) } else { none }
 }
 
+// So whatever is drawn for a cell's piece goes with the figures of the panel on that cell.
+pub proof fn panel_is_found_on_its_cells(plan: Layout, number: Size, cell: Cell) {
+  require plan.panels().get(number) is some(panel) and panel.area().has(cell)
+  claim plan.piece_on(cell) is some(index) and plan.panel_index(index) == number
+
+  index = index_of_panel(plan.pieces, number)
+  prove plan.pieces[index].footprint().has(cell)
+}
+
+spec fn index_of_panel(pieces: [Piece], number: Int) -> Int {
+  claim if 0 <= number < pieces.count(each => each.is_panel()) {
+    0 <= result < pieces.size
+      and pieces[result].is_panel()
+      and pieces[..result].count(each => each.is_panel()) == number
+  }
+
+  if pieces.size == 0 { return 0 }
+  earlier = pieces[..pieces.size - 1]
+  if number < earlier.count(each => each.is_panel()) {
+    index_of_panel(earlier, number)
+  } else {
+    earlier.size
+  }
+}
+
 // The rule in the installer's terms, which doesn't rely on `belongs` or `collide` being right.
 pub proof fn panels_have_the_roof_to_themselves(
   plan: Layout,

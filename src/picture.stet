@@ -3,6 +3,7 @@ import extra/tui { Frame, Style }
 import ./calendar { Instant }
 import ./forecast { Forecast }
 import ./grid { Cell, Rect }
+import ./layout
 import ./piece { Piece }
 import ./shade { Scene, Shade }
 import ./viewport { Viewport }
@@ -36,6 +37,13 @@ pub data Marks { cursor: Cell? = none, chosen: Size? = none, blocked: Rect? = no
 data Picture { shown: read Forecast, now: Shade, port: read Viewport, marks: Marks, worst: Size? }
 
 pub fn paint(shown: Forecast, when: Instant, port: Viewport, marks: Marks) -> Frame {
+  // It paints the very shadows that the losses count at that instant, and the worst of this layout.
+  claim before Picture.pixel(picture, _, _) {
+    identical(picture.now, Scene.of(shown.plan).shade_at(when))
+      and picture.shown.plan == shown.plan
+      and picture.worst == shown.worst()
+  }
+
   now = Scene.of(shown.plan).shade_at(when)
   picture = Picture { shown, now, port, marks, worst: shown.worst() }
   var frame = Frame.new((port.width, port.height / 2))
@@ -73,6 +81,13 @@ fn Picture.fill(self, edit frame: Frame, column: Int, row: Int) {
 }
 
 fn Picture.pixel(self, x: Int, y: Int) -> Pixel {
+  // Bare roof and panels are lit just where direct light reaches them.
+  claim if result.surface is :roof | :panel | :panel_rim | :worst | :worst_rim | :chosen_rim {
+    result.is_lit == (@now.light.exposure is :shining and not @now.covers(@port.cell_at(x, y)))
+  }
+
+  claim result.surface == @surface(@port.cell_at(x, y), diagonal: @port.cell_at(x + 1, y + 1))
+
   cell = @port.cell_at(x, y)
   surface = @surface(cell, diagonal: @port.cell_at(x + 1, y + 1))
   is_lit = match surface {
@@ -86,6 +101,18 @@ fn Picture.pixel(self, x: Int, y: Int) -> Pixel {
 // `diagonal` is the cell of the next pixel down and to the right. A panel has a rim on those two
 // sides, to tell it from its neighbors.
 fn Picture.surface(self, cell: Cell, diagonal: Cell) -> Surface {
+  // Only the worst panel is red, and all of it is, apart from the marks that are drawn over it.
+  claim if result is :worst | :worst_rim { @is_on_worst(cell) }
+  claim if @is_on_worst(cell) {
+    result is :worst | :worst_rim
+      or (result is :chosen_rim and not @is_on_worst(diagonal))
+      or (@marks.blocked is some(area) and area.has(cell))
+  }
+
+  proof if @worst is some(number) and @is_on_worst(cell) {
+    layout.panel_is_found_on_its_cells(@shown.plan, number, cell)
+  }
+
   if @marks.blocked is some(area) and area.has(cell) { return :blocked }
   plan = @shown.plan
   index = plan.piece_on(cell) else return if plan.site.area().has(cell) { :roof } else { :ground }
@@ -101,6 +128,12 @@ fn Picture.surface(self, cell: Cell, diagonal: Cell) -> Surface {
       is_worst: plan.panel_index(index) == @worst,
     )
   }
+}
+
+spec fn Picture.is_on_worst(self, cell: Cell) -> Bool {
+  @worst is some(number)
+    and @shown.plan.panels().get(number) is some(panel)
+    and panel.area().has(cell)
 }
 
 table panel_surface(is_rim: Bool, is_chosen: Bool, is_worst: Bool) -> Surface {

@@ -18,6 +18,16 @@ import ./sun
 // This runs again after every key, so apart from a cache, the state changes only in a key's
 // handler. `write` saves a layout.
 pub fn show(edit state: App, write: fn(Layout) fails io.Error) {
+  // The header, the plan and the pane are all for one instant, and for the layout that's on show.
+  claim before calendar.describe(when) { when == (old state).when }
+  claim before picture.paint(shown, when, _, _) {
+    when == (old state).when and shown.plan == (old state).shown().plan
+  }
+
+  claim before pane.draw(_, shown, when, _, _) {
+    when == (old state).when and shown.plan == (old state).shown().plan
+  }
+
   header(state)
   ui.row(height: :fill, () => plan_and_pane(state))
   status_line(edit state)
