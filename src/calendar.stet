@@ -46,6 +46,8 @@ pub fn day_of(when: Instant) -> Int { when / steps_per_day }
 pub fn hour_of(when: Instant) -> F64 { F64(when % steps_per_day) / F64(steps_per_hour) }
 
 pub fn month_of(when: Instant) -> Month {
+  claim month_start(result) <= when < month_start(result + 1)
+
   for month in 0..11 {
     if when < month_start(month + 1) { return month }
   }

@@ -20,3 +20,17 @@ test "a step of a month keeps the day where it can" {
   expect describe(plus_months(at(0, 21, 12), -1)) == "21 Dec 12:00"
   expect describe(plus_months(at(0, 31, 12), 1)) == "28 Feb 12:00"
 }
+
+test "steps of a quarter hour and a day reach every instant that the year adds up" {
+  var when = at(11, 21, 12), visited = Set<Instant>()
+  for _ in 0..365 {
+    for _ in 0..96 {
+      visited.add(when)
+      when = plus_steps(when, 1)
+    }
+
+    when = plus_days(when, 1)
+  }
+
+  expect visited.size == steps_per_year
+}

@@ -1,6 +1,6 @@
 // The side pane, which puts numbers on the shadows.
 import extra/tui { Frame, Run, Style }
-import ./calendar { Instant, Month, month_names }
+import ./calendar { Instant, Month, month_names, month_start }
 import ./forecast { Forecast }
 import ./loss { Tally }
 import ./shade { Scene }
@@ -49,11 +49,26 @@ fn share_row(title: Str, cells: [Text]) -> Text {
   title.pad_end(5) + cells.map(cell => cell.pad_start(7)).join("")
 }
 
+// The columns of the table: this instant, the month that it's in, and the year.
+fn spans_at(shown: Forecast, when: Instant) -> [Tally; 3] {
+  spec scene = Scene.of(shown.plan)
+  spec panels = shown.plan.panels()
+  claim result[0].is_for(scene, panels, when, when + 1)
+  claim every month in 0..12 {
+    if month_start(month) <= when < month_start(month + 1) {
+      result[1].is_for(scene, panels, month_start(month), month_start(month + 1))
+    }
+  }
+
+  claim result[2].is_for(scene, panels, 0, calendar.steps_per_year)
+
+  now = loss.tally(Scene.of(shown.plan), shown.plan.panels(), when, when + 1)
+  [now, shown.months[calendar.month_of(when)], shown.year]
+}
+
 // If the panels don't all fit in `rows`, this shows those around the chosen one, or else the worst.
 fn share_table(shown: Forecast, when: Instant, chosen: Size?, rows: Int) -> List<Line> {
-  month = calendar.month_of(when)
-  now = loss.tally(Scene.of(shown.plan), shown.plan.panels(), when, when + 1)
-  spans: List<Tally> = [now, shown.months[month], shown.year]
+  (month, spans) = (calendar.month_of(when), spans_at(shown, when))
   (count, worst) = (shown.year.lost.size, shown.worst())
   listed = if count <= rows - 2 { count } else { min(max(rows - 3, 1), count) }
   first = ((chosen else worst else 0) - listed / 2).clamp(0, count - listed)

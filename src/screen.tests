@@ -1,15 +1,17 @@
 // These tests press keys, and then read the screen as the installer would: the date from the
-// header, and the shadows and the worst panel from the colors.
+// header, the shadows and the worst panel from the colors, and the figures from the pane.
 import extra/tui { Frame }
 import ./calendar { Instant }
 import ./driver { Driver, down, escape, left, right, up }
 import ./forecast { Forecast }
 import ./grid { Cell }
 import ./layout { Layout }
+import ./loss { Tally }
 import ./piece { Piece, Spot }
 import ./roof { Roof }
 import ./samples { obstacle, panel, usual }
 import ./shade { Scene }
+import ./sun
 import ./viewport { Viewport }
 
 const month_names = "Jan Feb Mar Apr May Jun Jul Aug Sep Oct Nov Dec"
@@ -108,6 +110,82 @@ fn check_plan(edit user: Driver, fresh: Forecast) -> List<Spied> {
   seen
 }
 
+// Returns the pane's lines, with single spaces between their words.
+fn pane_lines(frame: Frame) -> List<Text> {
+  text = frame.text()
+  text.lines()[2..frame.rows - 3].map(line => {
+    var words = ""
+    for letter in line.char_list()[frame.columns - 33..] { words.push_char(letter) }
+    words.words().list().join(" ")
+  })
+}
+
+fn tenths(top: Int, bottom: Int) -> Text {
+  rounded = (20 * top + bottom) / (2 * bottom)
+  if rounded == 0 and top > 0 { "<0.1" } else { "{rounded / 10}.{rounded % 10}" }
+}
+
+fn percent(lost: Int, unshaded: Int) -> Text {
+  if unshaded == 0 { "-" } else if lost == 0 { "0%" } else { "{tenths(100 * lost, unshaded)}%" }
+}
+
+// 1,000 W/m² on 28 cells for four steps makes 0.4 kWh.
+fn kwh(energy: Int) -> Text { tenths(4 * energy, 10 * 1000 * 28 * 4) }
+
+fn output(span: Tally) -> Int { span.lost.sum(lost => span.unshaded - lost) }
+
+fn gain(span: Tally, saved: Tally) -> Text {
+  more = output(span) - output(saved)
+  if more == 0 { "same" } else if more > 0 { "+{kwh(more)}" } else { "-{kwh(-more)}" }
+}
+
+// Checks every figure against fresh forecasts. The screen has to be tall enough for all the panels.
+fn check_pane(frame: Frame, fresh: Forecast, saved: Forecast?) {
+  Header { month, when } = header(frame)
+  (name, part, year) = (month_names[4 * month..4 * month + 3], fresh.months[month], fresh.year)
+  var expected: List<Text> = ["Lost to shade (estimates)"]
+  if year.lost.is_empty() {
+    expected.push("No panels yet: p places one.")
+  } else {
+    spans = [loss.tally(Scene.of(fresh.plan), fresh.plan.panels(), when, when + 1), part, year]
+    worst = worst_of(year.lost)
+    expected.push("Panel Now {name} Year")
+    for index in 0..year.lost.size {
+      shares = spans.map(span => percent(span.lost[index], span.unshaded)).join(" ")
+      expected.push("{index + 1} {shares}{if index == worst { " worst" } else { "" }}")
+    }
+
+    totals = spans.map(span => percent(span.lost.sum(), span.unshaded * span.lost.size))
+    expected.push("All {totals.join(" ")}")
+    expected.push(match worst {
+      some(index) => "Worst: #{index + 1}, {kwh(year.lost[index])} kWh a year"
+      none => "No panel loses anything."
+    })
+
+    expected.push("Loss {chart(fresh.months.map(span => span.lost.sum()))}")
+    expected.push("J F M A M J J A S O N D")
+  }
+
+  expected.push("Clear-sky kWh {name} Year")
+  expected.push("Lost {kwh(part.lost.sum())} {kwh(year.lost.sum())}")
+  expected.push("Output {kwh(output(part))} {kwh(output(year))}")
+  if saved is some(other) {
+    expected.push("Saved: lost {kwh(other.months[month].lost.sum())} {kwh(other.year.lost.sum())}")
+    expected.push("Saved: output {kwh(output(other.months[month]))} {kwh(output(other.year))}")
+    expected.push("Output change {gain(part, other.months[month])} {gain(year, other.year)}")
+  }
+
+  expect pane_lines(frame).filter(line => not line.is_empty()) == expected
+}
+
+// Each bar is the lowest that's tall enough, in eighths of the worst month's loss.
+fn chart(losses: [Int]) -> Text {
+  (bars, most) = ("·▁▂▃▄▅▆▇█".char_list(), losses.max() else 0)
+  losses
+    .map(lost => "{bars[[0, 1, 2, 3, 4, 5, 6, 7].count(bar => bar * most < 8 * lost)]}")
+    .join(" ")
+}
+
 // Obstacles come before, between and after the panels, and the worst panel is the third.
 const crowded = [
   obstacle(:chimney, 20, 5, 2, 0.75),
@@ -190,4 +268,63 @@ test "a morning shadow is drawn up and to the left, on a roof that faces south" 
       "│╌╌╌╌╌╌╌╌╌╌╌╌╌╌╌╌╌╌╌╌☼",
       "└─ eave: S ──────────┘",
     ].map(line => line.char_list())
+}
+
+test "in each month, every figure in the pane is for the header's date and time" {
+  var user = Driver.on(each(Roof {}, Roof { latitude: -34, facing: 20 }), crowded, (80, 30))
+  before = Forecast.of(user.state.working.plan)
+  check_pane(user.frame(), before, saved: none)
+
+  // This saves, and then moves the chimney.
+  _ = user.press("k\t Aw ")
+  after = Forecast.of(user.state.working.plan)
+  expect after.year != before.year
+  for keys in ["", "{left.repeat(9)}{day_on.repeat(10)}", "{right.repeat(40)}{day_on}"] {
+    _ = user.press(keys)
+    for _ in 0..12 {
+      _ = user.press(page_up)
+      check_pane(user.frame(), after, saved: before)
+      _ = user.press("f")
+      check_pane(user.frame(), before, saved: none)
+      _ = user.press("f")
+    }
+  }
+}
+
+test "a month's figures add up the shadows that the arrow keys show in it" {
+  set_time_limit(120s)
+  site = Roof { width: 2.5, length: 2.25, facing: 200 }
+  var user =
+    Driver.on(site, [obstacle(:chimney, 4, 0, 1.2, 0.5), panel(0, 2), panel(6, 2)], (80, 20))
+  plan = user.state.working.plan
+  expect user.press("S{up.repeat(6)}").contains(" 1 Feb ")
+  lines = pane_lines(user.frame())
+
+  var lost = [0, 0], unshaded = 0, visited = Set<Instant>()
+  for _ in 0..28 {
+    for _ in 0..96 {
+      frame = user.frame()
+      when = header(frame).when
+      visited.add(when)
+      light = sun.light_on(site, when)
+      unshaded += 28 * (light.direct + light.diffuse)
+      if light.direct > 0 {
+        expect frame.text().contains("about {light.direct} W/")
+        dark = pixels(frame, plan, user.state.cursor.cell()).filter(pixel => not pixel.is_lit)
+        cells = Set.of(dark.map(pixel => pixel.cell))
+        for index, each in plan.panels() {
+          lost[index] += light.direct * cells.count(cell => each.area().has(cell))
+        }
+      }
+
+      user.session.send_keys(right)
+    }
+
+    user.session.send_keys(day_on)
+  }
+
+  expect visited.size == 28 * 96 and lost[0] > 0
+  expect user.state.working.months[1] == Tally { unshaded, lost: [lost[0], lost[1]] }
+  expect lines[2].words().get(2) == percent(lost[0], unshaded)
+  expect lines.any(line => line.starts_with("Lost {kwh(lost.sum())} "))
 }
