@@ -38,6 +38,9 @@ pub fn App.new(take plan: Layout) -> App { App { working: Forecast.of(plan) } }
 
 // With nothing saved, it begins by asking about the roof.
 pub fn App.start(saved: Layout?) -> App {
+  claim result.saved?.plan == saved
+  claim if saved is some(plan) { result.working.plan == plan }
+
   var state = App.new(saved else Layout.new(Roof {}))
   if saved is none { state.ask_about_roof() } else { state.saved = state.working }
   state
@@ -48,10 +51,17 @@ pub fn App.has_unsaved_work(self) -> Bool {
 }
 
 pub fn App.save(edit self, write: fn(Layout) fails io.Error) {
-  write(@working.plan) catch e { return @say("Not saved: {e}") }
+  claim before write_layout(plan, _) { plan == (old @working).plan }
+  claim write_layout.calls.size == 1
+  claim @saved?.plan == if write_layout returned _ { @working.plan } else { (old @saved)?.plan }
+
+  write_layout(@working.plan, write) catch e { return @say("Not saved: {e}") }
   @saved = @working
   @say("Saved.")
 }
+
+// A claim can't name a callback, so it's called through this.
+fn write_layout(plan: Layout, write: fn(Layout) fails io.Error) { write(plan) }
 
 // The plan and the pane both show this one.
 pub fn App.shown(self) -> read Forecast {
@@ -66,6 +76,8 @@ pub fn App.flip(edit self) {
 }
 
 pub fn App.restore_saved(edit self) {
+  claim if old @saved is some(saved) { @working.plan == saved.plan }
+
   plan = @saved?.plan else return @say(nothing_saved)
   @change_to(plan)
   @is_showing_saved = false
@@ -84,6 +96,18 @@ pub fn App.obstruction(self) -> (Refusal, Rect)? {
 // Returns the energy that taking the chosen obstacle away would win back, this month and over the
 // year. That leaves out what another obstacle would shade anyway.
 pub fn App.obstacle_cost(edit self) -> (Int, Int)? {
+  claim identical(self, App { ..old self, without_obstacle: @without_obstacle })
+
+  // The cached forecast is never for another layout or another obstacle.
+  spec this_month = calendar.month_of(old @when)
+  claim if result is some((in_month, in_year)) {
+    @chosen() is some(index)
+      and @without_obstacle is some(cleared)
+      and cleared.plan == @shown().plan.without(index)
+      and in_year == @shown().year.lost.sum() - cleared.year.lost.sum()
+      and in_month == @shown().months[this_month].lost.sum() - cleared.months[this_month].lost.sum()
+  }
+
   index = try @chosen()
   if @shown().plan.pieces[index].is_panel() { return none }
   plan = @shown().plan.without(index)

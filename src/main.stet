@@ -11,6 +11,10 @@ import ./app { App }
 import ./layout_file
 import ./view
 
+// The file is only ever written by a save, which view.show only makes at the user's k.
+claim never uses files except [layout_file.load, layout_file.save]
+claim before layout_file.save(_, _) inside App.save { true }
+
 // Plans solar panels around the shadows on a roof.
 data Options {
   file: cli.File?,  // where the layout is saved (default: roof-layout.json)

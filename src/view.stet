@@ -28,6 +28,10 @@ pub fn show(edit state: App, write: fn(Layout) fails io.Error) {
     when == (old state).when and shown.plan == (old state).shown().plan
   }
 
+  // Only k saves, and nothing else changes the layout that's kept for comparing.
+  claim before App.save(_, _) { last keys.typed(letter) returned true and letter == 'k' }
+  claim if App.save never called { state.saved?.plan == (old state).saved?.plan }
+
   header(state)
   ui.row(height: :fill, () => plan_and_pane(state))
   status_line(edit state)
