@@ -2,6 +2,7 @@
 import extra/term_ui as ui
 import extra/tui { Frame }
 import ./app { App }
+import ./layout { Layout }
 import ./piece { Piece }
 import ./roof { Roof }
 import ./samples
@@ -13,7 +14,8 @@ pub const down = "\x1b[B"
 pub const right = "\x1b[C"
 pub const left = "\x1b[D"
 
-pub data Driver { state: App, session: ui.Session }
+// `written` has each layout that the view has asked to have saved.
+pub data Driver { state: App, session: ui.Session, written: List<Layout> = [] }
 
 pub fn Driver.on(site: Roof, pieces: [Piece] = [], size: (Int, Int) = (80, 24)) -> Driver {
   Driver { state: App.new(samples.laid_out(site, pieces)), session: ui.Session.new(size) }
@@ -21,8 +23,9 @@ pub fn Driver.on(site: Roof, pieces: [Piece] = [], size: (Int, Int) = (80, 24)) 
 
 pub fn Driver.frame(edit self) -> Frame {
   edit state = @state
+  edit written = @written
   @session.render((edit provider) => with ui.View = edit provider {
-    view.show(edit state, _ => {})
+    view.show(edit state, plan => written.push(plan))
   })
 }
 

@@ -1,5 +1,6 @@
 // These tests press keys, and then read the screen as the installer would: the date from the
 // header, the shadows and the worst panel from the colors, and the figures from the pane.
+import random
 import extra/tui { Frame }
 import ./calendar { Instant }
 import ./driver { Driver, down, escape, left, right, up }
@@ -327,4 +328,48 @@ test "a month's figures add up the shadows that the arrow keys show in it" {
   expect user.state.working.months[1] == Tally { unshaded, lost: [lost[0], lost[1]] }
   expect lines[2].words().get(2) == percent(lost[0], unshaded)
   expect lines.any(line => line.starts_with("Lost {kwh(lost.sum())} "))
+}
+
+// Most edits begin with Tab, or the cursor would seldom be on a piece.
+const edits = [
+  "w", "a", "S", "D", "\t", "\x1b[Z", " ", "\x1b", "r", "p", "x", "u", "k", "k", "ff", "f", "b",
+  "\t d ", "\t w ", "\t aa ", "\t Ds", "\tr", "\tp", "\tx", "\te3\r", "\tav\r", "\tDc2\t0.5\r",
+  "\tSSSt\r", "o-20\r", "o60\t5\r",
+]
+
+fn forecast_for(edit known: List<Forecast>, plan: Layout) -> Forecast {
+  if known.first_where(each => each.plan == plan) is some(found) { return found }
+  known.push(Forecast.of(plan))
+  known[known.size - 1]
+}
+
+test "after every key of a long session, the screen is true and only k has saved" {
+  set_time_limit(120s)
+  var rng = random.new(each(0..8)), known = List<Forecast>()
+  pieces = [usual(:vent, 6, 1), panel(1, 2), usual(:vent, 12, 0), panel(8, 3)]
+  var user = Driver.on(Roof { width: 4, length: 3 }, pieces, (80, 30))
+  for _ in 0..80 {
+    // A piece that's carried to where it doesn't fit would hold up the rest of the session.
+    is_stuck = user.state.obstruction() is not none and rng.chance(0.5)
+    keys = if is_stuck { escape } else { rng.choice(edits) else panic("there are some") }
+    scrub = rng.choice([left, right, up, down, page_up, day_on]) else panic("there are some")
+    (before, saves) = (user.state.working.plan, user.written.size)
+    can_save = user.state.carry is none and not user.press("").contains("SAVED LAYOUT")
+    _ = user.press(keys)
+    if user.state.asking is not none { _ = user.press(escape) }
+    expect user.written[saves..] == if keys == "k" and can_save { [before] } else { [] }
+
+    saved = user.written.last().map(plan => forecast_for(edit known, plan))
+    is_flipped = user.press(scrub).contains("SAVED LAYOUT")
+    shown = if is_flipped {
+      saved else panic("only a saved layout can be shown")
+    } else {
+      forecast_for(edit known, user.state.working.plan)
+    }
+
+    _ = check_plan(edit user, shown)
+    check_pane(user.frame(), shown, if is_flipped { none } else { saved })
+  }
+
+  expect known.size > 3 and not user.written.is_empty()
 }
