@@ -373,3 +373,61 @@ test "after every key of a long session, the screen is true and only k has saved
 
   expect known.size > 3 and not user.written.is_empty()
 }
+
+test "with no colors, the glyphs still tell shadow from light" {
+  var user = Driver.on(Roof {}, crowded, (200, 60))
+  var glyphs = Set<(Bool, Char)>()
+  for keys in ["", "\t\t", "\t\t\t\t\t", hour_on.repeat(12)] {
+    _ = user.press(keys)
+    for runs in user.frame().runs() {
+      for run in runs {
+        if run.style.color != run.style.background { continue }
+        :numbered(code) = run.style.color else continue
+        (paint, is_lit) = meaning(code)
+        if paint is :other { continue }
+        for glyph in run.text.chars { glyphs.add((is_lit, glyph)) }
+      }
+    }
+  }
+
+  expect glyphs == Set.of([(true, '░'), (true, '█'), (false, ' '), (false, '▒')])
+}
+
+test "the plan, the status line and the pane agree on which panel is under the cursor" {
+  var user = Driver.on(Roof {}, crowded)
+  var panels = 0
+  for each in crowded {
+    screen = user.press("\t")
+    highlighted = user.frame().runs()[2..].flat_map(runs => runs.filter(run => run.style.reverse))
+    if each.is_panel() {
+      panels += 1
+      expect screen.contains(" Panel {panels}: ")
+      expect highlighted.size == 1 and highlighted[0].text.starts_with(" {panels} ")
+    } else {
+      expect highlighted.is_empty()
+    }
+  }
+}
+
+test "a roof and a list that scroll still show each panel's own shadows and figures" {
+  set_time_limit(120s)
+  var pieces: List<Piece> = [obstacle(:chimney, 70, 30, 4, 1), usual(:tree, 10, -40)]
+  for index in 0..24 { pieces.push(panel(index % 12 * 8, 5 + index / 12 * 30)) }
+  var user = Driver.on(Roof { width: 25, length: 12 }, pieces)
+  fresh = Forecast.of(user.state.working.plan)
+  now = loss.tally(Scene.of(fresh.plan), fresh.plan.panels(), user.state.when, user.state.when + 1)
+  expect worst_of(fresh.year.lost) == 21
+
+  _ = user.press("\t\t")
+  for index, chosen in fresh.plan.panels() {
+    _ = user.press("\t")
+    seen = check_plan(edit user, fresh)
+    expect seen.any(pixel => chosen.area().has(pixel.cell))
+
+    shares =
+      [now, fresh.months[11], fresh.year].map(span => percent(span.lost[index], span.unshaded))
+    lines = pane_lines(user.frame())
+    expect lines.has("{index + 1} {shares.join(" ")}{if index == 21 { " worst" } else { "" }}")
+    expect lines.has("Worst: #22, {kwh(fresh.year.lost[21])} kWh a year")
+  }
+}

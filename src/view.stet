@@ -20,6 +20,11 @@ import ./sun
 pub fn show(edit state: App, write: fn(Layout) fails io.Error) {
   // The header, the plan and the pane are all for one instant, and for the layout that's on show.
   claim before calendar.describe(when) { when == (old state).when }
+  claim before roof_summary(site) { site == (old state).shown().plan.site }
+  claim before sun_summary(site, when) {
+    when == (old state).when and site == (old state).shown().plan.site
+  }
+
   claim before picture.paint(shown, when, _, _) {
     when == (old state).when and shown.plan == (old state).shown().plan
   }

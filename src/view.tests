@@ -26,6 +26,16 @@ test "the sun goes round the border, from the east to the west" {
   expect not user.press(left.repeat(64)).contains("☼")
 }
 
+test "the sun's place on the border turns with the roof" {
+  // At noon the sun is in the south, which is on the left of a roof that faces east.
+  var user = Driver.on(Roof { facing: 90 })
+  expect user.press("").contains("\n☼╌")
+  user = Driver.on(Roof { facing: 270 })
+  expect user.press("").contains("╌☼")
+  user = Driver.on(Roof { facing: 0 })
+  expect user.press("").lines()[2].contains("─☼─")
+}
+
 test "a tree that's out of view is marked on the border" {
   var user = Driver.on(Roof {}, [usual(:tree, 30, -80)])
   expect user.press("").contains("─T─")
