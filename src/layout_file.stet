@@ -6,6 +6,7 @@ import ./layout { Layout }
 pub fn save(path: Path, plan: Layout) {
   claim before io.save(target, contents, _) { target == path and contents == text_of(plan) }
   claim if succeeds { io.save returned _ }
+  claim never uses files except [io.save]
 
   io.save(path, text_of(plan))
 }

@@ -14,6 +14,7 @@ import ./view
 // The file is only ever written by a save, which view.show only makes at the user's k.
 claim never uses files except [layout_file.load, layout_file.save]
 claim before layout_file.save(_, _) inside App.save { true }
+claim before App.save(_, _) inside view.show { true }
 
 // Plans solar panels around the shadows on a roof.
 data Options {
