@@ -16,7 +16,8 @@
 
 ## Other rules that a user would notice
 - A roof's sides are 1 to 50 m and its pitch is 0° to 89°. Numbers are rounded to two places.
-- A strip at the roof's right or top that's narrower than a cell isn't used.
+- A strip at the roof's right or top that's narrower than a cell isn't used. It counts as off the
+  roof, so a tree can stand on it.
 - The cursor, and so a tree, can go at least 50 m past each edge. Distances off the roof are level.
 - A chimney's or a vent's width is measured along the roof, and its height from its upper side. It
   takes up whole cells. One that's thinner than a cell casts a broken shadow.
@@ -27,6 +28,8 @@
 - An obstacle's cost is what removing it would win back, so shade that it shares isn't counted.
 - The saved layout has its own roof, so the comparison includes any change to the roof.
 - The whole roof is drawn dark when the sun is down or behind it. At night, a share shows as `-`.
+- The cursor, a label or a piece that's held where it doesn't fit can hide a cell's shadow, which still
+  counts.
 - A roof that doesn't fit the screen scrolls with the cursor. So does a long list of panels.
 - The planner always opens at noon on 21 December.
 - There's one saved layout to a file, and `k` replaces it without asking. If two planners share a

@@ -40,20 +40,36 @@ carry it clear with Space, `DDDDD` and Space, and the pane shows what you gained
 - Chimneys and vents are upright blocks. A tree is a trunk and a solid oval crown, in leaf all year.
 
 ## What's proved, and what's tested
-Proved, for every layout:
-- No direct light counts when the sun, as the program places it, is down or behind the roof.
-- A panel's loss for a month or the year is the sum, over each of its quarter hours, of the direct
-  light on the panel's shaded cells. Those figures are never left over from an earlier layout.
-- The panel that's picked as worst loses at least as much over the year as any other, and one is
-  picked whenever any loses something.
-- No panel loses more than it would make unshaded, and with no obstacles none loses anything.
-- Every panel is wholly on the roof, and shares no cell with another piece. A file is checked for
-  this as it's read.
+The numbers are those of the rules in NOTES.md. A proof covers every layout, and every call that
+returns. Each rule is proved up to a point, and tested from there on.
 
-Only tested:
-- Where the sun is and how strong, against known positions and a textbook formula.
-- Where shadows fall, against worked examples and a separate slow model, in both hemispheres.
-- That the screen draws the shadows that are counted, and flags the panel that was picked. One test
-  reads a whole year of shadows back from the drawn colors, and gets the same losses exactly.
-- The keys, the forms, the printed figures, an obstacle's cost and the comparison.
-- That a saved layout comes back unchanged, and survives a crash during a save.
+1. **Shadows.** Proved: a cell is in shadow just when the sun shines on the roof and one of the
+   layout's obstacles shades it, however many there are. Only tested: all the geometry. That's the
+   sun's place and strength, against an almanac and textbook formulas, and each obstacle's shape and
+   shadow, against worked examples and a slow model, on roofs of any size in both hemispheres.
+2. **No direct light.** Proved: none counts when the sun, as the program places it, is down or behind
+   the roof. Only tested: the angle at which it meets the roof, and what an unshaded panel makes.
+3. **Losses and the screen.** Proved: a panel's loss now, in a month or over the year is the sum,
+   over its quarter hours, of the direct light on its shaded cells, and is never left over from an
+   earlier layout. The header, the plan and the pane are given the same instant and layout. A pixel
+   of roof or panel counts as dark by those same shadows, and the pane's three columns take the sums
+   for that instant, its month and the year. Only tested: which cell a pixel shows, its color, and
+   how figures are printed. The tests press keys and read all of that back from the screen, at several
+   sizes. One adds up every frame of a month that way, and another a year of plans painted directly.
+4. **The worst panel.** Proved: the one that's picked loses the most over the year, is the first of
+   any that tie, and there is one whenever any panel loses something. The plan marks just its pixels
+   as the worst, apart from a chosen panel's rim and a piece that's held over it. Only tested: that
+   those come out red, the `!`, and the pane's flag.
+5. **Limits on a loss.** Proved: no panel loses more than it would make unshaded, and with no
+   obstacles none loses anything. The printed shares are only tested.
+6. **Placement.** Proved: every panel is wholly on the roof, and shares no cell with another piece.
+   A change to one piece leaves the rest alone. Checked at run time: a file, as it's read. Only
+   tested: how many cells a chimney or a vent takes up.
+7. **Saving.** Proved: the file is written only at `k`, which hands over the layout that's being
+   edited. Nothing else on the screen changes the layout that it's compared with, and nor does a save
+   that fails. The saved text can't read back as a different layout. Only tested: that it's accepted
+   when it's read, that `main` passes the right file and layout along, and that a crash during a save
+   leaves the file whole.
+
+An obstacle's cost is proved to be the loss with it less the loss without it. What the other keys do,
+the forms, the compass and the comparison's figures are only tested.
