@@ -1,7 +1,9 @@
 // These tests run the real main on a fake terminal. Time is simulated, so waiting takes no time.
 import sockets { FakeSignals }
 import system { FakeDisk, FakeEnv, FakeLog, FakeStdin, FakeStdout }
+import tasks
 import unix { FakeTerminal }
+import ./layout { Layout }
 import ./roof { Roof }
 import ./samples { laid_out, obstacle, panel }
 
@@ -70,4 +72,36 @@ test "a file that isn't a layout is left alone" {
   Stdin.after(1s, "\rpkq")
   expect main() == 1 and Fs.files[default_file] == "shopping list"
   expect Log.lines.any(line => line.contains("isn't a roof layout"))
+}
+
+// Runs the planner while `user` types at it, and changes its file from outside.
+fn plan_while(user: fn()) {
+  run_as_written()
+  (code, _) = tasks.all(
+    () => main(),
+    () => {
+      _ = tasks.sleep(1s)
+      user()
+      press("qy")
+    },
+  )
+
+  expect code == 0
+}
+
+fn press(keys: Str) {
+  Stdin.after(1s, keys)
+  _ = tasks.sleep(2s)
+}
+
+fn file_text(plan: Layout) -> List<u8> { copy json.encode(plan).bytes }
+
+test "k doesn't replace what was put in the file after the planner opened it" {
+  theirs = each(file_text(laid_out(Roof { latitude: -34 }, [panel(9, 9)])), copy "notes".bytes)
+  plan_while(() => {
+    Fs.files[default_file] = theirs
+    press("\rpk")
+  })
+
+  expect Fs.files[default_file] == theirs
 }
