@@ -74,34 +74,75 @@ test "a file that isn't a layout is left alone" {
   expect Log.lines.any(line => line.contains("isn't a roof layout"))
 }
 
-// Runs the planner while `user` types at it, and changes its file from outside.
-fn plan_while(user: fn()) {
+// Runs the planner, and types a group of keys every two seconds. `meanwhile` is called a second
+// before each group, and has to sleep through it.
+fn plan_while(keys: [Text], meanwhile: fn(Size)) {
   run_as_written()
-  (code, _) = tasks.all(
-    () => main(),
+  for index, group in keys { Stdin.after(2s * (index + 1), group) }
+  Stdin.after(2s * (keys.size + 1), "qy")
+  (_, code) = tasks.all(
     () => {
       _ = tasks.sleep(1s)
-      user()
-      press("qy")
+      for index in 0..keys.size { meanwhile(index) }
     },
+    () => main(),
   )
 
   expect code == 0
-}
-
-fn press(keys: Str) {
-  Stdin.after(1s, keys)
-  _ = tasks.sleep(2s)
 }
 
 fn file_text(plan: Layout) -> List<u8> { copy json.encode(plan).bytes }
 
 test "k doesn't replace what was put in the file after the planner opened it" {
   theirs = each(file_text(laid_out(Roof { latitude: -34 }, [panel(9, 9)])), copy "notes".bytes)
-  plan_while(() => {
+  plan_while(["\rpk"], _ => {
     Fs.files[default_file] = theirs
-    press("\rpk")
+    _ = tasks.sleep(2s)
   })
 
-  expect Fs.files[default_file] == theirs
+  expect Fs.files[default_file] == theirs and Stdout.out.contains("saved:")
+}
+
+// Layouts differ by their latitude alone, and there are few, so that they often coincide.
+type Version = Int where 0 <= it <= 2
+
+fn version(number: Version) -> Layout { Layout.new(Roof { latitude: roof.Number(number) }) }
+
+type Meddling = nothing | saves(Version) | scribbles | removes
+
+fn meddle(meddling: Meddling) {
+  match meddling {
+    :nothing => {}
+    :saves(number) => Fs.files[default_file] = file_text(version(number))
+    :scribbles => Fs.files[default_file] = copy "notes".bytes
+    :removes => _ = Fs.files.swap_remove(default_file)
+  }
+}
+
+fn layout_on_disk() -> Layout? {
+  json.try_decode<Layout>(try Fs.files.get(default_file)?.utf8())
+}
+
+test "whatever others do to the file, k replaces only a layout that the user knows of" (
+  drawn: List<(Meddling, Version)>,
+) {
+  set_time_limit(120s)
+  rounds = drawn.first_items(6)
+  meddle(:saves(0))
+
+  // She knows of the layout that she opened, and then of whichever one her last k left in the file.
+  var known = version(0)
+  plan_while(rounds.map(((_, number)) => "o{number}\rk"), round => {
+    (meddling, number) = rounds[round]
+    meddle(meddling)
+    (contents, held, mine) = (copy Fs.files.get(default_file), layout_on_disk(), version(number))
+    _ = tasks.sleep(2s)
+    if contents is none or held == known or held == mine {
+      expect layout_on_disk() == mine
+    } else {
+      expect Fs.files.get(default_file) == contents
+    }
+
+    known = layout_on_disk() else known
+  })
 }
