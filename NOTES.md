@@ -12,7 +12,8 @@
 4. The panel flagged as worst is the one that loses the most over the year, in the layout I see.
 5. Shade never costs a panel more than it could make, and with no obstacles it costs nothing.
 6. Every panel lies wholly on the roof, and never on another panel, a chimney or a vent.
-7. My saved layout changes only when I save, and it comes back as I saved it.
+7. My saved layout changes only when I save, and it comes back as I saved it. Nobody's save
+   replaces a layout that they don't know is there.
 
 ## Other rules that a user would notice
 - A roof's sides are 1 to 50 m and its pitch is 0° to 89°. Numbers are rounded to two places.
@@ -32,7 +33,8 @@
   counts.
 - A roof that doesn't fit the screen scrolls with the cursor. So does a long list of panels.
 - The planner always opens at noon on 21 December.
-- There's one saved layout to a file, and `k` replaces it without asking. If two planners share a
-  file, the last to save wins.
+- There's one saved layout to a file, and `k` replaces it without asking. But if someone else has put
+  another layout there, `k` saves nothing and compares with theirs, and a second `k` replaces it.
+  Their planner isn't told until their next `k`.
 - `q` asks before it drops unsaved changes. Ctrl-C and signals don't ask, and don't save.
-- A file that doesn't hold a valid layout stops the planner from starting, and is left alone.
+- A file that doesn't hold a valid layout stops the planner from starting or saving, and is left alone.

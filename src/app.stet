@@ -1,10 +1,10 @@
 // The planner's state, and what the user can do to it. Nothing here knows about the screen.
-import io
 import ./calendar { Instant }
 import ./forecast { Forecast }
 import ./form { BadAnswer, Form }
 import ./grid { Rect }
 import ./layout { Layout, Refusal }
+import ./layout_file { NotSaved }
 import ./piece { Kind, Obstacle, Orientation, Piece, Spot }
 import ./roof { Roof }
 
@@ -19,7 +19,7 @@ pub data Asking { subject: Subject, form: Form }
 
 pub data App {
   working: Forecast,
-  // What the file holds.
+  // What the file held when it was last read or written.
   saved: Forecast? = none,
   is_showing_saved: Bool = false,
   // The last forecast that `obstacle_cost` made, so that scrubbing doesn't make it again.
@@ -50,18 +50,38 @@ pub fn App.has_unsaved_work(self) -> Bool {
   @working.plan != (@saved?.plan else Layout.new(Roof {}))
 }
 
-pub fn App.save(edit self, write: fn(Layout) fails io.Error) {
-  claim before write_layout(plan, _) { plan == (old @working).plan }
-  claim write_layout.calls.size == 1
-  claim @saved?.plan == if write_layout returned _ { @working.plan } else { (old @saved)?.plan }
+pub fn App.save(edit self, write: fn(Layout, Layout?) fails NotSaved) {
+  claim before write_layout(plan, known, _) {
+    plan == (old @working).plan and known == (old @saved)?.plan
+  }
 
-  write_layout(@working.plan, write) catch e { return @say("Not saved: {e}") }
+  claim write_layout.calls.size == 1
+  claim @working.plan == (old @working).plan
+  claim if write_layout returned _ { @saved?.plan == @working.plan }
+  claim every write_layout(_, _, _) failed problem {
+    @saved?.plan == if problem is :another_layout(found) { found } else { (old @saved)?.plan }
+  }
+
+  write_layout(@working.plan, @saved?.plan, write) catch problem { return @not_saved(problem) }
   @saved = @working
   @say("Saved.")
 }
 
 // A claim can't name a callback, so it's called through this.
-fn write_layout(plan: Layout, write: fn(Layout) fails io.Error) { write(plan) }
+fn write_layout(plan: Layout, known: Layout?, write: fn(Layout, Layout?) fails NotSaved) {
+  write(plan, known)
+}
+
+fn App.not_saved(edit self, problem: NotSaved) {
+  match problem {
+    :another_layout(found) => {
+      @saved = Forecast.of(found)
+      @say("Not saved: the file now has another layout. f shows it, and k replaces it.")
+    }
+    :not_a_layout => @say("Not saved: the file is no longer a roof layout. Move it, and press k.")
+    :failed(e) => @say("Not saved: {e}")
+  }
+}
 
 // The plan and the pane both show this one.
 pub fn App.shown(self) -> read Forecast {

@@ -25,7 +25,7 @@ pub fn Driver.frame(edit self) -> Frame {
   edit state = @state
   edit written = @written
   @session.render((edit provider) => with ui.View = edit provider {
-    view.show(edit state, plan => written.push(plan))
+    view.show(edit state, (plan, _) => written.push(plan))
   })
 }
 

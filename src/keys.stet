@@ -1,11 +1,11 @@
 // What each key does.
-import io
 import extra/term_ui as ui
 import extra/tui { Key, Mods }
 import ./app { App }
 import ./calendar
 import ./grid
 import ./layout { Layout }
+import ./layout_file { NotSaved }
 
 // Returns two lines about the keys that work now.
 pub fn hints(state: App) -> [Str; 2] {
@@ -26,7 +26,7 @@ pub fn hints(state: App) -> [Str; 2] {
   ]
 }
 
-pub fn handle(edit state: App, write: fn(Layout) fails io.Error) {
+pub fn handle(edit state: App, write: fn(Layout, Layout?) fails NotSaved) {
   // A notice lasts until the next key.
   ui.intercept_keys(_ => {
     state.notice.clear()
@@ -90,7 +90,7 @@ fn browse(edit state: App) {
   if typed('b') { state.restore_saved() }
 }
 
-fn arrange(edit state: App, write: fn(Layout) fails io.Error) {
+fn arrange(edit state: App, write: fn(Layout, Layout?) fails NotSaved) {
   if typed('p') { state.add_panel() }
   if typed('c') { state.ask_about_new(:chimney) }
   if typed('v') { state.ask_about_new(:vent) }

@@ -133,3 +133,13 @@ test "whatever keys are pressed, the flag is on the worst panel of the layout on
     expect screen.contains("Worst: #{(lost.find(most) else panic("it's in the list")) + 1},")
   }
 }
+
+test "a save that finds another layout in the file lets her look at it, and keeps hers" {
+  var user = Driver.on(Roof {}, [panel(2, 2)])
+  theirs = samples.laid_out(Roof { latitude: -34 }, [])
+  user.state.save((_, _) => fail NotSaved.another_layout(theirs))
+  screen = user.press("")
+  expect screen.contains("the file now has another layout. f shows it, and k replaces it.")
+  expect screen.contains("at 45°N") and user.state.has_unsaved_work()
+  expect user.press("f").contains("at 34°S")
+}

@@ -3,16 +3,46 @@ import io
 import json
 import ./layout { Layout }
 
-pub fn save(path: Path, plan: Layout) {
-  claim before io.save(target, contents, _) { target == path and contents == text_of(plan) }
-  claim if succeeds { io.save returned _ }
-  claim never uses files except [io.save]
+pub type NotSaved = another_layout(Layout) | not_a_layout | failed(io.Error)
 
-  io.save(path, text_of(plan))
+// The screen stands still while a save waits for another planner's.
+const longest_wait = 5s
+
+// `known` is the layout that the user takes the file to hold. Anything else in there is someone
+// else's work, and is left alone.
+pub fn save(path: Path, plan: Layout, known: Layout?) fails NotSaved {
+  claim before io.update(target, _, _, _) { target == path }
+  claim if succeeds { io.update returned _ }
+  claim never uses files except [io.update]
+
+  io.update(path, wait: longest_wait, contents => {
+    claim if succeeds {
+      replacement(contents, plan, known) succeeds and result == text_of(plan).bytes
+    }
+
+    replacement(contents, plan, known)
+  }) catch io.Error(e) {
+    fail NotSaved.failed(e)
+  }
 }
 
-// Returns none if nothing has been saved yet. It fails for a file that holds anything else, so that
-// a save can't replace that.
+fn replacement(contents: [u8]?, plan: Layout, known: Layout?) -> List<u8> {
+  claim succeeds
+    == (contents is none
+      or (contents is some(held)
+        and layout_in(held) succeeds
+        and (layout_in(held) == known or layout_in(held) == plan)))
+  claim if succeeds { result == text_of(plan).bytes }
+
+  if contents is some(held) {
+    found = layout_in(held) catch _ { fail NotSaved.not_a_layout }
+    if found != known and found != plan { fail NotSaved.another_layout(found) }
+  }
+
+  text_of(plan).into_bytes()
+}
+
+// Returns none if nothing has been saved yet, and fails for a file that holds anything else.
 pub fn load(path: Path) -> Layout? {
   claim never uses files except [files.read]
 

@@ -24,7 +24,7 @@ test "any layout reads back as it was saved" (site: Roof, pieces: List<Piece>) {
     plan = plan.adding(each) catch _ { continue }
   }
 
-  save("plan.json", plan)
+  save("plan.json", plan, known: none)
   expect load("plan.json") == plan
 }
 
@@ -48,9 +48,10 @@ test "a file that breaks a rule is refused" {
 fn with_panel_at(x: piece.Coordinate) -> Layout { laid_out(Roof {}, [panel(x, 0)]) }
 
 test "a save that crashes or fails leaves the old layout or the new one" {
-  save("plan.json", with_panel_at(0))
+  save("plan.json", with_panel_at(0), known: none)
   simulate(() => sim.with_crashes(() => {
-    save("plan.json", with_panel_at(1)) catch _ {}  // It may fail, but the file has to stay whole.
+    // It may fail, but the file has to stay whole.
+    save("plan.json", with_panel_at(1), known: with_panel_at(0)) catch _ {}
   }))
 
   Disk.restart(Sim.below(9))
@@ -58,8 +59,16 @@ test "a save that crashes or fails leaves the old layout or the new one" {
   expect kept == with_panel_at(0) or kept == with_panel_at(1)
 }
 
-test "two planners that save at once leave one of their layouts whole" {
-  _ = tasks.map([1, 2], x => save("plan.json", with_panel_at(x)))
-  kept = load("plan.json")
-  expect kept == with_panel_at(1) or kept == with_panel_at(2)
+test "of two planners that save at once, one succeeds and the other is given its layout" {
+  known: Layout? = each(none, with_panel_at(0))
+  if known is some(first) { save("plan.json", first, known: none) }
+  problems = tasks.map([1, 2], x => problem_saving(with_panel_at(x), known))
+  kept = load("plan.json") else panic("one of them saved")
+  expect (kept == with_panel_at(1) and problems == [none, :another_layout(kept)])
+    or (kept == with_panel_at(2) and problems == [:another_layout(kept), none])
+}
+
+fn problem_saving(plan: Layout, known: Layout?) -> NotSaved? {
+  save("plan.json", plan, known) catch problem { return problem }
+  none
 }

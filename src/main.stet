@@ -13,7 +13,7 @@ import ./view
 
 // The file is only ever written by a save, which view.show only makes at the user's k.
 claim never uses files except [layout_file.load, layout_file.save]
-claim before layout_file.save(_, _) inside App.save { true }
+claim before layout_file.save(_, _, _) inside App.save { true }
 claim before App.save(_, _) inside view.show { true }
 
 // Plans solar panels around the shadows on a roof.
@@ -33,7 +33,13 @@ fn run_on_screen(edit app: App, path: Path) -> ui.Ending {
       edit app,
       ui.Options { uses_mouse: false, uses_alt: false },
       (edit draft, edit provider) => with ui.View = edit provider {
-        view.show(edit draft, plan => layout_file.save(path, plan))
+        view.show(edit draft, (plan, known) => {
+          claim before layout_file.save(target, saved, expected) {
+            target == path and saved == plan and expected == known
+          }
+
+          layout_file.save(path, plan, known)
+        })
       },
     )
   })

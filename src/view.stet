@@ -1,5 +1,4 @@
 // Arranges the screen.
-import io
 import extra/term_ui as ui
 import extra/tui { Style }
 import ./app { App }
@@ -8,6 +7,7 @@ import ./dialogs
 import ./grid { cell_centimeters }
 import ./keys
 import ./layout { Layout }
+import ./layout_file { NotSaved }
 import ./pane
 import ./picture { Marks }
 import ./piece { Obstacle, Spot }
@@ -16,8 +16,8 @@ import ./roof { Roof, brief }
 import ./sun
 
 // This runs again after every key, so apart from a cache, the state changes only in a key's
-// handler. `write` saves a layout.
-pub fn show(edit state: App, write: fn(Layout) fails io.Error) {
+// handler. `write` saves a layout in place of the one that the file is known to hold.
+pub fn show(edit state: App, write: fn(Layout, Layout?) fails NotSaved) {
   // The header, the plan and the pane are all for one instant, and for the layout that's on show.
   claim before calendar.describe(when) { when == (old state).when }
   claim before roof_summary(site) { site == (old state).shown().plan.site }
