@@ -143,3 +143,10 @@ test "a save that finds another layout in the file lets her look at it, and keep
   expect screen.contains("at 45°N") and user.state.has_unsaved_work()
   expect user.press("f").contains("at 34°S")
 }
+
+test "k says so if it can't save just now" {
+  var user = Driver.on(Roof {}, [panel(2, 2), panel(10, 2)])
+  _ = user.press(each("k d", "k DD", "kxf"))  // It's carried, or held on the other, or flipped.
+  expect user.press("q").contains("go back and press k")
+  expect user.press("nk").contains("Not saved") and user.written.size == 1
+}
