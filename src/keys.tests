@@ -150,3 +150,21 @@ test "k says so if it can't save just now" {
   expect user.press("q").contains("go back and press k")
   expect user.press("nk").contains("Not saved") and user.written.size == 1
 }
+
+test "whatever she's doing, k either saves her layout or says that it didn't" (choices: List<u8>) {
+  set_time_limit(120s)
+  var user = Driver.on(Roof { width: 3, length: 2.5 }, [panel(2, 2), panel(8, 2)])
+  _ = user.press("k")
+  for choice in choices.first_items(12) {
+    events = user.session.active_events()
+    user.session.send_event(events[choice % events.size])
+    _ = user.frame()
+    if user.session.has_quit() { return }
+    if user.state.asking is not none or user.state.is_confirming_quit { _ = user.press(escape) }
+
+    saves = user.written.size
+    screen = user.press("k")
+    has_saved = user.written[saves..] == [user.state.working.plan]
+    expect screen.contains("Saved.") == has_saved and screen.contains("Not saved") != has_saved
+  }
+}
