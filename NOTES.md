@@ -36,5 +36,6 @@
 - There's one saved layout to a file, and `k` replaces it without asking. But if someone else has put
   another layout there, `k` saves nothing and compares with theirs, and a second `k` replaces it.
   Their planner isn't told until their next `k`.
+- `k` doesn't save while a piece is carried or the saved layout is on show, and says so.
 - `q` asks before it drops unsaved changes. Ctrl-C and signals don't ask, and don't save.
 - A file that doesn't hold a valid layout stops the planner from starting or saving, and is left alone.

@@ -152,7 +152,7 @@ pub fn App.undo(edit self) {
   @working = @working.revised(previous)
 }
 
-fn App.say(edit self, message: Str) { @notice = message }
+pub fn App.say(edit self, message: Str) { @notice = message }
 
 fn App.chosen_or_complain(edit self) -> Size? {
   if @chosen() is none {

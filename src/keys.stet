@@ -39,9 +39,10 @@ pub fn handle(edit state: App, write: fn(Layout, Layout?) fails NotSaved) {
     carry(edit state)
   } else {
     browse(edit state)
-    if not state.is_showing_saved { arrange(edit state, write) }
+    if not state.is_showing_saved { arrange(edit state) }
   }
 
+  if typed('k') { save(edit state, write) }
   if typed('q') {
     if state.has_unsaved_work() { state.is_confirming_quit = true } else { ui.quit() }
   }
@@ -90,7 +91,7 @@ fn browse(edit state: App) {
   if typed('b') { state.restore_saved() }
 }
 
-fn arrange(edit state: App, write: fn(Layout, Layout?) fails NotSaved) {
+fn arrange(edit state: App) {
   if typed('p') { state.add_panel() }
   if typed('c') { state.ask_about_new(:chimney) }
   if typed('v') { state.ask_about_new(:vent) }
@@ -101,7 +102,18 @@ fn arrange(edit state: App, write: fn(Layout, Layout?) fails NotSaved) {
   if typed('r') { state.rotate() }
   if typed('x') or ui.is_pressed(:delete) { state.remove() }
   if typed('u') { state.undo() }
-  if typed('k') { state.save(write) }
+}
+
+fn save(edit state: App, write: fn(Layout, Layout?) fails NotSaved) {
+  if state.carry is not none {
+    return state.say("Not saved: put the piece down first, with Space.")
+  }
+
+  if state.is_showing_saved {
+    return state.say("Not saved: flip back to your layout first, with f.")
+  }
+
+  state.save(write)
 }
 
 fn carry(edit state: App) {

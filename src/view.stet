@@ -98,11 +98,11 @@ fn sun_summary(site: Roof, when: Instant) -> Text {
 
 fn status_line(edit state: App) {
   warning = Style { color: :yellow, bold: true }
+  if not state.notice.is_empty() { return ui.label(" {state.notice}", style: warning) }
   if state.obstruction() is some((reason, _)) {
     return ui.label(" {reason.message}", style: warning)
   }
 
-  if not state.notice.is_empty() { return ui.label(" {state.notice}", style: warning) }
   (in_month, in_year) = state.obstacle_cost() else return ui.label(" {cursor_summary(state)}")
   month = calendar.month_names[calendar.month_of(state.when)]
   cost = "{pane.energy(in_month)} kWh in {month}, {pane.energy(in_year)} kWh a year"
