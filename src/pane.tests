@@ -43,3 +43,11 @@ test "a long list shows the worst panel, or the one that's chosen" {
 }
 
 expect share(1, 100_000) == "<0.1%" and share(0, 5) == "0%" and share(1, 3) == "33.3%"
+
+test "a large roof's figures don't run together" {
+  site = Roof { width: 50 }
+  full = laid_out(site, List.filled_by(150, index => panel(index % 50 * 4, index / 50 * 7)))
+  var frame = Frame.new((width, 18))
+  draw(edit frame, Forecast.of(laid_out(site, [])), at(5, 21, 12), none, saved: Forecast.of(full))
+  expect frame.text().lines()[7].words().list() == ["Output", "change", "-14080", "-132701"]
+}
