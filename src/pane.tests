@@ -51,3 +51,31 @@ test "a large roof's figures don't run together" {
   draw(edit frame, Forecast.of(laid_out(site, [])), at(5, 21, 12), none, saved: Forecast.of(full))
   expect frame.text().lines()[7].words().list() == ["Output", "change", "-14080", "-132701"]
 }
+
+// No roof makes more in a day than one of 50 × 50 m that's all panels, at 1,500 W/m² round the
+// clock.
+const most_in_a_day = 200 * 200 * 1500 * calendar.steps_per_day
+
+test "a row of energy fits the pane, and each figure reads back, at every size" (
+  parts: (u16, u16),
+) {
+  for scale in [1, 10, 100, 1000, 10_000, 100_000, 1_000_000, 10_000_000] {
+    month = most_in_a_day * 31 / scale * Int(parts.0) / 65_535
+    year = most_in_a_day * 365 / scale * Int(parts.1) / 65_535
+    for (first, second) in [(month, year), (-month, -year)] {
+      row = line(energy_row("Output change", change(first), change(second)))[0].text
+      expect row.size <= width
+      expect row.words().list() is ["Output", "change", left, right]
+        and reads_as(left, first)
+        and reads_as(right, second)
+    }
+  }
+}
+
+// A figure has to be right to 0.05 kWh, or else to five digits.
+fn reads_as(figure: Str, amount: Int) -> Bool {
+  exact = loss.kilowatt_hours(amount)
+  if figure == "same" { return amount == 0 }
+  if figure.ends_with("<0.1") { return 0.0 < exact.abs() < 0.1 }
+  figure.to_float() is some(shown) and (shown - exact).abs() <= max(0.0501, exact.abs() / 19_999.0)
+}
