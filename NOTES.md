@@ -27,6 +27,7 @@
 - Panels are numbered in the order they were placed, and deleting one renumbers those after it.
 - If panels tie for worst, the lowest number is flagged. If none loses anything, none is.
 - An obstacle's cost is what removing it would win back, so shade that it shares isn't counted.
+- Energy is given to a tenth of a kWh, or in whole kWh from 10,000 up.
 - The saved layout has its own roof, so the comparison includes any change to the roof.
 - The whole roof is drawn dark when the sun is down or behind it. At night, a share shows as `-`.
 - The cursor, a label or a piece that's held where it doesn't fit can hide a cell's shadow, which still

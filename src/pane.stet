@@ -116,9 +116,11 @@ fn month_chart(shown: Forecast, current: Month) -> List<Line> {
   [chart, initials]
 }
 
+// A large figure has no tenths, so that it fits its column with a sign.
 pub fn energy(amount: Int) -> Text {
   kilowatt_hours = loss.kilowatt_hours(amount)
-  if 0.0 < kilowatt_hours < 0.05 { "<0.1" } else { kilowatt_hours.to_fixed(1) }
+  if 0.0 < kilowatt_hours < 0.05 { return "<0.1" }
+  kilowatt_hours.to_fixed(if kilowatt_hours < 10_000.0 { 1 } else { 0 })
 }
 
 fn energy_row(title: Str, month: Str, year: Str) -> Text {
