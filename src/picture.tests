@@ -1,4 +1,5 @@
 // These tests read the shadows back from the colors that are drawn.
+import colors
 import ./calendar { at }
 import ./layout { Layout }
 import ./roof { Roof }
@@ -69,4 +70,17 @@ test "the whole roof is dark when the sun is down or behind it" {
   expect dark_cells_by_panel(shown, at(11, 21, 12)) == [28]
   expect dark_cells_by_panel(shown, at(5, 21, 0)) == [28]
   expect dark_cells_by_panel(shown, at(5, 21, 12)) == [0]
+}
+
+// Returns what a terminal is sent for a color.
+fn code_for(color: tui.Color, palette: colors.ColorSupport) -> Text {
+  tui.format_runs([tui.Run { text: " ", style: Style { background: color } }], palette)
+}
+
+test "with 16 colors, the worst panel stands out from the sunlit roof" {
+  shown = Forecast.of(laid_out(Roof {}, [panel(0, 0), usual(:chimney, 5, 0)]))
+  rows = upper_colors(paint(shown, at(5, 21, 12), double_scale(shown.plan), Marks {}))
+  (on_panel, on_roof) = (rows[24][6], rows[24][40])
+  expect on_panel == :numbered(Surface.worst.lit) and on_roof == :numbered(Surface.roof.lit)
+  expect code_for(on_panel, :ansi16) != code_for(on_roof, :ansi16)
 }
