@@ -84,3 +84,32 @@ test "with 16 colors, the worst panel stands out from the sunlit roof" {
   expect on_panel == :numbered(Surface.worst.lit) and on_roof == :numbered(Surface.roof.lit)
   expect code_for(on_panel, :ansi16) != code_for(on_roof, :ansi16)
 }
+
+// A rim is part of its panel. The chosen one's only follows the cursor, so it may share a color.
+table thing_shown(surface: Surface) -> Surface? {
+  :panel_rim  => Surface.panel
+  :worst_rim  => Surface.worst
+  :chosen_rim => none
+  else        => surface
+}
+
+fn pixels_of(surfaces: [Surface], is_lit: Bool) -> List<Pixel> {
+  surfaces.map(surface => Pixel { surface, is_lit })
+}
+
+test "on any terminal with colors, no color means two things at once" {
+  palette: colors.ColorSupport = each(:ansi16, :ansi256, :true_color)
+  shadable = Surface.all.filter(surface => surface is not :ground | :crown | :chimney | :vent)
+  by_day = pixels_of(Surface.all, true) + pixels_of(shadable, false)
+  for together in [by_day, pixels_of(Surface.all, false)] {
+    for first in together {
+      for second in together {
+        if code_for(first.color(), palette) != code_for(second.color(), palette) { continue }
+        expect first.is_lit == second.is_lit
+        if (thing_shown(first.surface), thing_shown(second.surface)) is (some(one), some(other)) {
+          expect one == other
+        }
+      }
+    }
+  }
+}
