@@ -8,18 +8,19 @@ import ./piece { Piece }
 import ./shade { Scene, Shade }
 import ./viewport { Viewport }
 
-// The colors are numbers in the terminal's palette of 256. A glyph is drawn in its own background's
-// color, so it shows only on a terminal that has no colors.
+// The colors are numbers in the terminal's palette of 256, chosen so that they stay apart on one
+// that has only 16. A glyph is drawn in its own background's color, so it shows only on a terminal
+// that has no colors.
 table Surface | lit: u8 | dark: u8 | lit_glyph: Str | dark_glyph: Str {
   ground      | 22      | 233      | "╌"            | "╌"
-  crown       | 34      | 22       | "╳"            | "╳"
-  roof        | 223     | 240      | "░"            | " "
+  crown       | 40      | 22       | "╳"            | "╳"
+  roof        | 188     | 240      | "░"            | " "
   panel       | 32      | 17       | "█"            | "▒"
   panel_rim   | 117     | 60       | "█"            | "▒"
   worst       | 160     | 52       | "█"            | "▒"
   worst_rim   | 210     | 95       | "█"            | "▒"
   chosen_rim  | 226     | 100      | "█"            | "▒"
-  chimney     | 166     | 130      | "╬"            | "╬"
+  chimney     | 172     | 130      | "╬"            | "╬"
   blocked     | 201     | 127      | "▚"            | "▚"
   vent        | 255     | 250      | "╬"            | "╬"
 }

@@ -34,7 +34,7 @@ type Paint = bare | blue | red | yellow | other
 
 // Returns what a color shows, and whether that's in direct light.
 table meaning(color: u8) -> (Paint, Bool) {
-  223        => (:bare, true)
+  188        => (:bare, true)
   240        => (:bare, false)
   32 or 117  => (:blue, true)
   17 or 60   => (:blue, false)
