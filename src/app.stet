@@ -118,6 +118,10 @@ pub fn App.obstruction(self) -> (Refusal, Rect)? {
 pub fn App.obstacle_cost(edit self) -> (Int, Int)? {
   claim identical(self, App { ..old self, without_obstacle: @without_obstacle })
 
+  // Every obstacle has a cost, and nothing else does.
+  claim (result is not none)
+    == (@chosen() is some(index) and @shown().plan.pieces[index].shape is :obstacle(_))
+
   // The cached forecast is never for another layout or another obstacle.
   spec this_month = calendar.month_of(old @when)
   claim if result is some((in_month, in_year)) {

@@ -11,10 +11,16 @@ pub data Rect { left: Int, bottom: Int, right: Int, top: Int }
 
 pub fn Rect.has(self, cell: Cell) -> Bool { @left <= cell.x < @right and @bottom <= cell.y < @top }
 
+spec fn Rect.has_cells(self) -> Bool { @left < @right and @bottom < @top }
+
 pub fn Rect.overlaps(self, other: Rect) -> Bool {
   claim every cell: Cell {
     if @has(cell) and other.has(cell) { result }
   }
+
+  // Pieces that only touch aren't refused.
+  spec corner = Cell { x: max(@left, other.left), y: max(@bottom, other.bottom) }
+  claim if result and @has_cells() and other.has_cells() { @has(corner) and other.has(corner) }
 
   @left < other.right and other.left < @right and @bottom < other.top and other.bottom < @top
 }
@@ -22,6 +28,13 @@ pub fn Rect.overlaps(self, other: Rect) -> Bool {
 pub fn Rect.encloses(self, inner: Rect) -> Bool {
   claim every cell: Cell {
     if result and inner.has(cell) { @has(cell) }
+  }
+
+  // A piece may go right up to the roof's edges.
+  claim if inner.has_cells()
+      and @has(Cell { x: inner.left, y: inner.bottom })
+      and @has(Cell { x: inner.right - 1, y: inner.top - 1 }) {
+    result
   }
 
   @left <= inner.left and inner.right <= @right and @bottom <= inner.bottom and inner.top <= @top
