@@ -37,7 +37,9 @@ carry it clear with Space, `DDDDD` and Space, and the pane shows what you gained
   much. A shadow takes away only the direct light, so a fully shaded panel loses less than 100%.
 - A panel is 1 × 1.75 m and 400 W, and lies flush with the roof. It loses in proportion to its shaded
   area. Clouds, heat and wiring are left out, and real wiring can make a small shadow cost more.
-- Chimneys and vents are upright blocks. A tree is a trunk and a solid oval crown, in leaf all year.
+- Chimneys and vents are upright blocks that cover a square of the sloping roof. On a steep roof,
+  that's shallower than a square chimney really is, so its cost comes out low.
+- A tree is a trunk and a solid oval crown, in leaf all year.
 
 ## What's proved, and what's tested
 The numbers are those of the rules in NOTES.md. A proof covers every layout, and every call that

@@ -53,8 +53,8 @@ pub table Kind | title: Str | usual_height: Height | usual_width: Width {
   tree         | "Tree"     | 9                    | 5
 }
 
-// A tree's height is from the ground, and its width is its crown's. A chimney or a vent is square,
-// and its height is from the roof on its upper side.
+// A tree's height is from the ground, and its width is its crown's. A chimney or a vent covers a
+// square of the sloping roof, and its height is from the roof on its upper side.
 pub data Obstacle { kind: Kind, height: Height, width: Width }
 
 pub fn Obstacle.usual(kind: Kind) -> Obstacle {
