@@ -1,6 +1,12 @@
 # Notes
 
 ## Open questions about the spec
+- Should a chimney be square as seen from above? Its width is measured along the slope, so at a pitch
+  of 45° one of 0.75 m is only 0.53 m deep. A truly square one costs the panel beside it 24% more a
+  year there, and 50% more at 60°. It would take up more cells, so some saved layouts would stop fitting.
+- Is a grid of 25 cm fine enough for vents? One that's 5 or 10 cm wide casts a broken shadow, so its
+  "Now" share jumps, and its yearly cost can be a fifth too low, which is about 0.5 kWh.
+- Should Ctrl-C, or closing the terminal, keep unsaved work? It's lost. Keeping it needs a second file.
 - Should a partly shaded panel lose more than its shaded area? Real ones often do, by an amount that
   depends on their diodes and wiring. The spec asks for a simple model, so here they don't.
 - Is one roof face enough? The spec gives one size, pitch and direction, so a roof is one rectangle.
@@ -19,7 +25,8 @@
 - A roof's sides are 1 to 50 m and its pitch is 0° to 89°. Numbers are rounded to two places.
 - A strip at the roof's right or top that's narrower than a cell isn't used. It counts as off the
   roof, so a tree can stand on it.
-- The cursor, and so a tree, can go at least 50 m past each edge. Distances off the roof are level.
+- The cursor, and so a tree, can go at least 50 m past each edge. Distances out from the eave and behind
+  the ridge are level. Beside the roof, they follow its slope.
 - A chimney's or a vent's width is measured along the roof, and its height from its upper side. It
   takes up whole cells. One that's thinner than a cell casts a broken shadow.
 - A tree's crown is the top 70% of its height. It may overhang the roof, but isn't drawn there.
@@ -33,6 +40,7 @@
 - The cursor, a label or a piece that's held where it doesn't fit can hide a cell's shadow, which still
   counts.
 - A roof that doesn't fit the screen scrolls with the cursor. So does a long list of panels.
+- A roof figure that's been deleted from the file by hand is read as the sample roof's.
 - The planner always opens at noon on 21 December.
 - There's one saved layout to a file, and `k` replaces it without asking. But if someone else has put
   another layout there, `k` saves nothing and compares with theirs, and a second `k` replaces it.
