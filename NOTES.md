@@ -4,12 +4,6 @@
 - Should a chimney be square as seen from above? Its width is measured along the slope, so at a pitch
   of 45° one of 0.75 m is only 0.53 m deep. A truly square one costs the panel beside it 24% more a
   year there, and 50% more at 60°. It would take up more cells, so some saved layouts would stop fitting.
-- Is a grid of 25 cm fine enough for vents? One that's 5 or 10 cm wide casts a broken shadow, so its
-  "Now" share jumps, and its yearly cost can be a fifth too low, which is about 0.5 kWh.
-- Should Ctrl-C, or closing the terminal, keep unsaved work? It's lost. Keeping it needs a second file.
-- Should a partly shaded panel lose more than its shaded area? Real ones often do, by an amount that
-  depends on their diodes and wiring. The spec asks for a simple model, so here they don't.
-- Is one roof face enough? The spec gives one size, pitch and direction, so a roof is one rectangle.
 
 ## Rules that must always hold
 1. A shadow falls where the sun would really put it on my sloping roof, in either hemisphere.
@@ -22,7 +16,8 @@
    replaces a layout that they don't know is there.
 
 ## Other rules that a user would notice
-- A roof's sides are 1 to 50 m and its pitch is 0° to 89°. Numbers are rounded to two places.
+- A file holds one roof face, which is a rectangle. Its sides are 1 to 50 m and its pitch is 0° to 89°.
+  Numbers are rounded to two places.
 - A strip at the roof's right or top that's narrower than a cell isn't used. It counts as off the
   roof, so a tree can stand on it.
 - The cursor, and so a tree, can go at least 50 m past each edge. Distances out from the eave and behind
