@@ -1,6 +1,7 @@
 import sim
 import system { FakeDisk }
 import tasks
+import ./forecast { Forecast }
 import ./piece { Piece }
 import ./roof { Roof }
 import ./samples { laid_out, panel, usual }
@@ -71,4 +72,28 @@ test "of two planners that save at once, one succeeds and the other is given its
 fn problem_saving(plan: Layout, known: Layout?) -> NotSaved? {
   save("plan.json", plan, known) catch problem { return problem }
   none
+}
+
+// This is how the planner saved a layout before chimneys and vents had a depth.
+const with_no_depths = `
+  {"site":{"latitude":-34.0,"width":5.0,"length":4.0,"pitch":45.0,"facing":20.0,"eave_height":3.0},
+  "pieces":[{"at":{"x":0,"y":0},"shape":{"panel":"portrait"}},
+  {"at":{"x":4,"y":4},"shape":{"obstacle":{"kind":"chimney","height":1.5,"width":0.75}}},
+  {"at":{"x":4,"y":7},"shape":{"panel":"landscape"}},
+  {"at":{"x":11,"y":8},"shape":{"obstacle":{"kind":"vent","height":0.5,"width":0.05}}},
+  {"at":{"x":12,"y":9},"shape":{"panel":"portrait"}},
+  {"at":{"x":16,"y":12},"shape":{"obstacle":{"kind":"chimney","height":0.8,"width":0.99}}},
+  {"at":{"x":24,"y":-12},"shape":{"obstacle":{"kind":"tree","height":9.0,"width":5.0}}}]}
+  `
+
+test "a file with no depths opens with exactly the losses that it had" {
+  (pitch, lost): (Str, [Int; 3]) = each(
+    ("0.0", [45_694_344, 67_519_342, 55_173_802]),
+    ("22.5", [45_514_423, 83_092_937, 53_457_430]),
+    ("45.0", [38_117_772, 89_961_732, 40_577_050]),
+    ("60.0", [30_027_192, 90_452_687, 31_161_987]),
+    ("89.0", [13_807_614, 65_238_237, 21_715_183]),
+  )
+  plan = load_text(with_no_depths.replace("45.0", pitch)) else panic("it was just written")
+  expect Forecast.of(plan).year.lost == lost
 }
