@@ -71,3 +71,9 @@ test "an obstacle isn't blamed for what another would shade anyway" {
   expect user.press("")
     .contains("Chimney, 1.5 m high: costs an estimated 0.0 kWh in Dec, 0.0 kWh a year")
 }
+
+test "a square chimney between two panels costs what it really does" {
+  (pitch, lost): (roof.Pitch, (Text, Text)) = each((45, ("10.2", "303.0")), (0, ("4.9", "253.3")))
+  var user = Driver.on(Roof { pitch }, [panel(12, 8), panel(19, 8)])
+  expect lost_figures(user.press("DDDddWwwc\r")) == lost
+}
