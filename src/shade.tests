@@ -1,6 +1,6 @@
 import random { Rng }
 import ./calendar { at }
-import ./piece { Kind }
+import ./piece { Kind, Spot }
 import ./roof { float }
 import ./samples { laid_out, obstacle }
 
@@ -79,24 +79,28 @@ data Prism { middle: Vec3<F64>, half_width: F64, half_depth: F64, top: F64 }
 
 data Model { right: Vec3<F64>, back: Vec3<F64>, prism: Prism, crown: (F64, F64)? }
 
+// A chimney or a vent as it's measured with a tape and a level, in the middle of its cells.
+fn block(site: Roof, corner: Spot, height: F64, width: F64, depth: F64) -> Prism {
+  sloping = depth / (on_roof(site, 0.0, 1.0) - on_roof(site, 0.0, 0.0)).xy().length()
+  x = F64(corner.x) / 4.0 + (width * 4.0).ceil() / 8.0
+  y = F64(corner.y) / 4.0 + ((sloping * 100.0).round() / 25.0).ceil() / 8.0
+  Prism {
+    middle: on_roof(site, x, y),
+    half_width: width / 2.0,
+    half_depth: depth / 2.0,
+    top: on_roof(site, x, y + sloping / 2.0).z + height,
+  }
+}
+
 fn Model.new(site: Roof, caster: Piece) -> Model {
   :obstacle(sizes) = caster.shape else panic("it's an obstacle")
   (height, width) = (float(sizes.height), float(sizes.width))
   (right, back) = (horizontal(float(site.facing) - 90.0), horizontal(float(site.facing) + 180.0))
-  half_base = if caster.is_tree() { 0.125 } else { (width * 4.0).ceil() / 8.0 }
-  (x, y) = (F64(caster.at.x) / 4.0 + half_base, F64(caster.at.y) / 4.0 + half_base)
   if not caster.is_tree() {
-    (lower, upper) = (on_roof(site, x, y - width / 2.0), on_roof(site, x, y + width / 2.0))
-    prism = Prism {
-      middle: on_roof(site, x, y),
-      half_width: width / 2.0,
-      half_depth: (upper - lower).xy().length() / 2.0,
-      top: upper.z + height,
-    }
-
-    return Model { right, back, prism, crown: none }
+    return Model { right, back, prism: block(site, caster.at, height, width, width), crown: none }
   }
 
+  (x, y) = (F64(caster.at.x) / 4.0 + 0.125, F64(caster.at.y) / 4.0 + 0.125)
   length = float(site.length)
   middle = if y < 0.0 {
     on_roof(site, x, 0.0) + back.scale(y)
