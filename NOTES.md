@@ -1,19 +1,20 @@
 # Notes
 
 ## Open questions about the spec
-- Should a chimney be square as seen from above? Its width is measured along the slope, so at a pitch
-  of 45° one of 0.75 m is only 0.53 m deep. A truly square one costs the panel beside it 24% more a
-  year there, and 50% more at 60°. It would take up more cells, so some saved layouts would stop fitting.
+None.
 
 ## Rules that must always hold
-1. A shadow falls where the sun would really put it on my sloping roof, in either hemisphere.
+1. A shadow falls where the sun would really put it on my sloping roof, in either hemisphere. A chimney
+   or a vent casts that of a block with the height, width and depth that I measured, at any pitch.
 2. No direct light counts when the sun is down or behind the roof.
 3. A panel's loss over the year adds up the very shadows that I can scrub through on the screen.
 4. The panel flagged as worst is the one that loses the most over the year, in the layout I see.
 5. Shade never costs a panel more than it could make, and with no obstacles it costs nothing.
-6. Every panel lies wholly on the roof, and never on another panel, a chimney or a vent.
+6. Every panel lies wholly on the roof, and never on another panel, a chimney or a vent, whatever I
+   change.
 7. My saved layout changes only when I save, and it comes back as I saved it. Nobody's save
    replaces a layout that they don't know is there.
+8. A layout that I saved before chimneys had a depth opens with the figures that it had.
 
 ## Other rules that a user would notice
 - A file holds one roof face, which is a rectangle. Its sides are 1 to 50 m and its pitch is 0° to 89°.
@@ -22,8 +23,14 @@
   roof, so a tree can stand on it.
 - The cursor, and so a tree, can go at least 50 m past each edge. Distances out from the eave and behind
   the ridge are level. Beside the roof, they follow its slope.
-- A chimney's or a vent's width is measured along the roof, and its height from its upper side. It
-  takes up whole cells. One that's thinner than a cell casts a broken shadow.
+- Up the slope, a chimney or a vent measures its depth ÷ cos(pitch), to the nearest centimeter, and its
+  shadow goes by that too. Each way it takes up whole cells, rounded up, from its lower left cell, and
+  it stands in the middle of them. Its height is from its upper side. One that's thinner than a cell
+  casts a broken shadow.
+- One that has no depth in the file is from an older planner, and is as long up the slope as it's wide.
+  It keeps that length, even if it's saved or its width changes, until the pitch does.
+- At a new pitch, a chimney or a vent keeps its lower left cell, its height, its width and its depth.
+  If that would put it off the roof or on another piece, the change is refused.
 - A tree's crown is the top 70% of its height. It may overhang the roof, but isn't drawn there.
 - A change of roof size that would leave a piece off the roof, or a tree on it, is refused.
 - Panels are numbered in the order they were placed, and deleting one renumbers those after it.

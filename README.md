@@ -12,7 +12,7 @@ yet, the planner begins by asking about the roof. It's best on 80 × 24 or more,
 
 **Will that chimney cost much in December?** Press Enter to accept the sample roof. Type `Wppp` for a
 row of three panels, `SAc` for a chimney below the middle one, and `2` and Enter for its height. The
-status line says that it costs 34.6 kWh in December. Now `k` saves the layout. Tab twice to panel 2,
+status line says that it costs 36.7 kWh in December. Now `k` saves the layout. Tab twice to panel 2,
 carry it clear with Space, `DDDDD` and Space, and the pane shows what you gained.
 
 | Keys | What they do |
@@ -37,8 +37,7 @@ carry it clear with Space, `DDDDD` and Space, and the pane shows what you gained
   much. A shadow takes away only the direct light, so a fully shaded panel loses less than 100%.
 - A panel is 1 × 1.75 m and 400 W, and lies flush with the roof. It loses in proportion to its shaded
   area. Clouds, heat and wiring are left out, and real wiring can make a small shadow cost more.
-- Chimneys and vents are upright blocks that cover a square of the sloping roof. On a steep roof,
-  that's shallower than a square chimney really is, so its cost comes out low.
+- Chimneys and vents are upright blocks, measured level, so they take up more of a steeper roof.
 - A tree is a trunk and a solid oval crown, in leaf all year.
 
 ## What's proved, and what's tested

@@ -12,8 +12,9 @@ import ./roof { Roof }
 // piece at the last place where it fitted, so that it can be carried across others.
 pub data Carry { index: Size, held: Piece, before: Layout }
 
-// An obstacle has the index of the piece that it replaces, unless it's new.
-pub type Subject = roof | obstacle(Kind, Spot, Size?)
+// An obstacle is as it was when the form opened. It has the index of the piece that it replaces,
+// unless it's new.
+pub type Subject = roof | obstacle(Obstacle, Spot, Size?)
 
 pub data Asking { subject: Subject, form: Form }
 
@@ -110,7 +111,8 @@ pub fn App.chosen(self) -> Size? { @carry?.index else @shown().plan.piece_on(@cu
 // Why the piece that's being carried can't be put down here, and the cells that it would take.
 pub fn App.obstruction(self) -> (Refusal, Rect)? {
   carry = try @carry
-  (try @working.plan.refusal(carry.held, replacing: carry.index), carry.held.footprint())
+  plan = @working.plan
+  (try plan.refusal(carry.held, replacing: carry.index), carry.held.footprint(plan.site))
 }
 
 // Returns the energy that taking the chosen obstacle away would win back, this month and over the
@@ -246,12 +248,10 @@ pub fn App.ask_about_roof(edit self) {
 
 pub fn App.ask_about_new(edit self, kind: Kind) {
   // There's no use in asking for its size if not even the smallest would fit.
-  smallest = Piece { at: @cursor, shape: :obstacle(Obstacle { kind, height: 0.05, width: 0.05 }) }
+  smallest = Piece { at: @cursor, shape: :obstacle(Obstacle(kind, 0.05, 0.05)) }
   if @working.plan.refusal(smallest) is some(reason) { return @say(reason.message) }
-  @asking = Asking {
-    subject: :obstacle(kind, @cursor, none),
-    form: Form.for_obstacle(Obstacle.usual(kind)),
-  }
+  usual = Obstacle.usual(kind)
+  @asking = Asking { subject: :obstacle(usual, @cursor, none), form: Form.for_obstacle(usual) }
 }
 
 pub fn App.ask_about_chosen(edit self) {
@@ -259,7 +259,7 @@ pub fn App.ask_about_chosen(edit self) {
   chosen = @working.plan.pieces[index]
   :obstacle(obstacle) = chosen.shape else return @say("Every panel is 1 × 1.75 m.")
   @asking = Asking {
-    subject: :obstacle(obstacle.kind, chosen.at, index),
+    subject: :obstacle(obstacle, chosen.at, index),
     form: Form.for_obstacle(obstacle),
   }
 }
@@ -281,7 +281,9 @@ pub fn App.submit(edit self) {
 }
 
 fn answered(plan: Layout, asking: Asking) -> Layout {
-  :obstacle(kind, at, index) = asking.subject else return plan.on_roof(asking.form.roof())
-  placed = Piece { at, shape: :obstacle(asking.form.obstacle(kind)) }
+  :obstacle(original, at, index) = asking.subject else return plan.on_roof(asking.form.roof())
+  sized = asking.form.obstacle(original)
+  obstacle = if index is none { Obstacle(sized.kind, sized.height, sized.width) } else { sized }
+  placed = Piece { at, shape: :obstacle(obstacle) }
   if index is some(replaced) { plan.replacing(replaced, placed) } else { plan.adding(placed) }
 }

@@ -12,7 +12,7 @@ pub fn show(edit state: App) {
 fn title_of(subject: Subject) -> Str {
   match subject {
     :roof => "Roof"
-    :obstacle(kind, _, _) => kind.title
+    :obstacle(obstacle, _, _) => obstacle.kind.title
   }
 }
 

@@ -26,7 +26,7 @@ test "a roof that would lose its pieces is refused, and Esc leaves it as it was"
 test "each obstacle asks for its height as it's placed" {
   var user = Driver.on(Roof {})
   expect user.press("c").contains("m above the roof")
-  expect user.press("").contains("m each way along the roof, 0.05 to 50")
+  expect user.press("").contains("m along the eave, 0.05 to 50")
   expect user.press("2.4\r").contains("Chimney, 2.4 m high")
   _ = user.press("Dv\rSSt12\t6\r")
   expect user.state.working.plan.pieces

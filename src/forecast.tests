@@ -13,7 +13,7 @@ test "the worst panel over the year needn't be the worst on a December noon" {
     panel(0, 0),
     obstacle(:tree, 2, -60, 11, 2),
     panel(30, 10),
-    usual(:chimney, 30, 7),
+    usual(:chimney, 30, 6),
   ])
   now = Scene.of(plan).shade_at(at(11, 21, 12))
   expect loss.lost_at(now, plan.panels()[0]) > loss.lost_at(now, plan.panels()[1])

@@ -10,7 +10,7 @@ pub table Question | title: Str    | hint: Str {
   facing           | "Facing"      | "0 to 360 from north, or N, SW, ESE…"
   eave_height      | "Eave height" | "m above the ground, 0 to 100"
   stack_height     | "Height"      | "m above the roof, 0.05 to 100"
-  stack_width      | "Width"       | "m each way along the roof, 0.05 to 50"
+  stack_width      | "Width"       | "m along the eave, 0.05 to 50"
   tree_height      | "Height"      | "m above the ground, 0.05 to 100"
   tree_width       | "Width"       | "m across the crown, 0.05 to 50"
 }
@@ -58,12 +58,10 @@ pub fn Form.for_obstacle(obstacle: Obstacle) -> Form {
   }
 }
 
-pub fn Form.obstacle(self, kind: piece.Kind) -> Obstacle {
-  Obstacle {
-    kind,
-    height: Height.of(@number(0)) else fail BadAnswer { field: 0 },
-    width: Width.of(@number(1)) else fail BadAnswer { field: 1 },
-  }
+pub fn Form.obstacle(self, original: Obstacle) -> Obstacle {
+  height = Height.of(@number(0)) else fail BadAnswer { field: 0 }
+  width = Width.of(@number(1)) else fail BadAnswer { field: 1 }
+  original.resized(height, width)
 }
 
 fn Form.number(self, index: Size) -> Number {

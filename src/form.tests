@@ -7,7 +7,7 @@ fn roof_with(index: Size, answer: Str) -> Roof {
 
 test "a form that's left alone changes nothing" (site: Roof, obstacle: Obstacle) {
   expect Form.for_roof(site).roof() == site
-  expect Form.for_obstacle(obstacle).obstacle(obstacle.kind) == obstacle
+  expect Form.for_obstacle(obstacle).obstacle(obstacle) == obstacle
 }
 
 test "a latitude takes a sign or a hemisphere, and is rounded to two places" {
@@ -37,7 +37,7 @@ test "an obstacle's height or width that's out of range is refused" {
   var form = Form.for_obstacle(Obstacle.usual(:tree))
   form.go_to(index)
   for letter in answer.chars { form.type_char(letter) }
-  expect form.obstacle(:tree) fails BadAnswer { field } and field == index
+  expect form.obstacle(Obstacle.usual(:tree)) fails BadAnswer { field } and field == index
 }
 
 test "Backspace edits the suggestion where typing replaces it" {

@@ -9,7 +9,7 @@ pub type Layout { pub readonly site: Roof, pub readonly pieces: List<Piece> }
     "panels, chimneys and vents have to be on the roof, and trees off it"
   // allow(slow-guard): the largest roof holds about 1,400 panels.
   claim every second in 0..@pieces.size {
-    every first in 0..second { not collide(@pieces[first], @pieces[second]) }
+    every first in 0..second { not collide(@pieces[first], @pieces[second], @site) }
   },
     "two pieces overlap"
 
@@ -21,17 +21,21 @@ pub table Refusal | message: Str {
   tree_on_roof    | "A tree has to stand off the roof."
   overlap         | "Something else is in the way."
   strands_pieces  | "That size would leave a piece off the roof, or a tree on it."
+  pitch_off_roof  | "At that pitch, a chimney or a vent would reach off the roof."
+  pitch_overlap   | "At that pitch, a chimney or a vent would overlap another piece."
 }
 
 fn belongs(candidate: Piece, site: Roof) -> Bool {
   if candidate.is_tree() {
-    not site.area().overlaps(candidate.footprint())
+    not site.area().overlaps(candidate.footprint(site))
   } else {
-    site.area().encloses(candidate.footprint())
+    site.area().encloses(candidate.footprint(site))
   }
 }
 
-fn collide(first: Piece, second: Piece) -> Bool { first.footprint().overlaps(second.footprint()) }
+fn collide(first: Piece, second: Piece, site: Roof) -> Bool {
+  first.footprint(site).overlaps(second.footprint(site))
+}
 
 pub fn Layout.new(site: Roof) -> Layout { Layout { site, pieces: [] } }
 
@@ -39,7 +43,7 @@ pub fn Layout.new(site: Roof) -> Layout { Layout { site, pieces: [] } }
 pub fn Layout.refusal(self, candidate: Piece, replacing: Size? = none) -> Refusal? {
   claim (result is none)
     == (belongs(candidate, @site) and every index in 0..@pieces.size {
-      index == replacing or not collide(@pieces[index], candidate)
+      index == replacing or not collide(@pieces[index], candidate, @site)
     })
 
   if not belongs(candidate, @site) {
@@ -47,7 +51,7 @@ pub fn Layout.refusal(self, candidate: Piece, replacing: Size? = none) -> Refusa
   }
 
   for index, other in @pieces {
-    if index != replacing and collide(other, candidate) { return :overlap }
+    if index != replacing and collide(other, candidate, @site) { return :overlap }
   }
 
   none
@@ -82,12 +86,44 @@ pub fn Layout.without(self, index: Size) -> Layout {
   Layout { site: @site, pieces }
 }
 
+// A chimney or a vent keeps its depth, so at another pitch it may need more cells or fewer.
 pub fn Layout.on_roof(self, site: Roof) -> Layout {
-  claim succeeds == every each in @pieces { belongs(each, site) }
-  claim if succeeds { result.site == site and result.pieces == @pieces }
+  spec kept = @pieces_for(site)
+  claim succeeds
+    == (every each in kept { belongs(each, site) } and every second in 0..kept.size {
+      every first in 0..second { not collide(kept[first], kept[second], site) }
+    })
 
-  if not @pieces.all(each => belongs(each, site)) { fail Refusal.strands_pieces }
-  Layout { site, pieces: @pieces }
+  claim if succeeds { result.site == site and result.pieces.size == @pieces.size }
+  claim if succeeds and site.pitch == @site.pitch { result.pieces == @pieces }
+  claim if succeeds {
+    every index, each in @pieces { is_kept(each, @site, result.pieces[index], site) }
+  }
+
+  pieces = @pieces_for(site)
+  if not pieces.all(each => belongs(each, site)) {
+    is_size_fine = @pieces.all(each => belongs(each, Roof { ..site, pitch: @site.pitch }))
+    fail if is_size_fine { Refusal.pitch_off_roof } else { Refusal.strands_pieces }
+  }
+
+  for index, each in pieces {
+    if pieces[..index].any(earlier => collide(earlier, each, site)) { fail Refusal.pitch_overlap }
+  }
+
+  Layout { site, pieces }
+}
+
+// Whether a piece has the same corner on the new roof, and the same sizes in its form.
+spec fn is_kept(before: Piece, old_site: Roof, after: Piece, new_site: Roof) -> Bool {
+  if before.is_panel() or before.is_tree() { return after == before }
+  after.at == before.at
+    and (before.shape, after.shape) is (:obstacle(was), :obstacle(now))
+    and (now.kind, now.height, now.width) == (was.kind, was.height, was.width)
+    and now.level_depth(new_site) == was.level_depth(old_site)
+}
+
+fn Layout.pieces_for(self, site: Roof) -> List<Piece> {
+  if site.pitch == @site.pitch { @pieces } else { @pieces.map(each => each.leveled(@site)) }
 }
 
 pub fn Layout.panels(self) -> List<Panel> {
@@ -109,16 +145,16 @@ pub fn Layout.panels(self) -> List<Panel> {
 // would hide it.
 pub fn Layout.piece_on(self, cell: Cell) -> Size? {
   claim every index, each in @pieces {
-    if each.footprint().has(cell) { result == index }
+    if each.footprint(@site).has(cell) { result == index }
   }
 
   claim if result is some(index) {
     index < @pieces.size
-      and (@pieces[index].footprint().has(cell)
+      and (@pieces[index].footprint(@site).has(cell)
         or (@pieces[index].is_tree() and not @site.area().has(cell)))
   }
 
-  if @pieces.find_where(each => each.footprint().has(cell)) is some(index) { return index }
+  if @pieces.find_where(each => each.stands_on(@site, cell)) is some(index) { return index }
   if @site.area().has(cell) { none } else { @pieces.find_where(each => each.has_crown_over(cell)) }
 }
 
@@ -139,7 +175,7 @@ pub proof fn panel_is_found_on_its_cells(plan: Layout, number: Size, cell: Cell)
   claim plan.piece_on(cell) is some(index) and plan.panel_index(index) == number
 
   index = index_of_panel(plan.pieces, number)
-  prove plan.pieces[index].footprint().has(cell)
+  prove plan.pieces[index].footprint(plan.site).has(cell)
 }
 
 spec fn index_of_panel(pieces: [Piece], number: Int) -> Int {
@@ -166,8 +202,8 @@ pub proof fn panels_have_the_roof_to_themselves(
   cell: Cell,
 ) {
   require panel < plan.pieces.size, other < plan.pieces.size
-  require plan.pieces[panel].is_panel(), plan.pieces[panel].footprint().has(cell)
+  require plan.pieces[panel].is_panel(), plan.pieces[panel].footprint(plan.site).has(cell)
   claim cell.x >= 0 and (cell.x + 1) * 25 <= plan.site.width.units
   claim cell.y >= 0 and (cell.y + 1) * 25 <= plan.site.length.units
-  claim if other != panel { not plan.pieces[other].footprint().has(cell) }
+  claim if other != panel { not plan.pieces[other].footprint(plan.site).has(cell) }
 }

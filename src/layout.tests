@@ -1,4 +1,4 @@
-import ./samples { laid_out, obstacle, panel, usual }
+import ./samples { laid_out, obstacle, panel, shallow, usual }
 
 // The default roof is 40 cells by 24.
 test "a panel may touch the roof's edges, but not cross them" {
@@ -39,4 +39,32 @@ test "the roof can't shrink from under a panel, or grow under a tree" {
   expect plan.on_roof(Roof { width: 9 }) fails :strands_pieces
   expect plan.on_roof(Roof { width: 12 }) fails :strands_pieces
   expect plan.on_roof(Roof { width: 11, pitch: 10 }).pieces == plan.pieces
+}
+
+test "a chimney takes up more rows on a steeper roof" {
+  (pitch, rows): (roof.Pitch, Int) =
+    each((0, 3), (6, 3), (7, 4), (30, 4), (45, 5), (60, 6), (89, 172))
+  expect usual(:chimney, 0, 0).footprint(Roof { pitch })
+    == grid.Rect { left: 0, bottom: 0, right: 3, top: rows }
+  expect shallow(:chimney, 0, 0, 1.5, 0.75).footprint(Roof { pitch }).top == 3
+}
+
+test "a change of pitch can't put a chimney off the roof or on another piece" {
+  at_ridge = laid_out(Roof {}, [usual(:chimney, 0, 20)])
+  expect at_ridge.on_roof(Roof { pitch: 45 }) fails :pitch_off_roof
+  expect at_ridge.on_roof(Roof { pitch: 45, length: 6.25 }).pieces == at_ridge.pieces
+  expect at_ridge.on_roof(Roof { pitch: 0, length: 5.75 }).pieces == at_ridge.pieces
+  expect at_ridge.on_roof(Roof { pitch: 0, length: 5.5 }) fails :strands_pieces
+
+  (chimney, above) = (usual(:chimney, 0, 0), each(panel(2, 4), usual(:vent, 2, 4)))
+  stacked = laid_out(Roof {}, each([chimney, above], [above, chimney]))
+  expect stacked.on_roof(Roof { pitch: 45 }) fails :pitch_overlap
+}
+
+test "an old chimney keeps its shape until the pitch changes, and then its level depth" {
+  plan = laid_out(Roof { pitch: 45 }, [shallow(:chimney, 0, 0, 1.5, 0.75), usual(:tree, -9, 0)])
+  expect plan.on_roof(Roof { pitch: 45, latitude: 10, width: 4 }).pieces == plan.pieces
+  [chimney, tree] = plan.on_roof(Roof { pitch: 60 }).pieces else panic("none is lost")
+  expect chimney.shape is :obstacle(sizes) and sizes.depth == :level(0.53)
+  expect chimney.footprint(Roof { pitch: 60 }).top == 5 and tree == plan.pieces[1]
 }

@@ -11,7 +11,8 @@ with Fs, Disk = FakeDisk.new()
 const example = `
   {"site":{"latitude":-33.87,"width":10,"length":6,"pitch":30,"facing":0,"eave_height":3},
   "pieces":[{"at":{"x":2,"y":2},"shape":{"panel":"portrait"}},
-  {"at":{"x":9,"y":2},"shape":{"obstacle":{"kind":"vent","height":0.5,"width":0.25}}}]}
+  {"at":{"x":9,"y":2},"shape":{"obstacle":
+  {"kind":"vent","height":0.5,"width":0.25,"depth":{"level":0.25}}}}]}
   `
 
 fn load_text(text: Str) -> Layout? {
@@ -39,7 +40,9 @@ test "a file that breaks a rule is refused" {
     (`"x":9`, `"x":3`),
     (`"x":9`, `"x":40`),
     (`"x":9`, `"x":9223372036854775807`),
-    (`"vent"`, `"tree"`),
+    (`"vent","height":0.5,"width":0.25,"depth":{"level":0.25}`, `"tree","height":0.5,"width":0.25`),
+    (`"level":0.25`, `"level":0`),
+    (`"level":0.25`, `"level":5`),
     ("-33.87", "-91"),
     ("latitude", "lattitude"),
   )
@@ -96,4 +99,10 @@ test "a file with no depths opens with exactly the losses that it had" {
   )
   plan = load_text(with_no_depths.replace("45.0", pitch)) else panic("it was just written")
   expect Forecast.of(plan).year.lost == lost
+}
+
+test "a tree in a file can't have a depth" {
+  expect load_text(
+    with_no_depths.replace(`"height":9.0`, `"height":9.0,"depth":{"level":1}`)
+  ) fails json.Error { .. }
 }

@@ -53,7 +53,7 @@ pub fn paint(shown: Forecast, when: Instant, port: Viewport, marks: Marks) -> Fr
   }
 
   for index, each in shown.plan.pieces {
-    picture.write(edit frame, each.footprint(), picture.label(index, each))
+    picture.write(edit frame, each.footprint(shown.plan.site), picture.label(index, each))
   }
 
   if marks.cursor is some(cursor) {
@@ -124,7 +124,7 @@ fn Picture.surface(self, cell: Cell, diagonal: Cell) -> Surface {
       :tree => :crown
     }
     :panel(_) => panel_surface(
-      is_rim: not plan.pieces[index].footprint().has(diagonal),
+      is_rim: not plan.pieces[index].footprint(plan.site).has(diagonal),
       is_chosen: index == @marks.chosen,
       is_worst: plan.panel_index(index) == @worst,
     )

@@ -1,7 +1,7 @@
 // The things that can be placed: panels, and the obstacles that shade them.
 import json { Json }
 import ./grid { Cell, Rect, cell_centimeters }
-import ./roof { Number }
+import ./roof { Number, Roof, float, radians }
 
 // The grid reaches at least 50 m past each edge of the largest roof.
 pub type Coordinate = Int where -200 <= it <= 400
@@ -15,6 +15,10 @@ pub fn Spot.shifted(self, right: Int, up: Int) -> Spot? {
   Spot { x: try Coordinate.of(@x + right), y: try Coordinate.of(@y + up) }
 }
 
+fn Spot.corner_of(self, columns: Int, rows: Int) -> Rect {
+  Rect { left: @x, bottom: @y, right: @x + columns, top: @y + rows }
+}
+
 // A panel is 1 m by 1.75 m.
 pub table Orientation | columns: Int | rows: Int {
   portrait            | 4            | 7
@@ -25,7 +29,7 @@ pub const cells_per_panel = 28
 
 pub data Panel { at: Spot, orientation: Orientation }
 
-pub fn Panel.area(self) -> Rect { Piece { at: @at, shape: :panel(@orientation) }.footprint() }
+pub fn Panel.area(self) -> Rect { @at.corner_of(@orientation.columns, @orientation.rows) }
 
 // Numbers the panel's cells from 0, a row at a time.
 pub fn Panel.cell(self, index: Int) -> Cell {
@@ -43,9 +47,16 @@ pub proof fn each_cell_has_one_number(panel: Panel, cell: Cell, index: Int) {
   claim (panel.cell(index) == cell) == (index == number)
 }
 
-// These two are in meters.
+// These three are in meters.
 pub type Height = Number where 0.05 <= it <= 100
 pub type Width = Number where 0.05 <= it <= 50
+
+// The form takes a depth within a Width's range, but a vent from an old file can be shallower.
+pub type LevelDepth = Number where 0.01 <= it <= 50
+
+// A chimney or a vent from front to back. Only one from an old file is measured along the slope,
+// which keeps its shadow exact, since its level depth isn't a whole number of centimeters.
+pub type Depth = level(LevelDepth) | sloping(Width)
 
 pub table Kind | title: Str | usual_height: Height | usual_width: Width {
   chimney      | "Chimney"  | 1.5                  | 0.75
@@ -53,12 +64,54 @@ pub table Kind | title: Str | usual_height: Height | usual_width: Width {
   tree         | "Tree"     | 9                    | 5
 }
 
-// A tree's height is from the ground, and its width is its crown's. A chimney or a vent covers a
-// square of the sloping roof, and its height is from the roof on its upper side.
-pub data Obstacle { kind: Kind, height: Height, width: Width }
+// A tree's height is from the ground, and its width is its crown's. A chimney's or a vent's height
+// is from the roof on its upper side. Old files give it no depth, and then it covers a square of
+// the sloping roof.
+pub data Obstacle { kind: Kind, height: Height, width: Width, depth: Depth? }
+  where kind is not :tree or depth is none, "a tree has no depth"
+
+// A chimney or a vent is square from above.
+pub fn Obstacle.new(kind: Kind, height: Height, width: Width) -> Obstacle {
+  Obstacle { kind, height, width, depth: if kind is :tree { none } else { :level(width) } }
+}
 
 pub fn Obstacle.usual(kind: Kind) -> Obstacle {
-  Obstacle { kind, height: kind.usual_height, width: kind.usual_width }
+  Obstacle(kind, kind.usual_height, kind.usual_width)
+}
+
+pub fn Obstacle.front_to_back(self) -> Depth { @depth else :sloping(@width) }
+
+pub fn Obstacle.resized(self, height: Height, width: Width) -> Obstacle {
+  claim result.kind == @kind and result.height == height and result.width == width
+  claim if @kind is not :tree { result.front_to_back() == @front_to_back() }
+
+  if @kind is :tree or width == @width { return Obstacle { ..self, height, width } }
+  is_square_of_roof = @depth == :sloping(width)
+  Obstacle { ..self, height, width, depth: if is_square_of_roof { none } else { @front_to_back() } }
+}
+
+// The depth that the form shows. It's at least a centimeter, since a block with none has no cells.
+pub fn Obstacle.level_depth(self, site: Roof) -> LevelDepth {
+  match @front_to_back() {
+    :level(depth) => depth
+    :sloping(length) => {
+      centimeters = F64(length.units) * radians(site.pitch).cos()
+      Number.units(centimeters.round().to_int_clamped(1, length.units))
+    }
+  }
+}
+
+// Both its cells and its shadow go by this, which is to the nearest centimeter.
+pub fn Obstacle.length_up_slope(self, site: Roof) -> Number {
+  match @front_to_back() {
+    :sloping(length) => length
+    :level(depth) => {
+      // The clamp never acts, since no roof is vertical. But this runs on a file as it's read, so
+      // it has to be proved not to panic, and the prover doesn't know cosines.
+      centimeters = F64(depth.units) / radians(site.pitch).cos()
+      Number.units(centimeters.round().to_int_clamped(low: depth.units))
+    }
+  }
 }
 
 pub type Shape = panel(Orientation) | obstacle(Obstacle)
@@ -74,19 +127,48 @@ pub fn Piece.is_tree(self) -> Bool { @shape is :obstacle(obstacle) and obstacle.
 
 pub fn Piece.has_crown_over(self, cell: Cell) -> Bool {
   :obstacle(Obstacle { kind: :tree, width, .. }) = @shape else return false
-  F64(cell.x - @at.x).hypot(F64(cell.y - @at.y)) * grid.cell_meters < roof.float(width) / 2.0
+  F64(cell.x - @at.x).hypot(F64(cell.y - @at.y)) * grid.cell_meters < float(width) / 2.0
+}
+
+// Gives a chimney or a vent the depth that the form shows for it on this roof.
+pub fn Piece.leveled(self, site: Roof) -> Piece {
+  :obstacle(obstacle) = @shape else return self
+  if @is_tree() { return self }
+  depth = Depth.level(obstacle.level_depth(site))
+  Piece { at: @at, shape: :obstacle(Obstacle { ..obstacle, depth }) }
 }
 
 // The cells that the piece stands on. For a tree, that's its trunk.
-pub fn Piece.footprint(self) -> Rect {
-  (columns, rows) = match @shape {
-    :panel(orientation) => (orientation.columns, orientation.rows)
-    :obstacle(_) if @is_tree() => (1, 1)
-    :obstacle(obstacle) => {
-      side = obstacle.width.units.ceil_div(cell_centimeters)
-      (side, side)
-    }
+pub fn Piece.footprint(self, site: Roof) -> Rect {
+  // A chimney or a vent fits inside its cells, and has none to spare.
+  claim if @shape is :obstacle(obstacle) and obstacle.kind is not :tree {
+    (result.left, result.bottom) == (@at.x, @at.y)
+      and 0 <= (result.right - result.left) * 25 - obstacle.width.units < 25
+      and 0 <= (result.top - result.bottom) * 25 - obstacle.length_up_slope(site).units < 25
   }
 
-  Rect { left: @at.x, bottom: @at.y, right: @at.x + columns, top: @at.y + rows }
+  @at.corner_of(@columns(), @rows(site))
+}
+
+// This is asked of every piece at every pixel, so it seldom works out the rows.
+pub fn Piece.stands_on(self, site: Roof, cell: Cell) -> Bool {
+  claim result == @footprint(site).has(cell)
+
+  @at.x <= cell.x < @at.x + @columns() and @at.y <= cell.y < @at.y + @rows(site)
+}
+
+fn Piece.columns(self) -> Int {
+  match @shape {
+    :panel(orientation) => orientation.columns
+    :obstacle(_) if @is_tree() => 1
+    :obstacle(obstacle) => obstacle.width.units.ceil_div(cell_centimeters)
+  }
+}
+
+fn Piece.rows(self, site: Roof) -> Int {
+  match @shape {
+    :panel(orientation) => orientation.rows
+    :obstacle(_) if @is_tree() => 1
+    :obstacle(obstacle) => obstacle.length_up_slope(site).units.ceil_div(cell_centimeters)
+  }
 }

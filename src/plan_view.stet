@@ -29,7 +29,7 @@ data Marker { column: Int, row: Int, glyph: Text, background: tui.Color }
 
 fn trees_out_of_view(frame: Frame, plan: Layout, port: Viewport) -> List<Marker> {
   plan.pieces.filter_map(each => {
-    (x, y) = port.middle_of(each.footprint())
+    (x, y) = port.middle_of(each.footprint(plan.site))
     if not each.is_tree() or (0 <= x < port.width and 0 <= y < port.height) { return none }
     Marker {
       column: (x + 1).clamp(0, frame.columns - 1),

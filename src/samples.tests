@@ -8,7 +8,12 @@ pub fn panel(x: Coordinate, y: Coordinate) -> Piece {
 }
 
 pub fn obstacle(kind: Kind, x: Coordinate, y: Coordinate, height: Height, width: Width) -> Piece {
-  Piece { at: Spot { x, y }, shape: :obstacle(Obstacle { kind, height, width }) }
+  Piece { at: Spot { x, y }, shape: :obstacle(Obstacle(kind, height, width)) }
+}
+
+// A chimney or a vent from a file that gives it no depth.
+pub fn shallow(kind: Kind, x: Coordinate, y: Coordinate, height: Height, width: Width) -> Piece {
+  Piece { at: Spot { x, y }, shape: :obstacle(Obstacle { kind, height, width, depth: none }) }
 }
 
 pub fn usual(kind: Kind, x: Coordinate, y: Coordinate) -> Piece {

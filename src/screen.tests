@@ -94,11 +94,12 @@ fn check_plan(edit user: Driver, fresh: Forecast) -> List<Spied> {
   for Spied { cell, paint, is_lit, .. } in seen {
     if user.state.obstruction() is some((_, held)) and held.has(cell) { continue }
     if panels.find_where(each => each.area().has(cell)) is some(index) {
-      is_chosen = user.state.chosen() is some(chosen) and plan.pieces[chosen].footprint().has(cell)
+      is_chosen =
+        user.state.chosen() is some(chosen) and plan.pieces[chosen].footprint(plan.site).has(cell)
       expect paint == (if index == worst { :red } else { :blue })
         or (paint is :yellow and is_chosen)
     } else if plan.site.area().has(cell)
-        and not plan.pieces.any(each => each.footprint().has(cell)) {
+        and not plan.pieces.any(each => each.footprint(plan.site).has(cell)) {
       expect paint is :bare
     } else {
       expect paint is :other

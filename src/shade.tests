@@ -31,14 +31,15 @@ test "in the southern hemisphere, a noon shadow points south" {
   expect shaded_rows(Roof { latitude: -45, pitch: 0 }, vent, equinox_noon) == rows_between(2, 10)
 }
 
-// By the law of sines, the shadow is 2 m * sin 45 / sin (45 + pitch) long.
+// By the law of sines, the shadow is 2 m * sin 45 / sin (45 + pitch) long. On a slope, the vent
+// takes up two rows.
 test "a slope toward the sun shortens a shadow, and one away from it lengthens it" {
   vent = obstacle(:vent, 20, 10, 2, 0.25)
   expect shaded_rows(Roof { pitch: 45 }, vent, equinox_noon) == rows_between(10, 16)
   expect shaded_rows(Roof { latitude: -45, pitch: 45, facing: 0 }, vent, equinox_noon)
     == rows_between(10, 16)
   expect shaded_rows(Roof { pitch: 15, facing: 0 }, obstacle(:vent, 20, 20, 2, 0.25), equinox_noon)
-    == rows_between(8, 20)
+    == rows_between(9, 21)
 }
 
 test "a morning shadow points west: left on a south roof, and right on a north one" {
@@ -79,16 +80,19 @@ data Prism { middle: Vec3<F64>, half_width: F64, half_depth: F64, top: F64 }
 
 data Model { right: Vec3<F64>, back: Vec3<F64>, prism: Prism, crown: (F64, F64)? }
 
-// A chimney or a vent as it's measured with a tape and a level, in the middle of its cells.
+// A chimney or a vent as it's measured with a tape and a level, in the middle of its cells. Its
+// length up the slope is taken to the nearest centimeter.
 fn block(site: Roof, corner: Spot, height: F64, width: F64, depth: F64) -> Prism {
-  sloping = depth / (on_roof(site, 0.0, 1.0) - on_roof(site, 0.0, 0.0)).xy().length()
+  run = (on_roof(site, 0.0, 1.0) - on_roof(site, 0.0, 0.0)).xy().length()
+  sloping = (depth / run * 100.0).round() / 100.0
   x = F64(corner.x) / 4.0 + (width * 4.0).ceil() / 8.0
-  y = F64(corner.y) / 4.0 + ((sloping * 100.0).round() / 25.0).ceil() / 8.0
+  y = F64(corner.y) / 4.0 + (sloping * 4.0).ceil() / 8.0
+  (lower, upper) = (on_roof(site, x, y - sloping / 2.0), on_roof(site, x, y + sloping / 2.0))
   Prism {
     middle: on_roof(site, x, y),
     half_width: width / 2.0,
-    half_depth: depth / 2.0,
-    top: on_roof(site, x, y + sloping / 2.0).z + height,
+    half_depth: (upper - lower).xy().length() / 2.0,
+    top: upper.z + height,
   }
 }
 

@@ -16,7 +16,7 @@ const crown_share = 0.7
 
 pub fn solids_of(site: Roof, placed: Piece) -> List<Solid> {
   :obstacle(obstacle) = placed.shape else return []
-  base = placed.footprint()
+  base = placed.footprint(site)
   across = F64(base.left + base.right) / 2.0 * cell_meters
   along = F64(base.bottom + base.top) / 2.0 * cell_meters
   match obstacle.kind {
@@ -29,10 +29,11 @@ pub fn solids_of(site: Roof, placed: Piece) -> List<Solid> {
 fn stack(site: Roof, across: F64, along: F64, obstacle: Obstacle) -> Solid {
   (run, rise) = (radians(site.pitch).cos(), radians(site.pitch).sin())
   (half_width, half_height) = (float(obstacle.width) / 2.0, float(obstacle.height) / 2.0)
+  half_length = float(obstacle.length_up_slope(site)) / 2.0
   Solid {
     form: :block,
     center: vec3(across, along * run, along * rise + half_height),
-    radii: vec3(half_width, half_width * run, half_width * rise + half_height),
+    radii: vec3(half_width, half_length * run, half_length * rise + half_height),
   }
 }
 

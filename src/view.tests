@@ -1,4 +1,4 @@
-import ./driver { Driver, left, right }
+import ./driver { Driver, escape, left, right }
 import ./samples { laid_out, obstacle, panel, usual }
 
 test "the header says where the sun is" {
@@ -76,4 +76,13 @@ test "a square chimney between two panels costs what it really does" {
   (pitch, lost): (roof.Pitch, (Text, Text)) = each((45, ("10.2", "303.0")), (0, ("4.9", "253.3")))
   var user = Driver.on(Roof { pitch }, [panel(12, 8), panel(19, 8)])
   expect lost_figures(user.press("DDDddWwwc\r")) == lost
+}
+
+test "a chimney keeps its depth at a new pitch, unless it would reach under a panel" {
+  var user = Driver.on(Roof {}, [usual(:chimney, 16, 8), panel(16, 12)])
+  expect lost_figures(user.press("")) == ("19.8", "201.7")
+  expect lost_figures(user.press("o\t\t\t40\r")) == ("22.5", "236.2")
+  before = user.state.working.plan
+  expect user.press("o\t\t\t45\r").contains("At that pitch, a chimney or a vent would overlap")
+  expect user.press(escape).contains("pitch 40°") and user.state.working.plan == before
 }
