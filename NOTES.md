@@ -28,7 +28,10 @@ None.
   it stands in the middle of them. Its height is from its upper side. One that's thinner than a cell
   casts a broken shadow.
 - One that has no depth in the file is from an older planner, and is as long up the slope as it's wide.
-  It keeps that length, even if it's saved or its width changes, until the pitch does.
+  It keeps that length, even if it's saved or its width changes, until the pitch changes or Depth is
+  typed in. The form shows its depth to the nearest centimeter, and as at least 0.01 m. That's the depth
+  that it keeps at a new pitch, even if it's less than the 0.05 m that can be typed.
+- An edit changes a depth only if Depth is typed in. Backspace counts, and so does the same number.
 - At a new pitch, a chimney or a vent keeps its lower left cell, its height, its width and its depth.
   If that would put it off the roof or on another piece, the change is refused.
 - A tree's crown is the top 70% of its height. It may overhang the roof, but isn't drawn there.

@@ -21,7 +21,7 @@ carry it clear with Space, `DDDDD` and Space, and the pane shows what you gained
 | ↑ ↓ | Change the date by a week, or with Shift by a day. Page Up and Page Down go by a month |
 | `w` `a` `s` `d` | Move the cursor 25 cm, or in capitals 1 m. Tab and Shift-Tab jump between pieces |
 | `p` | Place a panel. On a panel, it adds another to the right |
-| `c` `v` `t` | Place a chimney, a vent or a tree, and give its height and width. Trees go off the roof |
+| `c` `v` `t` | Place a chimney, a vent or a tree, and give its size. Trees go off the roof |
 | Space | Pick up the piece under the cursor, or put it down. Esc puts it back |
 | `r` `e` `x` `u` | Turn a panel, edit an obstacle, delete a piece, undo |
 | `o` | Change the latitude, or the roof's size, pitch, direction or eave height |
@@ -38,6 +38,9 @@ carry it clear with Space, `DDDDD` and Space, and the pane shows what you gained
 - A panel is 1 × 1.75 m and 400 W, and lies flush with the roof. It loses in proportion to its shaded
   area. Clouds, heat and wiring are left out, and real wiring can make a small shadow cost more.
 - Chimneys and vents are upright blocks, measured level, so they take up more of a steeper roof.
+  Width is along the eave, and depth is from front to back. A new one's Depth follows its Width until
+  you type in Depth. One that was saved before there was a Depth keeps the shallow shape that it had,
+  and `e` shows that depth, for you to correct.
 - A tree is a trunk and a solid oval crown, in leaf all year.
 
 ## What's proved, and what's tested

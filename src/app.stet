@@ -250,8 +250,10 @@ pub fn App.ask_about_new(edit self, kind: Kind) {
   // There's no use in asking for its size if not even the smallest would fit.
   smallest = Piece { at: @cursor, shape: :obstacle(Obstacle(kind, 0.05, 0.05)) }
   if @working.plan.refusal(smallest) is some(reason) { return @say(reason.message) }
-  usual = Obstacle.usual(kind)
-  @asking = Asking { subject: :obstacle(usual, @cursor, none), form: Form.for_obstacle(usual) }
+  @asking = Asking {
+    subject: :obstacle(Obstacle.usual(kind), @cursor, none),
+    form: Form.for_new(kind, @working.plan.site),
+  }
 }
 
 pub fn App.ask_about_chosen(edit self) {
@@ -260,7 +262,7 @@ pub fn App.ask_about_chosen(edit self) {
   :obstacle(obstacle) = chosen.shape else return @say("Every panel is 1 × 1.75 m.")
   @asking = Asking {
     subject: :obstacle(obstacle, chosen.at, index),
-    form: Form.for_obstacle(obstacle),
+    form: Form.for_obstacle(obstacle, @working.plan.site),
   }
 }
 
@@ -282,8 +284,6 @@ pub fn App.submit(edit self) {
 
 fn answered(plan: Layout, asking: Asking) -> Layout {
   :obstacle(original, at, index) = asking.subject else return plan.on_roof(asking.form.roof())
-  sized = asking.form.obstacle(original)
-  obstacle = if index is none { Obstacle(sized.kind, sized.height, sized.width) } else { sized }
-  placed = Piece { at, shape: :obstacle(obstacle) }
+  placed = Piece { at, shape: :obstacle(asking.form.obstacle(original)) }
   if index is some(replaced) { plan.replacing(replaced, placed) } else { plan.adding(placed) }
 }

@@ -1,6 +1,6 @@
-import ./driver { Driver, escape, up }
+import ./driver { Driver, answers, escape, up }
 import ./roof { Roof }
-import ./samples { obstacle, panel, usual }
+import ./samples { obstacle, panel, usual, with_depth }
 
 test "the roof's form sets the latitude, size, pitch and direction" {
   var user = Driver.on(Roof {})
@@ -63,4 +63,20 @@ test "q asks first if there's work to lose" {
   expect not user.press("n").contains("Quit without") and not user.session.has_quit()
   _ = user.press(each("qy", "kq", "uq"))
   expect user.session.has_quit()
+}
+
+test "a new chimney's Depth follows its Width until she types in Depth" {
+  var user = Driver.on(Roof {})
+  screen = user.press("c\t0.5")
+  expect screen.contains("m level, front to back, 0.05 to 50")
+  expect answers(screen) == ["1.5", "0.5_", "0.5"]
+  expect answers(user.press("\t1{up}0.6")) == ["1.5", "0.6_", "1"]
+  expect user.press("\t0\r").contains("Depth has to be a number")
+  _ = user.press("1\r")
+  expect user.state.working.plan.pieces == [with_depth(obstacle(:chimney, 2, 2, 1.5, 0.6), 1)]
+}
+
+test "a tree's form has no Depth" {
+  var user = Driver.on(Roof {})
+  expect answers(user.press("SSt")) == ["9", "5"]
 }

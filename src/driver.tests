@@ -34,3 +34,11 @@ pub fn Driver.press(edit self, keys: Str) -> Text {
   @session.send_keys(keys)
   @frame().text()
 }
+
+// Returns what an obstacle's form shows in its fields, from the top.
+pub fn answers(screen: Str) -> List<Text> {
+  screen.lines().filter_map(line => {
+    title = try ["Height  ", "Width  ", "Depth  "].first_where(each => line.contains(each))
+    "{try (try line.cut_text(title).1).words().first()}"
+  })
+}

@@ -1,5 +1,5 @@
 // The numbers that the user types in: the roof's, and an obstacle's.
-import ./piece { Height, Obstacle, Width }
+import ./piece { Height, Kind, Obstacle, Width }
 import ./roof { Bearing, EaveHeight, Latitude, Number, Pitch, Roof, Side, brief }
 
 pub table Question | title: Str    | hint: Str {
@@ -11,12 +11,16 @@ pub table Question | title: Str    | hint: Str {
   eave_height      | "Eave height" | "m above the ground, 0 to 100"
   stack_height     | "Height"      | "m above the roof, 0.05 to 100"
   stack_width      | "Width"       | "m along the eave, 0.05 to 50"
+  stack_depth      | "Depth"       | "m level, front to back, 0.05 to 50"
   tree_height      | "Height"      | "m above the ground, 0.05 to 100"
   tree_width       | "Width"       | "m across the crown, 0.05 to 50"
 }
 
-// A field's text is only a suggestion until it's been edited, so typing replaces it.
-pub data Field { question: Question, text: Text, is_edited: Bool = false }
+// Where a field's text has come from, since the form opened.
+pub type Source = shown | copied_from_above | typed
+
+// On each visit, a field's text is only a suggestion until it's been edited, so typing replaces it.
+pub data Field { question: Question, text: Text, is_edited: Bool = false, source: Source = :shown }
 
 pub data Form { fields: List<Field>, active: Size = 0, problem: Text = "" }
 
@@ -48,20 +52,40 @@ pub fn Form.roof(self) -> Roof {
   }
 }
 
-pub fn Form.for_obstacle(obstacle: Obstacle) -> Form {
-  is_tree = obstacle.kind is :tree
+const depth_field = 2
+
+pub fn Form.for_obstacle(obstacle: Obstacle, site: Roof) -> Form {
+  Obstacle { kind, height, width, .. } = obstacle
+  if kind is :tree {
+    return Form { fields: [field(:tree_height, height), field(:tree_width, width)] }
+  }
+
   Form {
     fields: [
-      field(if is_tree { :tree_height } else { :stack_height }, obstacle.height),
-      field(if is_tree { :tree_width } else { :stack_width }, obstacle.width),
+      field(:stack_height, height),
+      field(:stack_width, width),
+      field(:stack_depth, obstacle.level_depth(site)),
     ],
   }
+}
+
+pub fn Form.for_new(kind: Kind, site: Roof) -> Form {
+  var form = Form.for_obstacle(Obstacle.usual(kind), site)
+  if kind is not :tree { form.fields[depth_field].source = :copied_from_above }
+  form
 }
 
 pub fn Form.obstacle(self, original: Obstacle) -> Obstacle {
   height = Height.of(@number(0)) else fail BadAnswer { field: 0 }
   width = Width.of(@number(1)) else fail BadAnswer { field: 1 }
-  original.resized(height, width)
+
+  // An old chimney's depth is rounded for showing, so it mustn't be read back.
+  if original.kind is :tree or @fields[depth_field].source is :shown {
+    return original.resized(height, width)
+  }
+
+  depth = Width.of(@number(depth_field)) else fail BadAnswer { field: depth_field }
+  Obstacle { kind: original.kind, height, width, depth: :level(depth) }
 }
 
 fn Form.number(self, index: Size) -> Number {
@@ -86,14 +110,21 @@ fn read_answer(question: Question, text: Str) -> F64? {
 pub fn Form.type_char(edit self, letter: Char) {
   edit current = @fields[@active]
   if not current.is_edited { current.text.clear() }
-  current.is_edited = true
   current.text.push_char(letter)
+  @note_edit()
 }
 
 pub fn Form.erase(edit self) {
-  edit current = @fields[@active]
-  current.is_edited = true
-  _ = current.text.pop()
+  _ = @fields[@active].text.pop()
+  @note_edit()
+}
+
+fn Form.note_edit(edit self) {
+  @fields[@active].is_edited = true
+  @fields[@active].source = :typed
+  if @fields.get(@active + 1)?.source == :copied_from_above {
+    @fields[@active + 1].text = @fields[@active].text
+  }
 }
 
 pub fn Form.go_to(edit self, index: Int) {

@@ -1,13 +1,17 @@
+fn Form.answer(edit self, index: Size, text: Str) {
+  @go_to(index)
+  for letter in text.chars { @type_char(letter) }
+}
+
 fn roof_with(index: Size, answer: Str) -> Roof {
   var form = Form.for_roof(Roof {})
-  form.go_to(index)
-  for letter in answer.chars { form.type_char(letter) }
+  form.answer(index, answer)
   form.roof()
 }
 
 test "a form that's left alone changes nothing" (site: Roof, obstacle: Obstacle) {
   expect Form.for_roof(site).roof() == site
-  expect Form.for_obstacle(obstacle).obstacle(obstacle) == obstacle
+  expect Form.for_obstacle(obstacle, site).obstacle(obstacle) == obstacle
 }
 
 test "a latitude takes a sign or a hemisphere, and is rounded to two places" {
@@ -34,9 +38,8 @@ test "an answer that's out of range or isn't a number is refused" {
 
 test "an obstacle's height or width that's out of range is refused" {
   (index, answer) = each((0, "0.04"), (0, "100.01"), (1, "0"), (1, "50.01"))
-  var form = Form.for_obstacle(Obstacle.usual(:tree))
-  form.go_to(index)
-  for letter in answer.chars { form.type_char(letter) }
+  var form = Form.for_new(:tree, Roof {})
+  form.answer(index, answer)
   expect form.obstacle(Obstacle.usual(:tree)) fails BadAnswer { field } and field == index
 }
 
@@ -45,4 +48,40 @@ test "Backspace edits the suggestion where typing replaces it" {
   form.erase()
   form.type_char('8')
   expect form.roof().latitude == 48
+}
+
+test "a depth that's out of range is refused" {
+  var form = Form.for_new(each(:chimney, :vent), Roof {})
+  form.answer(2, each("0", "0.04", "50.01", "deep"))
+  expect form.obstacle(Obstacle.usual(:vent)) fails BadAnswer { field: 2 }
+}
+
+type Row = Int where 0 <= it <= 2
+
+// A step with no number only visits its field.
+test "in any order of typing, Depth is what she typed there, or else follows Width or stays" (
+  site: Roof,
+  edited: Obstacle,
+  is_new: Bool,
+  steps: List<(Row, Width?)>,
+) {
+  kind: Kind = if edited.kind is :tree { :vent } else { edited.kind }
+  original = if is_new { Obstacle.usual(kind) } else { Obstacle { ..edited, kind } }
+  var form = if is_new { Form.for_new(kind, site) } else { Form.for_obstacle(original, site) }
+  var typed: [Width?; 3] = [none, none, none]
+  for (row, number) in steps {
+    form.answer(row, number.map(value => brief(value)) else "")
+    typed[row] = number else typed[row]
+  }
+
+  (height, width): (Height, Width) = (typed[0] else original.height, typed[1] else original.width)
+  depth: piece.Depth = match typed[2] {
+    some(number) => :level(number)
+    none => if is_new { :level(width) } else { original.front_to_back() }
+  }
+
+  answer = form.obstacle(original)
+  expect (answer.kind, answer.height, answer.width) == (kind, height, width)
+  expect answer.front_to_back() == depth
+  expect form.fields[2].text == brief(answer.level_depth(site))
 }

@@ -11,6 +11,11 @@ pub fn obstacle(kind: Kind, x: Coordinate, y: Coordinate, height: Height, width:
   Piece { at: Spot { x, y }, shape: :obstacle(Obstacle(kind, height, width)) }
 }
 
+pub fn with_depth(placed: Piece, depth: Width) -> Piece {
+  :obstacle(sizes) = placed.shape else panic("a panel has no depth")
+  Piece { ..placed, shape: :obstacle(Obstacle { ..sizes, depth: :level(depth) }) }
+}
+
 // A chimney or a vent from a file that gives it no depth.
 pub fn shallow(kind: Kind, x: Coordinate, y: Coordinate, height: Height, width: Width) -> Piece {
   Piece { at: Spot { x, y }, shape: :obstacle(Obstacle { kind, height, width, depth: none }) }

@@ -1,8 +1,8 @@
 import random { Rng }
 import ./calendar { at }
-import ./piece { Kind, Spot }
+import ./piece { Kind, Obstacle, Spot }
 import ./roof { float }
-import ./samples { laid_out, obstacle }
+import ./samples { laid_out, obstacle, shallow, with_depth }
 
 fn shade_of(site: Roof, caster: Piece, when: Instant) -> Shade {
   Scene.of(laid_out(site, [caster])).shade_at(when)
@@ -82,9 +82,15 @@ data Model { right: Vec3<F64>, back: Vec3<F64>, prism: Prism, crown: (F64, F64)?
 
 // A chimney or a vent as it's measured with a tape and a level, in the middle of its cells. Its
 // length up the slope is taken to the nearest centimeter.
-fn block(site: Roof, corner: Spot, height: F64, width: F64, depth: F64) -> Prism {
+fn block(site: Roof, corner: Spot, sizes: Obstacle) -> Prism {
+  (height, width) = (float(sizes.height), float(sizes.width))
   run = (on_roof(site, 0.0, 1.0) - on_roof(site, 0.0, 0.0)).xy().length()
-  sloping = (depth / run * 100.0).round() / 100.0
+  sloping = match sizes.depth {
+    some(:level(depth)) => (float(depth) / run * 100.0).round() / 100.0
+    some(:sloping(length)) => float(length)
+    none => width
+  }
+
   x = F64(corner.x) / 4.0 + (width * 4.0).ceil() / 8.0
   y = F64(corner.y) / 4.0 + (sloping * 4.0).ceil() / 8.0
   (lower, upper) = (on_roof(site, x, y - sloping / 2.0), on_roof(site, x, y + sloping / 2.0))
@@ -101,7 +107,7 @@ fn Model.new(site: Roof, caster: Piece) -> Model {
   (height, width) = (float(sizes.height), float(sizes.width))
   (right, back) = (horizontal(float(site.facing) - 90.0), horizontal(float(site.facing) + 180.0))
   if not caster.is_tree() {
-    return Model { right, back, prism: block(site, caster.at, height, width, width), crown: none }
+    return Model { right, back, prism: block(site, caster.at, sizes), crown: none }
   }
 
   (x, y) = (F64(caster.at.x) / 4.0 + 0.125, F64(caster.at.y) / 4.0 + 0.125)
@@ -190,6 +196,8 @@ test "shadows match the slow model all round the compass, in both hemispheres" {
   var shaded = 0
   for caster in [
     obstacle(:chimney, 7, 5, 1.2, 0.6),
+    with_depth(obstacle(:chimney, 7, 2, 1.2, 0.4), 1.3),
+    shallow(:chimney, 7, 5, 1.2, 0.6),
     obstacle(:tree, 8, -6, 9, 4),
     obstacle(:tree, -5, 6, 9, 4),
     obstacle(:tree, 12, 16, 12, 5),
@@ -277,7 +285,15 @@ fn any_obstacle(edit rng: Rng, site: Roof) -> Piece {
     }
 
     (height, width) = (between(edit rng, 0.05, tallest), between(edit rng, 0.05, widest))
-    placed = obstacle(kind, rng.below(601) - 200, rng.below(601) - 200, height, width)
+    (x, y) = (rng.below(601) - 200, rng.below(601) - 200)
+    placed = if kind is :tree {
+      obstacle(kind, x, y, height, width)
+    } else if rng.below(4) == 0 {
+      shallow(kind, x, y, height, width)
+    } else {
+      with_depth(obstacle(kind, x, y, height, width), between(edit rng, 0.05, widest))
+    }
+
     if Layout.new(site).refusal(placed) is none { return placed }
   }
 }
