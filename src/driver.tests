@@ -42,3 +42,10 @@ pub fn answers(screen: Str) -> List<Text> {
     "{try (try line.cut_text(title).1).words().first()}"
   })
 }
+
+// Returns the last two words of the pane's row of lost energy.
+pub fn lost_figures(screen: Str) -> (Text, Text) {
+  rest = screen.cut_text(" Lost  ").1 else panic("the pane has that row")
+  [month, year] = rest.cut('\n').0.words().list() else panic("it has two figures")
+  (month, year)
+}

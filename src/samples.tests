@@ -33,3 +33,12 @@ pub fn laid_out(site: Roof, pieces: [Piece]) -> Layout {
 
   plan
 }
+
+// The planner wrote this before chimneys had a depth. The panels touch the chimney, above and
+// below.
+pub const old_file = `
+  {"site":{"latitude":45.0,"width":10.0,"length":6.0,"pitch":60.0,"facing":180.0,"eave_height":3.0},
+  "pieces":[{"at":{"x":16,"y":1},"shape":{"panel":"portrait"}},
+  {"at":{"x":16,"y":11},"shape":{"panel":"portrait"}},
+  {"at":{"x":16,"y":8},"shape":{"obstacle":{"kind":"chimney","height":1.5,"width":0.75}}}]}
+  `

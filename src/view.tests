@@ -1,4 +1,4 @@
-import ./driver { Driver, escape, left, right }
+import ./driver { Driver, escape, left, lost_figures, right }
 import ./samples { laid_out, obstacle, panel, usual }
 
 test "the header says where the sun is" {
@@ -46,13 +46,6 @@ test "a tree that's out of view is marked on the border" {
 test "a screen of any size can be drawn" (columns: u8, rows: u8) {
   var user = Driver.on(Roof {}, [panel(0, 0), usual(:tree, -9, -9)], (Int(columns), Int(rows) / 3))
   _ = user.frame()
-}
-
-// Returns the last two words of the pane's row of lost energy.
-fn lost_figures(screen: Str) -> (Text, Text) {
-  rest = screen.cut_text(" Lost  ").1 else panic("the pane has that row")
-  [month, year] = rest.cut('\n').0.words().list() else panic("it has two figures")
-  (month, year)
 }
 
 test "a lone chimney costs all that's lost, in the month on show" {
