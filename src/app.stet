@@ -6,7 +6,7 @@ import ./grid { Rect }
 import ./layout { Layout, Refusal }
 import ./layout_file { NotSaved }
 import ./piece { Kind, Obstacle, Orientation, Piece, Spot }
-import ./roof { Roof }
+import ./roof { Roof, sample_roof }
 
 // A piece that has been picked up. `held` follows the cursor anywhere, while the layout keeps the
 // piece at the last place where it fitted, so that it can be carried across others.
@@ -42,13 +42,13 @@ pub fn App.start(saved: Layout?) -> App {
   claim result.saved?.plan == saved
   claim if saved is some(plan) { result.working.plan == plan }
 
-  var state = App.new(saved else Layout.new(Roof {}))
+  var state = App.new(saved else Layout.new(sample_roof))
   if saved is none { state.ask_about_roof() } else { state.saved = state.working }
   state
 }
 
 pub fn App.has_unsaved_work(self) -> Bool {
-  @working.plan != (@saved?.plan else Layout.new(Roof {}))
+  @working.plan != (@saved?.plan else Layout.new(sample_roof))
 }
 
 pub fn App.save(edit self, write: fn(Layout, Layout?) fails NotSaved) {

@@ -4,13 +4,13 @@ import system { FakeDisk }
 import ./app { App }
 import ./driver { Driver, answers, escape, lost_figures }
 import ./layout_file
-import ./roof { Roof }
+import ./roof { Roof, sample_roof }
 import ./samples { old_file, panel }
 
 with Fs, Disk = FakeDisk.new()
 
 fn opened() -> Driver {
-  Driver { ..Driver.on(Roof {}), state: App.start(layout_file.load("plan.json")) }
+  Driver { ..Driver.on(sample_roof), state: App.start(layout_file.load("plan.json")) }
 }
 
 fn reopened(edit user: Driver) -> Driver {
@@ -44,14 +44,14 @@ test "README's chimney" {
 }
 
 test "the usual chimney shades the panels on each side alike" {
-  var user = Driver.on(Roof { pitch: 45 }, pair)
+  var user = Driver.on(Roof { ..sample_roof, pitch: 45 }, pair)
   screen = user.press("{to_between_pair}c\r")
   expect cells_taken(user) == (3, 5)
   expect yearly_share(screen, 1) == "17.2% worst" and yearly_share(screen, 2) == "17.2%"
 }
 
 test "a deep chimney has the same sizes and costs after it's saved and opened" {
-  var first = Driver.on(Roof { latitude: -34, facing: 20, pitch: 25 }, pair)
+  var first = Driver.on(Roof { ..sample_roof, latitude: -34, facing: 20, pitch: 25 }, pair)
   _ = first.press("{to_between_pair}c\t0.6\t1.2\r")
   var user = if each(false, true) { reopened(edit first) } else { first }
   screen = user.press("")
@@ -62,7 +62,7 @@ test "a deep chimney has the same sizes and costs after it's saved and opened" {
 }
 
 test "the form shows the same depth at a new pitch" {
-  var user = Driver.on(Roof {}, [panel(16, 12)])
+  var user = Driver.on(sample_roof, [panel(16, 12)])
   expect answers(user.press("{to_between_pair}c\ro\t\t\t40\re")) == ["1.5", "0.75", "0.75"]
   expect user.state.working.plan.site.pitch == 40
 }

@@ -1,10 +1,12 @@
+import ./roof { sample_roof }
+
 fn Form.answer(edit self, index: Size, text: Str) {
   @go_to(index)
   for letter in text.chars { @type_char(letter) }
 }
 
 fn roof_with(index: Size, answer: Str) -> Roof {
-  var form = Form.for_roof(Roof {})
+  var form = Form.for_roof(sample_roof)
   form.answer(index, answer)
   form.roof()
 }
@@ -38,20 +40,20 @@ test "an answer that's out of range or isn't a number is refused" {
 
 test "an obstacle's height or width that's out of range is refused" {
   (index, answer) = each((0, "0.04"), (0, "100.01"), (1, "0"), (1, "50.01"))
-  var form = Form.for_new(:tree, Roof {})
+  var form = Form.for_new(:tree, sample_roof)
   form.answer(index, answer)
   expect form.obstacle(Obstacle.usual(:tree)) fails BadAnswer { field } and field == index
 }
 
 test "Backspace edits the suggestion where typing replaces it" {
-  var form = Form.for_roof(Roof {})
+  var form = Form.for_roof(sample_roof)
   form.erase()
   form.type_char('8')
   expect form.roof().latitude == 48
 }
 
 test "a depth that's out of range is refused" {
-  var form = Form.for_new(each(:chimney, :vent), Roof {})
+  var form = Form.for_new(each(:chimney, :vent), sample_roof)
   form.answer(2, each("0", "0.04", "50.01", "deep"))
   expect form.obstacle(Obstacle.usual(:vent)) fails BadAnswer { field: 2 }
 }

@@ -1,11 +1,11 @@
 import ./driver { Driver, down, escape, left, right, up }
 import ./forecast
 import ./piece { Piece, Spot }
-import ./roof { Roof }
+import ./roof { Roof, sample_roof }
 import ./samples { panel, usual }
 
 test "the arrows scrub through the hours and the seasons" {
-  var user = Driver.on(Roof {})
+  var user = Driver.on(sample_roof)
   expect user.press("").contains("21 Dec 12:00")
   expect user.press("{right}{right}{left}").contains("21 Dec 12:15")
   expect user.press("{up}{up}{up}{down}").contains("4 Jan 12:15")
@@ -14,13 +14,13 @@ test "the arrows scrub through the hours and the seasons" {
 }
 
 fn pieces_after(pieces: [Piece], keys: [Str]) -> List<Piece> {
-  var user = Driver.on(Roof {}, pieces)
+  var user = Driver.on(sample_roof, pieces)
   for group in keys { _ = user.press(group) }
   user.state.working.plan.pieces
 }
 
 test "the status line gives the cursor's place as a tape would" {
-  var user = Driver.on(Roof {})
+  var user = Driver.on(sample_roof)
   expect user.press("Dw").contains("Cursor: 1.5 m from the left, 0.75 m up from the eave")
   expect user.press("AASS").contains("0.5 m left of the roof, 1.25 m out from the eave")
 }
@@ -31,14 +31,14 @@ test "p places a panel, and repeating it lays a row" {
 }
 
 test "a refusal is explained until the next key" {
-  var user = Driver.on(Roof {})
+  var user = Driver.on(sample_roof)
   expect user.press("Ap").contains("It has to be wholly on the roof.")
   expect not user.press(right).contains("wholly")
   expect user.press("x").contains("Nothing is under the cursor.")
 }
 
 test "a panel can be carried across another, but not put down on it" {
-  var user = Driver.on(Roof {}, [panel(2, 2), panel(6, 2)])
+  var user = Driver.on(sample_roof, [panel(2, 2), panel(6, 2)])
   expect user.press(" D ").contains("Something else is in the way.")
     and user.state.carry is not none
   _ = user.press("D ")
@@ -46,7 +46,7 @@ test "a panel can be carried across another, but not put down on it" {
 }
 
 test "the losses follow a panel while it's carried" {
-  var user = Driver.on(Roof {}, [panel(2, 8), panel(30, 8), usual(:chimney, 3, 4)])
+  var user = Driver.on(sample_roof, [panel(2, 8), panel(30, 8), usual(:chimney, 3, 4)])
   expect user.press("").contains("Worst: #1")
   expect user.press("\t\t AAAAAAASSS").contains("wholly")
   expect user.press("{escape}").contains("Worst: #1")
@@ -80,7 +80,7 @@ fn figures(screen: Str, title: Str) -> List<Text> {
 }
 
 test "a move out of the shade shows as a gain over the saved layout" {
-  var user = Driver.on(Roof {}, [panel(2, 8), usual(:chimney, 3, 4)])
+  var user = Driver.on(sample_roof, [panel(2, 8), usual(:chimney, 3, 4)])
   before = user.press("k")
   expect figures(before, "Output change") == ["same", "same"]
   after = user.press("\t DDDDDDD ")
@@ -90,12 +90,12 @@ test "a move out of the shade shows as a gain over the saved layout" {
 }
 
 test "taking away a shaded panel isn't a gain" {
-  var user = Driver.on(Roof {}, [panel(2, 8), panel(30, 8), usual(:chimney, 3, 4)])
+  var user = Driver.on(sample_roof, [panel(2, 8), panel(30, 8), usual(:chimney, 3, 4)])
   expect figures(user.press("k\tx"), "Output change").all(figure => figure.starts_with("-"))
 }
 
 test "f shows the saved layout with its own worst panel, and nothing can be changed there" {
-  var user = Driver.on(Roof {}, [panel(2, 8), panel(30, 8), usual(:chimney, 3, 4)])
+  var user = Driver.on(sample_roof, [panel(2, 8), panel(30, 8), usual(:chimney, 3, 4)])
   expect user.press("f").contains("Nothing is saved yet.")
   expect user.press("k\t\t\t DDDDDDD ").contains("Worst: #2")
   before = user.state.working.plan
@@ -114,7 +114,11 @@ test "whatever keys are pressed, the flag is on the worst panel of the layout on
   choices: List<u8>,
 ) {
   set_time_limit(120s)
-  var user = Driver.on(Roof { width: 4, length: 3 }, [panel(2, 2), usual(:vent, 6, 1), panel(8, 3)])
+  var user = Driver.on(Roof { ..sample_roof, width: 4, length: 3 }, [
+    panel(2, 2),
+    usual(:vent, 6, 1),
+    panel(8, 3),
+  ])
   _ = user.press("k")
   for choice in choices.first_items(25) {
     events = user.session.active_events()
@@ -135,8 +139,8 @@ test "whatever keys are pressed, the flag is on the worst panel of the layout on
 }
 
 test "a save that finds another layout in the file lets her look at it, and keeps hers" {
-  var user = Driver.on(Roof {}, [panel(2, 2)])
-  theirs = samples.laid_out(Roof { latitude: -34 }, [])
+  var user = Driver.on(sample_roof, [panel(2, 2)])
+  theirs = samples.laid_out(Roof { ..sample_roof, latitude: -34 }, [])
   user.state.save((_, _) => fail NotSaved.another_layout(theirs))
   screen = user.press("")
   expect screen.contains("the file now has another layout. f shows it, and k replaces it.")
@@ -145,7 +149,7 @@ test "a save that finds another layout in the file lets her look at it, and keep
 }
 
 test "k says so if it can't save just now" {
-  var user = Driver.on(Roof {}, [panel(2, 2), panel(10, 2)])
+  var user = Driver.on(sample_roof, [panel(2, 2), panel(10, 2)])
   _ = user.press(each("k d", "k DD", "kxf"))  // It's carried, or held on the other, or flipped.
   expect user.press("q").contains("go back and press k")
   expect user.press("nk").contains("Not saved") and user.written.size == 1
@@ -153,7 +157,7 @@ test "k says so if it can't save just now" {
 
 test "whatever she's doing, k either saves her layout or says that it didn't" (choices: List<u8>) {
   set_time_limit(120s)
-  var user = Driver.on(Roof { width: 3, length: 2.5 }, [panel(2, 2), panel(8, 2)])
+  var user = Driver.on(Roof { ..sample_roof, width: 3, length: 2.5 }, [panel(2, 2), panel(8, 2)])
   _ = user.press("k")
   for choice in choices.first_items(12) {
     events = user.session.active_events()

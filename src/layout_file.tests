@@ -3,7 +3,7 @@ import system { FakeDisk }
 import tasks
 import ./forecast { Forecast }
 import ./piece { Piece }
-import ./roof { Roof }
+import ./roof { Roof, sample_roof }
 import ./samples { laid_out, panel, usual }
 
 with Fs, Disk = FakeDisk.new()
@@ -31,8 +31,10 @@ test "any layout reads back as it was saved" (site: Roof, pieces: List<Piece>) {
 }
 
 test "the file's format" {
-  expect load_text(example)
-    == laid_out(Roof { latitude: -33.87, facing: 0 }, [panel(2, 2), usual(:vent, 9, 2)])
+  expect load_text(example) == laid_out(Roof { ..sample_roof, latitude: -33.87, facing: 0 }, [
+    panel(2, 2),
+    usual(:vent, 9, 2),
+  ])
 }
 
 test "a file that breaks a rule is refused" {
@@ -49,7 +51,7 @@ test "a file that breaks a rule is refused" {
   expect load_text(example.replace(good, bad)) fails json.Error { .. }
 }
 
-fn with_panel_at(x: piece.Coordinate) -> Layout { laid_out(Roof {}, [panel(x, 0)]) }
+fn with_panel_at(x: piece.Coordinate) -> Layout { laid_out(sample_roof, [panel(x, 0)]) }
 
 test "a save that crashes or fails leaves the old layout or the new one" {
   save("plan.json", with_panel_at(0), known: none)

@@ -4,7 +4,7 @@ import system { FakeDisk, FakeEnv, FakeLog, FakeStdin, FakeStdout }
 import tasks
 import unix { FakeTerminal }
 import ./layout { Layout }
-import ./roof { Roof }
+import ./roof { Roof, sample_roof }
 import ./samples { laid_out, obstacle, panel }
 
 with Env = FakeEnv.new(),
@@ -49,7 +49,10 @@ test "a saved layout comes back, and later changes reach the file only when they
   Stdin.after(1s, "-34\rpWWc2\rkDp")
   Stdin.after(2s, "qy")
   expect main() == 0
-  first = laid_out(Roof { latitude: -34 }, [panel(2, 2), obstacle(:chimney, 2, 10, 2, 0.75)])
+  first = laid_out(Roof { ..sample_roof, latitude: -34 }, [
+    panel(2, 2),
+    obstacle(:chimney, 2, 10, 2, 0.75),
+  ])
   expect layout_file.load(default_file) == first
 
   Stdin.after(1s, "xkq")
@@ -94,7 +97,10 @@ fn plan_while(keys: [Text], meanwhile: fn(Size)) {
 fn file_text(plan: Layout) -> List<u8> { copy json.encode(plan).bytes }
 
 test "k doesn't replace what was put in the file after the planner opened it" {
-  theirs = each(file_text(laid_out(Roof { latitude: -34 }, [panel(9, 9)])), copy "notes".bytes)
+  theirs = each(
+    file_text(laid_out(Roof { ..sample_roof, latitude: -34 }, [panel(9, 9)])),
+    copy "notes".bytes,
+  )
   plan_while(["\rpk"], _ => {
     Fs.files[default_file] = theirs
     _ = tasks.sleep(2s)
@@ -106,7 +112,9 @@ test "k doesn't replace what was put in the file after the planner opened it" {
 // Layouts differ by their latitude alone, and there are few, so that they often coincide.
 type Version = Int where 0 <= it <= 2
 
-fn version(number: Version) -> Layout { Layout.new(Roof { latitude: roof.Number(number) }) }
+fn version(number: Version) -> Layout {
+  Layout.new(Roof { ..sample_roof, latitude: roof.Number(number) })
+}
 
 type Meddling = nothing | saves(Version) | scribbles | removes
 

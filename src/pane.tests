@@ -1,12 +1,18 @@
 import ./calendar { at }
 import ./piece { Piece }
-import ./roof { Roof }
+import ./roof { Roof, sample_roof }
 import ./samples { laid_out, obstacle, panel }
 
 // Returns the pane's lines, with single spaces between their words.
 fn lines_for(pieces: [Piece], when: Instant, chosen: Size? = none) -> List<Text> {
   var frame = Frame.new((width, 18))
-  draw(edit frame, Forecast.of(laid_out(Roof { pitch: 0 }, pieces)), when, chosen, saved: none)
+  draw(
+    edit frame,
+    Forecast.of(laid_out(Roof { ..sample_roof, pitch: 0 }, pieces)),
+    when,
+    chosen,
+    saved: none,
+  )
   frame.text().lines().map(text => text.words().list().join(" "))
 }
 
@@ -45,7 +51,7 @@ test "a long list shows the worst panel, or the one that's chosen" {
 expect share(1, 100_000) == "<0.1%" and share(0, 5) == "0%" and share(1, 3) == "33.3%"
 
 test "a large roof's figures don't run together" {
-  site = Roof { width: 50 }
+  site = Roof { ..sample_roof, width: 50 }
   full = laid_out(site, List.filled_by(150, index => panel(index % 50 * 4, index / 50 * 7)))
   var frame = Frame.new((width, 18))
   draw(edit frame, Forecast.of(laid_out(site, [])), at(5, 21, 12), none, saved: Forecast.of(full))

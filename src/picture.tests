@@ -2,7 +2,7 @@
 import colors
 import ./calendar { at }
 import ./layout { Layout }
-import ./roof { Roof }
+import ./roof { Roof, sample_roof }
 import ./samples { laid_out, obstacle, panel, usual }
 import ./sun
 
@@ -45,7 +45,7 @@ fn dark_cells_by_panel(shown: Forecast, when: Instant) -> List<Int> {
 
 test "the year's losses and the worst panel follow from the shadows in every frame of the year" {
   set_time_limit(120s)
-  site = Roof { latitude: -34, facing: 20, pitch: 25, width: 2.5, length: 2.25 }
+  site = Roof { ..sample_roof, latitude: -34, facing: 20, pitch: 25, width: 2.5, length: 2.25 }
   plan = laid_out(site, [
     obstacle(:chimney, 4, 0, 1.2, 0.5),
     panel(0, 2),
@@ -66,7 +66,7 @@ test "the year's losses and the worst panel follow from the shadows in every fra
 }
 
 test "the whole roof is dark when the sun is down or behind it" {
-  shown = Forecast.of(laid_out(Roof { facing: 0 }, [panel(0, 0)]))
+  shown = Forecast.of(laid_out(Roof { ..sample_roof, facing: 0 }, [panel(0, 0)]))
   expect dark_cells_by_panel(shown, at(11, 21, 12)) == [28]
   expect dark_cells_by_panel(shown, at(5, 21, 0)) == [28]
   expect dark_cells_by_panel(shown, at(5, 21, 12)) == [0]
@@ -78,7 +78,7 @@ fn code_for(color: tui.Color, palette: colors.ColorSupport) -> Text {
 }
 
 test "with 16 colors, the worst panel stands out from the sunlit roof" {
-  shown = Forecast.of(laid_out(Roof {}, [panel(0, 0), usual(:chimney, 5, 0)]))
+  shown = Forecast.of(laid_out(sample_roof, [panel(0, 0), usual(:chimney, 5, 0)]))
   rows = upper_colors(paint(shown, at(5, 21, 12), double_scale(shown.plan), Marks {}))
   (on_panel, on_roof) = (rows[24][6], rows[24][40])
   expect on_panel == :numbered(Surface.worst.lit) and on_roof == :numbered(Surface.roof.lit)

@@ -33,6 +33,16 @@ pub data Roof {
 
 Roof is Json
 
+// What the form suggests for a new layout.
+pub const sample_roof = Roof {
+  latitude: 45,
+  width: 10,
+  length: 6,
+  pitch: 30,
+  facing: 180,
+  eave_height: 3,
+}
+
 // The whole cells that fit on the roof.
 pub fn Roof.area(self) -> Rect {
   Rect {

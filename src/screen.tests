@@ -9,7 +9,7 @@ import ./grid { Cell }
 import ./layout { Layout }
 import ./loss { Tally }
 import ./piece { Piece, Spot }
-import ./roof { Roof }
+import ./roof { Roof, sample_roof }
 import ./samples { obstacle, panel, usual }
 import ./shade { Scene }
 import ./sun
@@ -206,7 +206,7 @@ const hour_on = "\x1b[1;2C"
 const day_on = "\x1b[1;2A"
 
 test "at any scale, the plan has the shadows of the header's date and time, on roof and panels" {
-  site = each(Roof {}, Roof { latitude: -34, facing: 20 })
+  site = each(sample_roof, Roof { ..sample_roof, latitude: -34, facing: 20 })
   var user = Driver.on(site, crowded, each((60, 16), (80, 24), (117, 41), (200, 60)))
   fresh = Forecast.of(user.state.working.plan)
   var kinds = Set<(Paint, Bool)>()
@@ -238,7 +238,7 @@ test "at any scale, the plan has the shadows of the header's date and time, on r
 test "each panel bears its number, and only the worst is red and has a mark" {
   // At one pixel to a cell, the label's two letters hide two of the panel's 28 cells.
   (size, red_cells) = each(((80, 24), 26), ((200, 60), 28))
-  var user = Driver.on(Roof {}, crowded, size)
+  var user = Driver.on(sample_roof, crowded, size)
   plan = user.state.working.plan
   seen = check_plan(edit user, Forecast.of(plan))
   labels = plan.panels().map(each => {
@@ -254,7 +254,7 @@ test "each panel bears its number, and only the worst is red and has a mark" {
 // 125, so a vent of 1 m throws its shadow 5.7 cells to the left and 4 up.
 test "a morning shadow is drawn up and to the left, on a roof that faces south" {
   vent = obstacle(:vent, 12, 1, 1, 0.25)
-  var user = Driver.on(Roof { pitch: 0, width: 4, length: 3 }, [vent], (55, 15))
+  var user = Driver.on(Roof { ..sample_roof, pitch: 0, width: 4, length: 3 }, [vent], (55, 15))
   screen = user.press(page_up.repeat(3) + left.repeat(12))
   expect screen.contains("21 Mar 09:00")
   expect screen.lines()[2..12].map(line => copy line.char_list()[..22])
@@ -273,7 +273,11 @@ test "a morning shadow is drawn up and to the left, on a roof that faces south" 
 }
 
 test "in each month, every figure in the pane is for the header's date and time" {
-  var user = Driver.on(each(Roof {}, Roof { latitude: -34, facing: 20 }), crowded, (80, 30))
+  var user = Driver.on(
+    each(sample_roof, Roof { ..sample_roof, latitude: -34, facing: 20 }),
+    crowded,
+    (80, 30),
+  )
   before = Forecast.of(user.state.working.plan)
   check_pane(user.frame(), before, saved: none)
 
@@ -295,7 +299,7 @@ test "in each month, every figure in the pane is for the header's date and time"
 
 test "a month's figures add up the shadows that the arrow keys show in it" {
   set_time_limit(120s)
-  site = Roof { width: 2.5, length: 2.25, facing: 200 }
+  site = Roof { ..sample_roof, width: 2.5, length: 2.25, facing: 200 }
   var user =
     Driver.on(site, [obstacle(:chimney, 4, 0, 1.2, 0.5), panel(0, 2), panel(6, 2)], (80, 20))
   plan = user.state.working.plan
@@ -348,7 +352,7 @@ test "after every key of a long session, the screen is true and only k has saved
   set_time_limit(120s)
   var rng = random.new(each(0..8)), known = List<Forecast>()
   pieces = [usual(:vent, 6, 1), panel(1, 2), usual(:vent, 12, 0), panel(8, 3)]
-  var user = Driver.on(Roof { width: 4, length: 3 }, pieces, (80, 30))
+  var user = Driver.on(Roof { ..sample_roof, width: 4, length: 3 }, pieces, (80, 30))
   for _ in 0..80 {
     // A piece that's carried to where it doesn't fit would hold up the rest of the session.
     is_stuck = user.state.obstruction() is not none and rng.chance(0.5)
@@ -376,7 +380,7 @@ test "after every key of a long session, the screen is true and only k has saved
 }
 
 test "with no colors, the glyphs still tell shadow from light" {
-  var user = Driver.on(Roof {}, crowded, (200, 60))
+  var user = Driver.on(sample_roof, crowded, (200, 60))
   var glyphs = Set<(Bool, Char)>()
   for keys in ["", "\t\t", "\t\t\t\t\t", hour_on.repeat(12)] {
     _ = user.press(keys)
@@ -395,7 +399,7 @@ test "with no colors, the glyphs still tell shadow from light" {
 }
 
 test "the plan, the status line and the pane agree on which panel is under the cursor" {
-  var user = Driver.on(Roof {}, crowded)
+  var user = Driver.on(sample_roof, crowded)
   var panels = 0
   for each in crowded {
     screen = user.press("\t")
@@ -414,7 +418,7 @@ test "a roof and a list that scroll still show each panel's own shadows and figu
   set_time_limit(120s)
   var pieces: List<Piece> = [obstacle(:chimney, 70, 30, 4, 1), usual(:tree, 10, -40)]
   for index in 0..24 { pieces.push(panel(index % 12 * 8, 5 + index / 12 * 30)) }
-  var user = Driver.on(Roof { width: 25, length: 12 }, pieces)
+  var user = Driver.on(Roof { ..sample_roof, width: 25, length: 12 }, pieces)
   fresh = Forecast.of(user.state.working.plan)
   now = loss.tally(Scene.of(fresh.plan), fresh.plan.panels(), user.state.when, user.state.when + 1)
   expect worst_of(fresh.year.lost) == 21

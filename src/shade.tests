@@ -1,7 +1,7 @@
 import random { Rng }
 import ./calendar { at }
 import ./piece { Kind, Obstacle, Spot }
-import ./roof { float }
+import ./roof { float, sample_roof }
 import ./samples { laid_out, obstacle, shallow, with_depth }
 
 fn shade_of(site: Roof, caster: Piece, when: Instant) -> Shade {
@@ -23,41 +23,48 @@ const equinox_noon = at(2, 21, 12)
 
 test "on a flat roof, a 45 degree sun makes a shadow as long as the vent is tall" {
   vent = obstacle(:vent, 20, 10, 2, 0.25)
-  expect shaded_rows(Roof { pitch: 0 }, vent, equinox_noon) == rows_between(10, 18)
+  expect shaded_rows(Roof { ..sample_roof, pitch: 0 }, vent, equinox_noon) == rows_between(10, 18)
 }
 
 test "in the southern hemisphere, a noon shadow points south" {
   vent = obstacle(:vent, 20, 10, 2, 0.25)
-  expect shaded_rows(Roof { latitude: -45, pitch: 0 }, vent, equinox_noon) == rows_between(2, 10)
+  expect shaded_rows(Roof { ..sample_roof, latitude: -45, pitch: 0 }, vent, equinox_noon)
+    == rows_between(2, 10)
 }
 
 // By the law of sines, the shadow is 2 m * sin 45 / sin (45 + pitch) long. On a slope, the vent
 // takes up two rows.
 test "a slope toward the sun shortens a shadow, and one away from it lengthens it" {
   vent = obstacle(:vent, 20, 10, 2, 0.25)
-  expect shaded_rows(Roof { pitch: 45 }, vent, equinox_noon) == rows_between(10, 16)
-  expect shaded_rows(Roof { latitude: -45, pitch: 45, facing: 0 }, vent, equinox_noon)
-    == rows_between(10, 16)
-  expect shaded_rows(Roof { pitch: 15, facing: 0 }, obstacle(:vent, 20, 20, 2, 0.25), equinox_noon)
-    == rows_between(9, 21)
+  expect shaded_rows(Roof { ..sample_roof, pitch: 45 }, vent, equinox_noon) == rows_between(10, 16)
+  expect shaded_rows(
+    Roof { ..sample_roof, latitude: -45, pitch: 45, facing: 0 },
+    vent,
+    equinox_noon,
+  ) == rows_between(10, 16)
+  expect shaded_rows(
+    Roof { ..sample_roof, pitch: 15, facing: 0 },
+    obstacle(:vent, 20, 20, 2, 0.25),
+    equinox_noon,
+  ) == rows_between(9, 21)
 }
 
 test "a morning shadow points west: left on a south roof, and right on a north one" {
   chimney = obstacle(:chimney, 19, 10, 2, 0.75)
-  south = shade_of(Roof {}, chimney, at(2, 21, 8))
+  south = shade_of(sample_roof, chimney, at(2, 21, 8))
   expect south.covers(Cell { x: 16, y: 11 }) and not south.covers(Cell { x: 24, y: 11 })
-  north = shade_of(Roof { latitude: -45, facing: 0 }, chimney, at(2, 21, 8))
+  north = shade_of(Roof { ..sample_roof, latitude: -45, facing: 0 }, chimney, at(2, 21, 8))
   expect north.covers(Cell { x: 24, y: 11 }) and not north.covers(Cell { x: 16, y: 11 })
 }
 
 test "a tree that's lower than the eave casts nothing on the roof" (when: Instant) {
-  expect shaded_rows(Roof {}, obstacle(:tree, 20, -2, 2.9, 3), when).is_empty()
+  expect shaded_rows(sample_roof, obstacle(:tree, 20, -2, 2.9, 3), when).is_empty()
 }
 
 test "there are no shadows when the sun is down or behind the roof" {
   tree = obstacle(:tree, 20, -4, 20, 10)
-  expect shaded_rows(Roof {}, tree, at(11, 21, 22)).is_empty()
-  expect shaded_rows(Roof { facing: 0 }, tree, at(11, 21, 12)).is_empty()
+  expect shaded_rows(sample_roof, tree, at(11, 21, 22)).is_empty()
+  expect shaded_rows(Roof { ..sample_roof, facing: 0 }, tree, at(11, 21, 12)).is_empty()
 }
 
 // What follows is a slow model. It works in east, north and up, and walks toward the sun in small
@@ -186,6 +193,7 @@ fn check_cells(site: Roof, casters: [Piece], when: Instant, cells: [Cell]) -> In
 
 test "shadows match the slow model all round the compass, in both hemispheres" {
   site = Roof {
+    ..sample_roof,
     latitude: each(52, -34),
     facing: each(0, 75, 180, 235),
     pitch: each(0, 35),
@@ -211,7 +219,10 @@ test "shadows match the slow model all round the compass, in both hemispheres" {
 }
 
 test "shadows that cross each other match the slow model" {
-  site = each(Roof { width: 4, length: 3 }, Roof { latitude: -34, facing: 20, width: 4, length: 3 })
+  site = each(
+    Roof { ..sample_roof, width: 4, length: 3 },
+    Roof { ..sample_roof, latitude: -34, facing: 20, width: 4, length: 3 },
+  )
   casters = [
     obstacle(:vent, 1, 1, 0.5, 0.25),
     obstacle(:tree, -6, -4, 6, 2),
@@ -228,7 +239,8 @@ test "shadows that cross each other match the slow model" {
 
 test "each of a hundred vents casts a shadow of its own" {
   vents = List.filled_by(100, index => obstacle(:vent, 2 * index, 10, 2, 0.25))
-  shade = Scene.of(laid_out(Roof { pitch: 0, width: 50 }, vents)).shade_at(equinox_noon)
+  shade =
+    Scene.of(laid_out(Roof { ..sample_roof, pitch: 0, width: 50 }, vents)).shade_at(equinox_noon)
   for x in 0..200 { expect shade.covers(Cell { x, y: 18 }) == (x % 2 == 0) }
 }
 

@@ -1,4 +1,5 @@
 import ./calendar { at }
+import ./roof { sample_roof }
 
 fn is_at(latitude: Latitude, when: Instant, elevation: F64, bearing: F64) -> Bool {
   (height, direction) = position(latitude, when)
@@ -26,23 +27,23 @@ test "at an equinox, the sun rises due east and sets due west" {
 }
 
 test "the poles have midnight sun in summer and none in winter" {
-  expect light_on(Roof { latitude: 90, pitch: 0 }, at(5, 21, 0)).direct > 0
-  expect light_on(Roof { latitude: 90, pitch: 0 }, at(11, 21, 12)).exposure is :down
-  expect light_on(Roof { latitude: -90, pitch: 0 }, at(11, 21, 0)).direct > 0
-  expect light_on(Roof { latitude: -90, pitch: 0 }, at(5, 21, 12)).exposure is :down
+  expect light_on(Roof { ..sample_roof, latitude: 90, pitch: 0 }, at(5, 21, 0)).direct > 0
+  expect light_on(Roof { ..sample_roof, latitude: 90, pitch: 0 }, at(11, 21, 12)).exposure is :down
+  expect light_on(Roof { ..sample_roof, latitude: -90, pitch: 0 }, at(11, 21, 0)).direct > 0
+  expect light_on(Roof { ..sample_roof, latitude: -90, pitch: 0 }, at(5, 21, 12)).exposure is :down
 }
 
 test "a sun that's below the horizon gives nothing, even to a steep roof that faces it" {
-  light = light_on(Roof { pitch: 80, facing: 90 }, at(11, 21, 7))
+  light = light_on(Roof { ..sample_roof, pitch: 80, facing: 90 }, at(11, 21, 7))
   expect light.exposure is :down and light.direct == 0 and light.diffuse == 0
 }
 
 test "a sun that's behind the roof gives only sky light" {
   for (site, when) in [
-    (Roof { facing: 0 }, at(11, 21, 12)),
-    (Roof { latitude: -45, facing: 180 }, at(5, 21, 12)),
-    (Roof { facing: 270, pitch: 45 }, at(5, 21, 7)),
-    (Roof { facing: 90, pitch: 45 }, at(5, 21, 17)),
+    (Roof { ..sample_roof, facing: 0 }, at(11, 21, 12)),
+    (Roof { ..sample_roof, latitude: -45, facing: 180 }, at(5, 21, 12)),
+    (Roof { ..sample_roof, facing: 270, pitch: 45 }, at(5, 21, 7)),
+    (Roof { ..sample_roof, facing: 90, pitch: 45 }, at(5, 21, 17)),
   ] {
     light = light_on(site, when)
     expect light.exposure is :behind_roof and light.direct == 0 and light.diffuse > 0
@@ -50,7 +51,7 @@ test "a sun that's behind the roof gives only sky light" {
 }
 
 test "a high sun that faces the roof gives about a kilowatt per square meter" {
-  light = light_on(Roof { pitch: 45 }, at(2, 21, 12))
+  light = light_on(Roof { ..sample_roof, pitch: 45 }, at(2, 21, 12))
   expect 900 < light.direct + light.diffuse < 1050
 }
 
@@ -87,7 +88,7 @@ test "on every day, the sun is within 0.4 degrees of the almanac's" {
 // The slow model of shadows starts from `position`, so this checks it by spherical trigonometry.
 test "at every instant, the sun has the textbook's height and bearing, and sets when it should" {
   latitude: Latitude = each(-89, -66.6, -33.87, -5, 0, 19.43, 51.5, 78)
-  (site, place) = (Roof { latitude, pitch: 0 }, radians(latitude))
+  (site, place) = (Roof { ..sample_roof, latitude, pitch: 0 }, radians(latitude))
   for when in 0..calendar.steps_per_year {
     (season, hour) = (declination(when), (F64(when % 96 - 48) * 3.75).to_radians())
     height = place.sin() * season.sin() + place.cos() * season.cos() * hour.cos()
@@ -103,11 +104,11 @@ test "at every instant, the sun has the textbook's height and bearing, and sets 
 // These were worked out apart from the program, from the almanac's sun and its distance.
 test "the light is as strong as Meinel's formula says, to within 2 W/m²" {
   for (site, when, direct, diffuse) in [
-    (Roof {}, at(11, 21, 12), 544, 65),
-    (Roof {}, at(5, 21, 12), 891, 84),
-    (Roof {}, at(11, 21, 8), 41, 11),
-    (Roof { latitude: -34, pitch: 60, facing: 20 }, at(5, 21, 9, 30), 632, 50),
-    (Roof { latitude: 0, pitch: 0 }, at(2, 21, 17, 30), 45, 35),
+    (sample_roof, at(11, 21, 12), 544, 65),
+    (sample_roof, at(5, 21, 12), 891, 84),
+    (sample_roof, at(11, 21, 8), 41, 11),
+    (Roof { ..sample_roof, latitude: -34, pitch: 60, facing: 20 }, at(5, 21, 9, 30), 632, 50),
+    (Roof { ..sample_roof, latitude: 0, pitch: 0 }, at(2, 21, 17, 30), 45, 35),
   ] {
     light = light_on(site, when)
     expect (light.direct - direct).abs() <= 2 and (light.diffuse - diffuse).abs() <= 2

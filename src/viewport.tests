@@ -1,5 +1,5 @@
 import ./piece { Spot }
-import ./roof { Roof }
+import ./roof { Roof, sample_roof }
 import ./samples { laid_out, usual }
 
 test "the cursor is always on the screen" (site: Roof, cursor: Spot, width: u8, height: u8) {
@@ -20,13 +20,14 @@ test "no cell is skipped" (site: Roof, cursor: Spot, width: u8, height: u8) {
 }
 
 test "the roof grows to fill a large screen" {
-  port = Viewport.fitting(Layout.new(Roof {}), Cell { x: 0, y: 0 }, 176, 112)
+  port = Viewport.fitting(Layout.new(sample_roof), Cell { x: 0, y: 0 }, 176, 112)
   expect port.cell_at(0, 0) == Cell { x: -2, y: 25 }
   expect port.cell_at(175, 111) == Cell { x: 41, y: -2 }
 }
 
 test "a distant tree doesn't push the roof off a small screen" {
-  port = Viewport.fitting(laid_out(Roof {}, [usual(:tree, -90, -90)]), Cell { x: 5, y: 5 }, 48, 34)
+  port =
+    Viewport.fitting(laid_out(sample_roof, [usual(:tree, -90, -90)]), Cell { x: 5, y: 5 }, 48, 34)
   expect port.cell_at(47, 0) == Cell { x: 39, y: 23 }
     and port.cell_at(0, 33) == Cell { x: -8, y: -10 }
 }
