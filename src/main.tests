@@ -154,3 +154,20 @@ test "whatever others do to the file, k replaces only a layout that the user kno
     known = layout_on_disk() else known
   })
 }
+
+test "a file that lacks one of the roof's figures is refused, and left alone" {
+  (name, written) = each(
+    ("latitude", `"latitude":45.0,`),
+    ("width", `"width":10.0,`),
+    ("length", `"length":6.0,`),
+    ("pitch", `"pitch":60.0,`),
+    ("facing", `"facing":180.0,`),
+    ("eave_height", `,"eave_height":3.0`),
+  )
+  run_as_written()
+  damaged = samples.old_file.replace(written, "")
+  Fs.files[default_file] = copy damaged.bytes
+  Stdin.after(1s, "kq")
+  expect main() == 1 and Fs.files[default_file] == damaged.bytes
+  expect Log.lines.any(line => line.contains("isn't a roof layout") and line.contains(name))
+}
