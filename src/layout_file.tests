@@ -108,3 +108,36 @@ test "a tree in a file can't have a depth" {
     with_no_depths.replace(`"height":9.0`, `"height":9.0,"depth":{"level":1}`)
   ) fails json.Error { .. }
 }
+
+// Returns the path of every member of every object in a value.
+fn members_of(node: json.Node) -> List<List<Text>> {
+  var paths = List<List<Text>>()
+  match node.value() {
+    :object(members) => for member in members {
+      name: List<Text> = [member.name]
+      paths += [name] + members_of(member.value).map(below => name + below)
+    }
+    :list(items) => for index, item in items.list() {
+      step: List<Text> = ["{index}"]
+      paths += members_of(item).map(below => step + below)
+    }
+    else => {}
+  }
+
+  paths
+}
+
+test "whatever is left out of a saved file, it's refused and not made up" (site: Roof) {
+  pieces = [panel(0, 0), usual(:chimney, 4, 0), usual(:vent, 7, 0), usual(:tree, -9, 0)]
+  whole = json.parse(text_of(laid_out(Roof { ..site, width: 10, length: 50 }, pieces)))
+  for path in members_of(whole.root()) {
+    // Without its depth, a chimney or a vent is just as an older planner saved it.
+    name = path[path.size - 1]
+    if name == "depth" { continue }
+
+    var rest = whole.tree()
+    expect rest.remove_at(path.map(step => step[..])) is not none
+    expect load_text(rest.json()) fails json.Error(problem)
+      and (path[0] != "site" or "{problem}".contains(name))
+  }
+}
