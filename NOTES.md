@@ -45,7 +45,6 @@ None.
 - The cursor, a label or a piece that's held where it doesn't fit can hide a cell's shadow, which still
   counts.
 - A roof that doesn't fit the screen scrolls with the cursor. So does a long list of panels.
-- A roof figure that's been deleted from the file by hand is read as the sample roof's.
 - The planner always opens at noon on 21 December.
 - There's one saved layout to a file, and `k` replaces it without asking. But if someone else has put
   another layout there, `k` saves nothing and compares with theirs, and a second `k` replaces it.
@@ -53,3 +52,4 @@ None.
 - `k` doesn't save while a piece is carried or the saved layout is on show, and says so.
 - `q` asks before it drops unsaved changes. Ctrl-C and signals don't ask, and don't save.
 - A file that doesn't hold a valid layout stops the planner from starting or saving, and is left alone.
+  One that lacks any of the roof's six figures isn't valid, and the message at the start names one.

@@ -1,7 +1,7 @@
 import ./roof { sample_roof }
 import ./samples { laid_out, obstacle, panel, shallow, usual }
 
-// The default roof is 40 cells by 24.
+// The sample roof is 40 cells by 24.
 test "a panel may touch the roof's edges, but not cross them" {
   empty = Layout.new(sample_roof)
   expect empty.refusal(panel(0, 0)) is none and empty.refusal(panel(36, 17)) is none

@@ -20,15 +20,16 @@ pub type Bearing = Number where 0 <= it <= 360
 pub type Side = Number where 1 <= it <= 50
 pub type EaveHeight = Number where 0 <= it <= 100
 
+// A field must have no default, or a file that lacks it would be read as another roof.
 pub data Roof {
-  latitude: Latitude = 45,
-  width: Side = 10,
+  latitude: Latitude,
+  width: Side,
   // Measured up the slope, from the eave to the ridge.
-  length: Side = 6,
-  pitch: Pitch = 30,
+  length: Side,
+  pitch: Pitch,
   // The way that water runs off.
-  facing: Bearing = 180,
-  eave_height: EaveHeight = 3,
+  facing: Bearing,
+  eave_height: EaveHeight,
 }
 
 Roof is Json
