@@ -1,3 +1,4 @@
+import json
 import ./driver { Driver, escape, left, lost_figures, right }
 import ./roof { sample_roof }
 import ./samples { laid_out, obstacle, panel, usual }
@@ -81,4 +82,15 @@ test "a chimney keeps its depth at a new pitch, unless it would reach under a pa
   before = user.state.working.plan
   expect user.press("o\t\t\t45\r").contains("At that pitch, a chimney or a vent would overlap")
   expect user.press(escape).contains("pitch 40°") and user.state.working.plan == before
+}
+
+test "a window that's too narrow for the pane asks to be wider, and the keys still work" {
+  plan = json.decode<Layout>(samples.old_file)
+  var user = Driver.on(plan.site, plan.pieces, (each(28, 32), 24))
+  screen = user.press("\t\t\t{right}")
+  expect screen.contains("wider") and not screen.contains("%") and not screen.contains("kWh")
+  expect screen.contains("12:15") and not screen.contains("28.4")
+
+  user.session.resize((33, 24))
+  expect lost_figures(user.press("")) == ("28.4", "278.9") and not user.press("").contains("wider")
 }
