@@ -117,7 +117,10 @@ fn pane_lines(frame: Frame) -> List<Text> {
   text = frame.text()
   text.lines()[2..frame.rows - 3].map(line => {
     var words = ""
-    for letter in line.char_list()[frame.columns - 33..] { words.push_char(letter) }
+    for letter in line.pad_end(frame.columns).char_list()[frame.columns - 33..] {
+      words.push_char(letter)
+    }
+
     words.words().list().join(" ")
   })
 }
@@ -434,5 +437,35 @@ test "a roof and a list that scroll still show each panel's own shadows and figu
     lines = pane_lines(user.frame())
     expect lines.has("{index + 1} {shares.join(" ")}{if index == 21 { " worst" } else { "" }}")
     expect lines.has("Worst: #22, {kwh(fresh.year.lost[21])} kWh a year")
+  }
+}
+
+test "at every width, a figure is shown whole, or not at all, or is marked as cut" {
+  set_time_limit(120s)
+  many = List.filled_by(100, index => panel(index % 50 * 4, 4 + index / 50 * 7))
+  var user = if each(true, false) {
+    Driver.on(sample_roof, crowded, (120, 24))
+  } else {
+    Driver.on(Roof { ..sample_roof, width: 50 }, [usual(:vent, 9, 1)] + many, (120, 24))
+  }
+
+  // The pane has a comparison, and the status line has an obstacle's cost.
+  wide = user.press("k\t")
+  whole = pane_lines(user.frame())
+  for columns in 1..120 {
+    user.session.resize((columns, 24))
+    screen = user.press("")
+    lines = screen.lines()
+    if columns < 33 {
+      message = lines[2..21].join("").words().list().join("")
+      expect message.contains("wider") and not message.bytes.any(byte => byte.is_digit())
+      expect not screen.contains("%") and not screen.contains("kWh")
+    } else {
+      expect pane_lines(user.frame()) == whole
+    }
+
+    for row in [0, 1, 21] {
+      expect lines[row] == wide.lines()[row] or lines[row].ends_with("…")
+    }
   }
 }
