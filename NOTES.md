@@ -45,6 +45,8 @@ None.
 - The cursor, a label or a piece that's held where it doesn't fit can hide a cell's shadow, which still
   counts.
 - A roof that doesn't fit the screen scrolls with the cursor. So does a long list of panels.
+- Under 33 columns, the pane asks for a wider window and shows no figures. The keys still work.
+- A header or a status line that's too long for the window ends in `…`.
 - The planner always opens at noon on 21 December.
 - There's one saved layout to a file, and `k` replaces it without asking. But if someone else has put
   another layout there, `k` saves nothing and compares with theirs, and a second `k` replaces it.

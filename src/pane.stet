@@ -17,6 +17,9 @@ fn line(text: Str, style: Style = Style {}) -> Line { [Run { text: " {text}", st
 
 // `chosen` is the panel under the cursor, and `saved` is a layout to compare with.
 pub fn draw(edit frame: Frame, shown: Forecast, when: Instant, chosen: Size?, saved: Forecast?) {
+  // A figure that's cut short would read as a smaller one.
+  if frame.columns < width { return ask_for_room(edit frame) }
+
   month = calendar.month_of(when)
   var totals = energy_table(shown, month)
   if saved is some(baseline) { totals += comparison(shown, baseline, month) }
@@ -35,6 +38,11 @@ pub fn draw(edit frame: Frame, shown: Forecast, when: Instant, chosen: Size?, sa
   }
 
   for row, runs in lines + totals { frame.put_row(0, row, runs) }
+}
+
+fn ask_for_room(edit frame: Frame) {
+  message = Run { text: "Make the window wider to see the figures.", style: heading }
+  for row, runs in tui.wrap([message], frame.columns) { frame.put_row(0, row, runs) }
 }
 
 // A loss that's too small to print still doesn't read as none.
