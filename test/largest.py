@@ -1,6 +1,6 @@
 #!/usr/bin/env python3
 # Opens the largest roof, full of panels among vents and trees, in the built program. It scrubs,
-# moves a panel, saves and removes a tree, and prints how long each took.
+# moves a panel, saves, removes a tree and changes the pitch, and prints how long each took.
 import fcntl, json, os, pty, select, struct, subprocess, termios, time
 
 
@@ -42,7 +42,9 @@ try:
     press("scrub", "\x1b[C" * 4, "SSW")
     press("move a panel", "\t s k", "aved.")
     press("remove a tree", "\x1b[Z" * 2 + "x", "Cursor:")
-    os.write(terminal, b"qy")
+    press("refuse a pitch", "o\t\t\t70\r", "overlap")
+    press("change the pitch", "\x7f\x7f5\rq", "saving?")
+    os.write(terminal, b"y")
     while program.poll() is None and select.select([terminal], [], [], 1)[0]:
         os.read(terminal, 1 << 16)
     assert program.wait(60) == 0
