@@ -67,15 +67,20 @@ returns. Each rule is proved up to a point, and tested from there on.
 5. **Limits on a loss.** Proved: no panel loses more than it would make unshaded, and with no
    obstacles none loses anything. The printed shares are only tested.
 6. **Placement.** Proved: every panel is wholly on the roof, and shares no cell with another piece.
-   A change to one piece leaves the rest alone. Checked at run time: a file, as it's read. Only
-   tested: how many cells a chimney or a vent takes up, and which piece a key changes.
+   A change to one piece leaves the rest alone. A chimney or a vent takes up just enough cells for its
+   width and its length up the slope. A change of roof keeps each piece's corner, height, width and
+   level depth, and is refused just when they wouldn't all fit. Checked at run time: a file, as it's
+   read. Only tested: working out that length from a depth, and an old chimney's depth from its
+   length, and which piece a key changes.
 7. **Saving.** Proved: the file is written only at `k`, which hands over the layout that's being
    edited. A save replaces only the layout that yours is compared with, or one that's the same as
    yours. Only a save changes which layout that is: to yours if it succeeds, or to someone else's that
    it finds in the file. The saved text can't read back as a different layout. Only tested: the line
    that passes the layouts from the key to the save (`write_layout`), that the file is the one that was
    opened, that it's accepted when it's read, that two planners take turns, and that a crash during a
-   save leaves it whole.
+   save leaves it whole. That a file with a figure missing is refused is only tested too.
+8. **Old layouts.** Proved: a new height or width alone leaves a chimney's or a vent's depth as it is.
+   Only tested: that an old file opens with the same losses, exactly, at five pitches.
 
 Every obstacle is proved to have a cost, which is the loss with it less the loss without it. What the
-other keys do, the forms, the compass and the comparison's figures are only tested.
+other keys do, the forms, the compass, the comparison's figures and narrow windows are only tested.
