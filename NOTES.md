@@ -8,13 +8,18 @@ None.
    or a vent casts that of a block with the height, width and depth that I measured, at any pitch.
 2. No direct light counts when the sun is down or behind the roof.
 3. A panel's loss over the year adds up the very shadows that I can scrub through on the screen.
-4. The panel flagged as worst is the one that loses the most over the year, in the layout I see.
+4. The panel flagged as worst is the one that loses the most over the year, in the layout I see,
+   whatever its wiring and whatever I've just changed.
 5. Shade never costs a panel more than it could make, and with no obstacles it costs nothing.
 6. Every panel lies wholly on the roof, and never on another panel, a chimney or a vent, whatever I
    change.
 7. My saved layout changes only when I save, and it comes back as I saved it. Nobody's save
    replaces a layout that they don't know is there.
-8. A layout that I saved before chimneys had a depth opens with the figures that it had.
+8. A layout that I saved before chimneys had a depth, or before there was wiring, opens with the
+   figures that it had.
+9. At every instant, a panel loses at least as much with optimizers as by area, and at least as much
+   on a string as with optimizers.
+10. Shade on one string never costs a panel on another anything.
 
 ## Other rules that a user would notice
 - A file holds one roof face, which is a rectangle. Its sides are 1 to 50 m and its pitch is 0° to 89°.
@@ -39,8 +44,12 @@ None.
 - Panels are numbered in the order they were placed, and deleting one renumbers those after it.
 - If panels tie for worst, the lowest number is flagged. If none loses anything, none is.
 - An obstacle's cost is what removing it would win back, so shade that it shares isn't counted.
+- Minimum is typed as digits, and isn't rounded like other numbers, so `4.0` is refused.
+- A panel keeps its string when it's moved or turned. A string is marked `short` under any wiring.
+- The bottom line of the screen names the wiring, and has the hints for its keys.
+- Whether the wiring page is open isn't part of the layout, so it isn't saved or undone.
 - Energy is given to a tenth of a kWh, or in whole kWh from 10,000 up.
-- The saved layout has its own roof, so the comparison includes any change to the roof.
+- The saved layout has its own roof and wiring, so the comparison includes any change to those.
 - The whole roof is drawn dark when the sun is down or behind it. At night, a share shows as `-`.
 - The cursor, a label or a piece that's held where it doesn't fit can hide a cell's shadow, which still
   counts.
@@ -55,3 +64,5 @@ None.
 - `q` asks before it drops unsaved changes. Ctrl-C and signals don't ask, and don't save.
 - A file that doesn't hold a valid layout stops the planner from starting or saving, and is left alone.
   One that lacks any of the roof's six figures isn't valid, and the message at the start names one.
+- In a file, a panel with no string is on string 1, and a layout with no wiring has `area` and 4. A
+  wiring that lacks its scheme or its minimum isn't valid.
