@@ -188,9 +188,10 @@ pub fn App.choose_next(edit self, step: Int) {
 // On a panel, this adds a matching one to its right, so that repeating the key lays a row.
 pub fn App.add_panel(edit self) {
   var added = Piece { at: @cursor, shape: :panel(:portrait) }
-  if @chosen() is some(index) and @working.plan.pieces[index] is Piece { at, shape: :panel(turn) } {
+  if @chosen() is some(index)
+      and @working.plan.pieces[index] is Piece { at, shape: :panel(turn), string } {
     beside = at.shifted(turn.columns, 0) else panic("the grid reaches past the roof")
-    added = Piece { at: beside, shape: :panel(turn) }
+    added = Piece { at: beside, shape: :panel(turn), string }
   }
 
   @change_to(@working.plan.adding(added) catch reason { return @say(reason.message) })

@@ -30,6 +30,11 @@ test "p places a panel, and repeating it lays a row" {
   expect pieces_after([], ["pppWWp"]) == [panel(2, 2), panel(6, 2), panel(10, 2), panel(10, 10)]
 }
 
+test "a new panel is on string 1, but p on a panel continues its string" {
+  expect pieces_after([panel(2, 2, 3)], ["pWWp"])
+    == [panel(2, 2, 3), panel(6, 2, 3), panel(6, 10, 1)]
+}
+
 test "a refusal is explained until the next key" {
   var user = Driver.on(sample_roof)
   expect user.press("Ap").contains("It has to be wholly on the roof.")

@@ -1,10 +1,15 @@
 // A roof with its pieces. Only this module can make one, so every layout could really be built.
 import json { Json }
+import ./circuit { Wiring }
 import ./grid { Cell }
 import ./piece { Panel, Piece }
 import ./roof { Roof }
 
-pub type Layout { pub readonly site: Roof, pub readonly pieces: List<Piece> }
+pub type Layout {
+  pub readonly site: Roof,
+  pub readonly wiring: Wiring = circuit.by_area,
+  pub readonly pieces: List<Piece>,
+}
   claim every each in @pieces { belongs(each, @site) },
     "panels, chimneys and vents have to be on the roof, and trees off it"
   // allow(slow-guard): the largest roof holds about 1,400 panels.
@@ -39,6 +44,12 @@ fn collide(first: Piece, second: Piece, site: Roof) -> Bool {
 
 pub fn Layout.new(site: Roof) -> Layout { Layout { site, pieces: [] } }
 
+pub fn Layout.wired(self, wiring: Wiring) -> Layout {
+  claim result.wiring == wiring and result.site == @site and result.pieces == @pieces
+
+  Layout { ..self, wiring }
+}
+
 // Says why the piece can't stand where it is. The piece that it's `replacing` isn't in its way.
 pub fn Layout.refusal(self, candidate: Piece, replacing: Size? = none) -> Refusal? {
   claim (result is none)
@@ -60,30 +71,33 @@ pub fn Layout.refusal(self, candidate: Piece, replacing: Size? = none) -> Refusa
 pub fn Layout.adding(self, added: Piece) -> Layout {
   claim succeeds == (@refusal(added) is none)
   claim if succeeds { result.site == @site and result.pieces == @pieces + [added] }
+  claim if succeeds { result.wiring == @wiring }
 
   if @refusal(added) is some(reason) { fail reason }
-  Layout { site: @site, pieces: @pieces + [added] }
+  Layout { ..self, pieces: @pieces + [added] }
 }
 
 pub fn Layout.replacing(self, index: Size, replacement: Piece) -> Layout {
   claim succeeds == (@refusal(replacement, replacing: index) is none)
   claim if succeeds {
     result.site == @site
+      and result.wiring == @wiring
       and result.pieces == @pieces[..index] + [replacement] + @pieces[index + 1..]
   }
 
   if @refusal(replacement, replacing: index) is some(reason) { fail reason }
   var pieces = copy @pieces
   pieces[index] = replacement
-  Layout { site: @site, pieces }
+  Layout { ..self, pieces }
 }
 
 pub fn Layout.without(self, index: Size) -> Layout {
   claim result.site == @site and result.pieces == @pieces[..index] + @pieces[index + 1..]
+  claim result.wiring == @wiring
 
   var pieces = @pieces
   _ = pieces.remove(index)
-  Layout { site: @site, pieces }
+  Layout { ..self, pieces }
 }
 
 // A chimney or a vent keeps its depth, so at another pitch it may need more cells or fewer.
@@ -95,6 +109,7 @@ pub fn Layout.on_roof(self, site: Roof) -> Layout {
     })
 
   claim if succeeds { result.site == site and result.pieces.size == @pieces.size }
+  claim if succeeds { result.wiring == @wiring }
   claim if succeeds and site.pitch == @site.pitch { result.pieces == @pieces }
   claim if succeeds {
     every index, each in @pieces { is_kept(each, @site, result.pieces[index], site) }
@@ -110,7 +125,7 @@ pub fn Layout.on_roof(self, site: Roof) -> Layout {
     if pieces[..index].any(earlier => collide(earlier, each, site)) { fail Refusal.pitch_overlap }
   }
 
-  Layout { site, pieces }
+  Layout { ..self, site, pieces }
 }
 
 // Whether a piece has the same corner on the new roof, and the same sizes in its form.
@@ -132,12 +147,16 @@ pub fn Layout.panels(self) -> List<Panel> {
   claim every index, each in @pieces {
     if each.shape is :panel(orientation) {
       result.get(@pieces[..index].count(earlier => earlier.shape is :panel(_)))
-        == Panel { at: each.at, orientation }
+        == Panel { at: each.at, orientation, string: each.string }
     }
   }
 
   @pieces.filter_map(each => {
-    if each.shape is :panel(orientation) { Panel { at: each.at, orientation } } else { none }
+    if each.shape is :panel(orientation) {
+      Panel { at: each.at, orientation, string: each.string }
+    } else {
+      none
+    }
   })
 }
 
@@ -162,7 +181,8 @@ pub fn Layout.piece_on(self, cell: Cell) -> Size? {
 pub fn Layout.panel_index(self, index: Size) -> Size? {
   claim match @pieces[index].shape {
     :panel(orientation) => result is some(number)
-      and @panels().get(number) == Panel { at: @pieces[index].at, orientation }
+      and @panels().get(number)
+        == Panel { at: @pieces[index].at, orientation, string: @pieces[index].string }
     :obstacle(_) => result is none
   }
 

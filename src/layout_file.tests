@@ -1,6 +1,7 @@
 import sim
 import system { FakeDisk }
 import tasks
+import ./circuit { Wiring }
 import ./forecast { Forecast }
 import ./piece { Piece }
 import ./roof { Roof, sample_roof }
@@ -20,8 +21,8 @@ fn load_text(text: Str) -> Layout? {
   load("plan.json")
 }
 
-test "any layout reads back as it was saved" (site: Roof, pieces: List<Piece>) {
-  var plan = Layout.new(site)
+test "any layout reads back as it was saved" (site: Roof, wiring: Wiring, pieces: List<Piece>) {
+  var plan = Layout.new(site).wired(wiring)
   for each in pieces {
     plan = plan.adding(each) catch _ { continue }
   }
@@ -49,6 +50,37 @@ test "a file that breaks a rule is refused" {
     ("latitude", "lattitude"),
   )
   expect load_text(example.replace(good, bad)) fails json.Error { .. }
+}
+
+const on_strings = `
+  {"site":{"latitude":45,"width":10,"length":6,"pitch":30,"facing":180,"eave_height":3},
+  "wiring":{"scheme":"strings","minimum":5},
+  "pieces":[{"at":{"x":2,"y":2},"shape":{"panel":"portrait"},"string":9},
+  {"at":{"x":-9,"y":0},"shape":{"obstacle":{"kind":"tree","height":9,"width":5}},"string":1}]}
+  `
+
+test "the format of the wiring and the strings" {
+  plan = laid_out(sample_roof, [panel(2, 2, string: 9), usual(:tree, -9, 0)])
+  expect load_text(on_strings) == plan.wired(Wiring { scheme: :strings, minimum: 5 })
+}
+
+test "a file with a wiring or a string that can't be is refused" {
+  (good, bad) = each(
+    (`"strings"`, `"micro"`),
+    (`"minimum":5`, `"minimum":0`),
+    (`"minimum":5`, `"minimum":31`),
+    (`"minimum":5`, `"minimum":2.5`),
+    (`"string":9`, `"string":10`),
+    (`"string":9`, `"string":0`),
+    (`"string":1`, `"string":2`),
+  )
+  expect load_text(on_strings.replace(good, bad)) fails json.Error { .. }
+}
+
+test "a file with no wiring has area, a minimum of 4 and every panel on string 1" {
+  plan = load_text(samples.old_file) else panic("it was just written")
+  expect plan.wiring == Wiring { scheme: :area, minimum: 4 }
+  expect plan.panels().map(each => each.string) == [1, 1]
 }
 
 fn with_panel_at(x: piece.Coordinate) -> Layout { laid_out(sample_roof, [panel(x, 0)]) }
@@ -131,9 +163,9 @@ test "whatever is left out of a saved file, it's refused and not made up" (site:
   pieces = [panel(0, 0), usual(:chimney, 4, 0), usual(:vent, 7, 0), usual(:tree, -9, 0)]
   whole = json.parse(text_of(laid_out(Roof { ..site, width: 10, length: 50 }, pieces)))
   for path in members_of(whole.root()) {
-    // Without its depth, a chimney or a vent is just as an older planner saved it.
+    // Without one of these, a piece or a layout is just as an older planner saved it.
     name = path[path.size - 1]
-    if name == "depth" { continue }
+    if name is "depth" | "string" | "wiring" { continue }
 
     var rest = whole.tree()
     expect rest.remove_at(path.map(step => step[..])) is not none

@@ -27,7 +27,11 @@ pub table Orientation | columns: Int | rows: Int {
 
 pub const cells_per_panel = 28
 
-pub data Panel { at: Spot, orientation: Orientation }
+pub const last_string = 9
+
+pub type StringNumber = Int where 1 <= it <= last_string
+
+pub data Panel { at: Spot, orientation: Orientation, string: StringNumber }
 
 pub fn Panel.area(self) -> Rect { @at.corner_of(@orientation.columns, @orientation.rows) }
 
@@ -116,8 +120,9 @@ pub fn Obstacle.length_up_slope(self, site: Roof) -> Number {
 
 pub type Shape = panel(Orientation) | obstacle(Obstacle)
 
-// `at` is the lower left cell of the piece's footprint.
-pub data Piece { at: Spot, shape: Shape }
+// `at` is the lower left cell of the piece's footprint. `string` means nothing for an obstacle.
+pub data Piece { at: Spot, shape: Shape, string: StringNumber = 1 }
+  where shape is :panel(_) or string == 1, "only a panel can be put on a string"
 
 Piece is Json
 
@@ -135,7 +140,7 @@ pub fn Piece.leveled(self, site: Roof) -> Piece {
   :obstacle(obstacle) = @shape else return self
   if @is_tree() { return self }
   depth = Depth.level(obstacle.level_depth(site))
-  Piece { at: @at, shape: :obstacle(Obstacle { ..obstacle, depth }) }
+  Piece { ..self, shape: :obstacle(Obstacle { ..obstacle, depth }) }
 }
 
 // The cells that the piece stands on. For a tree, that's its trunk.

@@ -1,10 +1,10 @@
 // Short ways for tests to build layouts.
 import ./layout { Layout }
-import ./piece { Coordinate, Height, Kind, Obstacle, Piece, Spot, Width }
+import ./piece { Coordinate, Height, Kind, Obstacle, Piece, Spot, StringNumber, Width }
 import ./roof { Roof }
 
-pub fn panel(x: Coordinate, y: Coordinate) -> Piece {
-  Piece { at: Spot { x, y }, shape: :panel(:portrait) }
+pub fn panel(x: Coordinate, y: Coordinate, string: StringNumber = 1) -> Piece {
+  Piece { at: Spot { x, y }, shape: :panel(:portrait), string }
 }
 
 pub fn obstacle(kind: Kind, x: Coordinate, y: Coordinate, height: Height, width: Width) -> Piece {

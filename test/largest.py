@@ -52,5 +52,7 @@ finally:
     program.kill()
 
 pieces[1]["at"]["y"] -= 1
+pieces = [{**piece, "string": 1} for piece in pieces]
+wiring = {"scheme": "area", "minimum": 4}
 with open("large.json") as file:
-    assert json.load(file) == {"site": site, "pieces": pieces}
+    assert json.load(file) == {"site": site, "wiring": wiring, "pieces": pieces}
