@@ -17,7 +17,7 @@ test "the worst panel over the year needn't be the worst on a December noon" {
     usual(:chimney, 30, 6),
   ])
   now = Scene.of(plan).shade_at(at(11, 21, 12))
-  expect loss.lost_at(now, plan.panels()[0]) > loss.lost_at(now, plan.panels()[1])
+  expect loss.lost_by_area(now, plan.panels()[0]) > loss.lost_by_area(now, plan.panels()[1])
   expect Forecast.of(plan).worst() == 1
 }
 

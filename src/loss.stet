@@ -3,7 +3,8 @@
 // Energy is counted in whole units, so that sums are exact and ties are real. One unit is one watt
 // per square meter, on one cell, for one step of the calendar.
 import ./calendar { Instant, steps_per_year }
-import ./piece { Panel, cells_per_panel }
+import ./circuit { Minimum, Strips, Wiring }
+import ./piece { Panel, cells_per_panel, cells_per_strip, last_string, strips_per_panel }
 import ./shade { Scene, Shade }
 import ./sun { Light }
 
@@ -38,10 +39,28 @@ fn shaded_cells(now: Shade, panel: Panel) -> Int {
   is_shaded.count(each => each)
 }
 
+fn is_strip_shaded(now: Shade, panel: Panel, strip: Int) -> Bool {
+  area = panel.area()
+  for shadow in now.shadows {
+    if not shadow.bounds.overlaps(area) { continue }
+    for along in 0..cells_per_strip {
+      if now.falls_on(shadow, panel.strip_cell(strip, along)) { return true }
+    }
+  }
+
+  false
+}
+
+fn shaded_strips(now: Shade, panel: Panel) -> Strips {
+  area = panel.area()
+  if not now.shadows.any(shadow => shadow.bounds.overlaps(area)) { return 0 }
+  [0, 1, 2, 3].count(strip => is_strip_shaded(now, panel, strip))
+}
+
 // What a panel makes in one step if nothing shades it.
 pub fn unshaded(light: Light) -> Int { (light.direct + light.diffuse) * cells_per_panel }
 
-pub fn lost_at(now: Shade, panel: Panel) -> Int {
+pub fn lost_by_area(now: Shade, panel: Panel) -> Int {
   claim result
     == now.light.direct
       * range_list(0, cells_per_panel).count(index => now.covers(panel.cell(index)))
@@ -49,6 +68,31 @@ pub fn lost_at(now: Shade, panel: Panel) -> Int {
   claim if now.shadows.is_empty() { result == 0 }
 
   now.light.direct * shaded_cells(now, panel)
+}
+
+fn losses_on_strings(now: Shade, minimum: Minimum, panels: [Panel]) -> List<Int> {
+  strips = panels.map(panel => shaded_strips(now, panel))
+  var sizes = [0; last_string + 1], shaded = [0; last_string + 1]
+  for index, panel in panels {
+    sizes[panel.string] += 1
+    shaded[panel.string] += strips[index]
+  }
+
+  List.filled_by(panels.size, index => {
+    string = panels[index].string
+    is_bypassing = circuit.string_bypasses(now.light, minimum, sizes[string], shaded[string])
+    circuit.lost_on_string(now.light, strips[index], is_bypassing)
+  })
+}
+
+// What each panel loses in one step.
+pub fn losses_at(now: Shade, wiring: Wiring, panels: [Panel]) -> List<Int> {
+  match wiring.scheme {
+    :area => panels.map(panel => lost_by_area(now, panel))
+    :optimizers =>
+      panels.map(panel => circuit.lost_with_optimizer(now.light, shaded_strips(now, panel)))
+    :strings => losses_on_strings(now, wiring.minimum, panels)
+  }
 }
 
 // `unshaded` is the same for every panel, and `lost` has an entry for each.
@@ -73,7 +117,7 @@ pub fn Tally.total_output(self) -> Int { @total_unshaded() - @total_lost() }
 
 pub spec fn lost_between(scene: Scene, panel: Panel, first: Int, end: Int) -> Int {
   if not 0 <= first < end <= steps_per_year { return 0 }
-  lost_between(scene, panel, first, end - 1) + lost_at(scene.shade_at(end - 1), panel)
+  lost_between(scene, panel, first, end - 1) + lost_by_area(scene.shade_at(end - 1), panel)
 }
 
 pub spec fn unshaded_between(scene: Scene, first: Int, end: Int) -> Int {
@@ -133,8 +177,10 @@ pub fn Tally.revised(
 fn Tally.add(edit self, now: Shade, panels: [Panel]) {
   require @lost.size == panels.size
   claim @lost.size == panels.size and @unshaded == old @unshaded + unshaded(now.light)
-  claim every index, panel in panels { @lost[index] == (old @lost)[index] + lost_at(now, panel) }
+  claim every index, panel in panels {
+    @lost[index] == (old @lost)[index] + lost_by_area(now, panel)
+  }
 
   @unshaded += unshaded(now.light)
-  for index, panel in panels { @lost[index] += lost_at(now, panel) }
+  for index, panel in panels { @lost[index] += lost_by_area(now, panel) }
 }

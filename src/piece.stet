@@ -51,6 +51,19 @@ pub proof fn each_cell_has_one_number(panel: Panel, cell: Cell, index: Int) {
   claim (panel.cell(index) == cell) == (index == number)
 }
 
+pub const strips_per_panel = 4
+pub const cells_per_strip = cells_per_panel / strips_per_panel
+
+// A strip is one cell wide, and runs the panel's long way. Both numbers count from 0.
+pub fn Panel.strip_cell(self, strip: Int, along: Int) -> Cell {
+  claim if 0 <= strip < 4 and 0 <= along < 7 { @area().has(result) }
+
+  match @orientation {
+    :portrait => Cell { x: @at.x + strip, y: @at.y + along }
+    :landscape => Cell { x: @at.x + along, y: @at.y + strip }
+  }
+}
+
 // These three are in meters.
 pub type Height = Number where 0.05 <= it <= 100
 pub type Width = Number where 0.05 <= it <= 50
