@@ -1,6 +1,7 @@
 // A layout together with its losses. Only this module can pair the two, so they never disagree.
 import cores
 import ./calendar { Month, month_start, steps_per_year }
+import ./circuit { Wiring }
 import ./layout { Layout }
 import ./loss { Tally, lost_between, unshaded_between }
 import ./piece { Panel }
@@ -12,11 +13,17 @@ pub type Forecast {
   pub readonly year: Tally,
 }
   claim are_months_of(@months, @plan)
-  claim @year.is_for(Scene.of(@plan), @plan.panels(), 0, steps_per_year)
+  claim @year.is_for(Scene.of(@plan), @plan.wiring, @plan.panels(), 0, steps_per_year)
 
 spec fn are_months_of(months: [Tally], plan: Layout) -> Bool {
   months.size == 12 and every month in 0..12 {
-    months[month].is_for(Scene.of(plan), plan.panels(), month_start(month), month_start(month + 1))
+    months[month].is_for(
+      Scene.of(plan),
+      plan.wiring,
+      plan.panels(),
+      month_start(month),
+      month_start(month + 1),
+    )
   }
 }
 
@@ -27,7 +34,7 @@ pub fn Forecast.of(take plan: Layout) -> Forecast {
 
   (scene, panels) = (Scene.of(plan), plan.panels())
   months = cores.map(all_months, month => {
-    loss.tally(scene, panels, month_start(month), month_start(month + 1))
+    loss.tally(scene, plan.wiring, panels, month_start(month), month_start(month + 1))
   })
 
   with_year(plan, months)
@@ -37,17 +44,23 @@ pub fn Forecast.of(take plan: Layout) -> Forecast {
 pub fn Forecast.revised(self, take plan: Layout) -> Forecast {
   claim result.plan == plan
 
-  if Scene.of(plan) != Scene.of(@plan) { return Forecast.of(plan) }
+  if Scene.of(plan) != Scene.of(@plan) or plan.wiring != @plan.wiring { return Forecast.of(plan) }
   panels = plan.panels()
   months = cores.map(all_months, month => @month_with(month, panels))
   with_year(plan, months)
 }
 
 fn Forecast.month_with(self, month: Month, panels: [Panel]) -> Tally {
-  claim result.is_for(Scene.of(@plan), panels, month_start(month), month_start(month + 1))
+  claim result.is_for(
+    Scene.of(@plan),
+    @plan.wiring,
+    panels,
+    month_start(month),
+    month_start(month + 1),
+  )
 
   (first, end) = (month_start(month), month_start(month + 1))
-  @months[month].revised(@plan.panels(), Scene.of(@plan), panels, first, end)
+  @months[month].revised(@plan.panels(), Scene.of(@plan), @plan.wiring, panels, first, end)
 }
 
 fn with_year(take plan: Layout, take months: List<Tally>) -> Forecast {
@@ -58,32 +71,33 @@ fn with_year(take plan: Layout, take months: List<Tally>) -> Forecast {
   panels = plan.panels()
   var year = Tally.empty(panels.size)
   for month in 0..12 {
-    invariant year.is_for(scene, panels, 0, month_start(month))
+    invariant year.is_for(scene, plan.wiring, panels, 0, month_start(month))
 
     spec first = month_start(month)
     spec end = month_start(month + 1)
-    proof spans_join(scene, first, end)
+    proof spans_join(scene, plan.wiring, panels, first, end)
     year = year.plus(months[month])
   }
 
   Forecast { plan, months, year }
 }
 
-proof fn spans_join(scene: Scene, middle: Int, end: Int) {
+proof fn spans_join(scene: Scene, wiring: Wiring, panels: [Panel], middle: Int, end: Int) {
   require 0 <= middle <= end <= steps_per_year
   claim unshaded_between(scene, 0, end)
     == unshaded_between(scene, 0, middle) + unshaded_between(scene, middle, end)
   claim every panel: Panel {
-    lost_between(scene, panel, 0, end)
-      == lost_between(scene, panel, 0, middle) + lost_between(scene, panel, middle, end)
+    lost_between(scene, wiring, panels, panel, 0, end)
+      == lost_between(scene, wiring, panels, panel, 0, middle)
+        + lost_between(scene, wiring, panels, panel, middle, end)
   }
 
-  if middle < end { spans_join(scene, middle, end - 1) }
+  if middle < end { spans_join(scene, wiring, panels, middle, end - 1) }
 }
 
 pub spec fn yearly_loss(plan: Layout, index: Int) -> Int {
   panel = plan.panels().get(index) else return 0
-  lost_between(Scene.of(plan), panel, 0, steps_per_year)
+  lost_between(Scene.of(plan), plan.wiring, plan.panels(), panel, 0, steps_per_year)
 }
 
 // Returns the panel that loses the most over the year, or the first of several that tie. No panel

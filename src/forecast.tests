@@ -1,4 +1,5 @@
 import ./calendar { at }
+import ./circuit { Scheme }
 import ./roof { Roof, sample_roof }
 import ./samples { laid_out, obstacle, panel, usual }
 
@@ -39,14 +40,27 @@ test "a distant tree costs in midwinter and not in midsummer, whichever months t
 
 test "a revised forecast is the one that a fresh start gives" {
   chimney = usual(:chimney, 10, 4)
-  before = Forecast.of(laid_out(sample_roof, [panel(6, 8), chimney, panel(10, 8), panel(14, 8)]))
+  wiring = Wiring { scheme: each(Scheme.all), minimum: 2 }
+  pieces = [panel(6, 8), chimney, panel(10, 8), panel(14, 8), panel(18, 8, 2), panel(2, 8, 3)]
+  before = Forecast.of(laid_out(sample_roof, pieces).wired(wiring))
   plan = each(
     before.plan.without(0),
     before.plan.without(1),
     before.plan.replacing(2, panel(10, 9)),
     before.plan.replacing(1, usual(:chimney, 11, 4)),
+    before.plan.replacing(2, panel(10, 8, string: 2)),
+    before.plan.wired(Wiring { scheme: :strings, minimum: 3 }),
     before.plan.adding(panel(6, 0)),
     before.plan.on_roof(Roof { ..sample_roof, latitude: 50 }),
   )
   expect before.revised(plan) == Forecast.of(plan)
+}
+
+test "a string loses just what it would if it were alone on the roof" {
+  wiring = Wiring { scheme: :strings, minimum: 1 }
+  alone: List<piece.Piece> = [usual(:chimney, 10, 4), panel(14, 8, 2), panel(30, 8, 2)]
+  together =
+    Forecast.of(laid_out(sample_roof, alone + [panel(10, 8), panel(6, 8, 3)]).wired(wiring))
+  expect together.year.lost[..2]
+    == Forecast.of(laid_out(sample_roof, alone).wired(wiring)).year.lost
 }

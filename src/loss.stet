@@ -4,7 +4,7 @@
 // per square meter, on one cell, for one step of the calendar.
 import ./calendar { Instant, steps_per_year }
 import ./circuit { Minimum, Strips, Wiring }
-import ./piece { Panel, cells_per_panel, cells_per_strip, last_string, strips_per_panel }
+import ./piece { Panel, StringNumber, cells_per_panel, cells_per_strip, last_string }
 import ./shade { Scene, Shade }
 import ./sun { Light }
 
@@ -70,6 +70,24 @@ pub fn lost_by_area(now: Shade, panel: Panel) -> Int {
   now.light.direct * shaded_cells(now, panel)
 }
 
+fn on_string(panels: [Panel], string: StringNumber) -> List<Panel> {
+  panels.filter(panel => panel.string == string)
+}
+
+// What one of `panels` loses in one step.
+pub spec fn lost_at(now: Shade, wiring: Wiring, panels: [Panel], panel: Panel) -> Int {
+  match wiring.scheme {
+    :area => lost_by_area(now, panel)
+    :optimizers => circuit.lost_with_optimizer(now.light, shaded_strips(now, panel))
+    :strings => {
+      string = panels.filter(other => other.string == panel.string)
+      shaded = string.sum(other => shaded_strips(now, other))
+      is_bypassing = circuit.string_bypasses(now.light, wiring.minimum, string.size, shaded)
+      circuit.lost_on_string(now.light, shaded_strips(now, panel), is_bypassing)
+    }
+  }
+}
+
 fn losses_on_strings(now: Shade, minimum: Minimum, panels: [Panel]) -> List<Int> {
   strips = panels.map(panel => shaded_strips(now, panel))
   var sizes = [0; last_string + 1], shaded = [0; last_string + 1]
@@ -85,8 +103,10 @@ fn losses_on_strings(now: Shade, minimum: Minimum, panels: [Panel]) -> List<Int>
   })
 }
 
-// What each panel loses in one step.
 pub fn losses_at(now: Shade, wiring: Wiring, panels: [Panel]) -> List<Int> {
+  claim result.size == panels.size
+  claim every index, panel in panels { result[index] == lost_at(now, wiring, panels, panel) }
+
   match wiring.scheme {
     :area => panels.map(panel => lost_by_area(now, panel))
     :optimizers =>
@@ -115,9 +135,17 @@ pub fn Tally.total_lost(self) -> Int { @lost.sum() }
 
 pub fn Tally.total_output(self) -> Int { @total_unshaded() - @total_lost() }
 
-pub spec fn lost_between(scene: Scene, panel: Panel, first: Int, end: Int) -> Int {
+pub spec fn lost_between(
+  scene: Scene,
+  wiring: Wiring,
+  panels: [Panel],
+  panel: Panel,
+  first: Int,
+  end: Int,
+) -> Int {
   if not 0 <= first < end <= steps_per_year { return 0 }
-  lost_between(scene, panel, first, end - 1) + lost_by_area(scene.shade_at(end - 1), panel)
+  lost_between(scene, wiring, panels, panel, first, end - 1)
+    + lost_at(scene.shade_at(end - 1), wiring, panels, panel)
 }
 
 pub spec fn unshaded_between(scene: Scene, first: Int, end: Int) -> Int {
@@ -126,61 +154,77 @@ pub spec fn unshaded_between(scene: Scene, first: Int, end: Int) -> Int {
 }
 
 // Whether this adds up the instants from `first` to just before `end`.
-pub spec fn Tally.is_for(self, scene: Scene, panels: [Panel], first: Int, end: Int) -> Bool {
+pub spec fn Tally.is_for(
+  self,
+  scene: Scene,
+  wiring: Wiring,
+  panels: [Panel],
+  first: Int,
+  end: Int,
+) -> Bool {
   @unshaded == unshaded_between(scene, first, end)
     and @lost.size == panels.size
     and every index, panel in panels {
-      @lost[index] == lost_between(scene, panel, first, end)
+      @lost[index] == lost_between(scene, wiring, panels, panel, first, end)
         and 0 <= @lost[index] <= @unshaded
         and (@lost[index] == 0 or not scene.obstacles.is_empty())
     }
 }
 
-pub fn tally(scene: Scene, panels: [Panel], first: Int, end: Int) -> Tally {
+pub fn tally(scene: Scene, wiring: Wiring, panels: [Panel], first: Int, end: Int) -> Tally {
   require 0 <= first <= end <= steps_per_year
-  claim result.is_for(scene, panels, first, end)
+  claim result.is_for(scene, wiring, panels, first, end)
 
   var sum = Tally.empty(panels.size)
   for when in first..end {
-    invariant sum.is_for(scene, panels, first, when)
+    invariant sum.is_for(scene, wiring, panels, first, when)
 
-    sum.add(scene.shade_at(when), panels)
+    sum.add(scene.shade_at(when), wiring, panels)
   }
 
   sum
 }
 
-// Gives the same answer as `tally`, but only works out the panels that aren't among those `known`,
-// for which this is already the tally.
+// Whether a panel is sure to lose just what it did among those `known`.
+fn is_unaffected(panel: Panel, wiring: Wiring, known: [Panel], panels: [Panel]) -> Bool {
+  known.has(panel)
+    and (wiring.scheme is not :strings
+      or on_string(known, panel.string) == on_string(panels, panel.string))
+}
+
+// Gives the same answer as `tally`, but only works out the panels that a change can affect. This is
+// already the tally for those `known`.
 pub fn Tally.revised(
   self,
   known: [Panel],
   scene: Scene,
+  wiring: Wiring,
   panels: [Panel],
   first: Int,
   end: Int,
 ) -> Tally {
   require 0 <= first <= end <= steps_per_year
-  proved require @is_for(scene, known, first, end)
-  claim result.is_for(scene, panels, first, end)
+  proved require @is_for(scene, wiring, known, first, end)
+  claim result.is_for(scene, wiring, panels, first, end)
 
-  fresh = panels.filter(panel => not known.has(panel))
-  added = tally(scene, fresh, first, end)
-  lost = panels.map(panel => match known.find(panel) {
-    some(index) => @lost[index]
-    none => added.lost[fresh.find(panel) else panic("a panel is either known or fresh")]
+  fresh = panels.filter(panel => not is_unaffected(panel, wiring, known, panels))
+  added = tally(scene, wiring, fresh, first, end)
+  lost = panels.map(panel => match fresh.find(panel) {
+    some(index) => added.lost[index]
+    none => @lost[known.find(panel) else panic("a panel is either known or fresh")]
   })
 
   Tally { unshaded: @unshaded, lost }
 }
 
-fn Tally.add(edit self, now: Shade, panels: [Panel]) {
+fn Tally.add(edit self, now: Shade, wiring: Wiring, panels: [Panel]) {
   require @lost.size == panels.size
   claim @lost.size == panels.size and @unshaded == old @unshaded + unshaded(now.light)
   claim every index, panel in panels {
-    @lost[index] == (old @lost)[index] + lost_by_area(now, panel)
+    @lost[index] == (old @lost)[index] + lost_at(now, wiring, panels, panel)
   }
 
   @unshaded += unshaded(now.light)
-  for index, panel in panels { @lost[index] += lost_by_area(now, panel) }
+  if now.shadows.is_empty() { return }
+  for index, lost in losses_at(now, wiring, panels) { @lost[index] += lost }
 }

@@ -60,17 +60,18 @@ fn share_row(title: Str, cells: [Text]) -> Text {
 // The columns of the table: this instant, the month that it's in, and the year.
 fn spans_at(shown: Forecast, when: Instant) -> [Tally; 3] {
   spec scene = Scene.of(shown.plan)
+  spec wiring = shown.plan.wiring
   spec panels = shown.plan.panels()
-  claim result[0].is_for(scene, panels, when, when + 1)
+  claim result[0].is_for(scene, wiring, panels, when, when + 1)
   claim every month in 0..12 {
     if month_start(month) <= when < month_start(month + 1) {
-      result[1].is_for(scene, panels, month_start(month), month_start(month + 1))
+      result[1].is_for(scene, wiring, panels, month_start(month), month_start(month + 1))
     }
   }
 
-  claim result[2].is_for(scene, panels, 0, calendar.steps_per_year)
+  claim result[2].is_for(scene, wiring, panels, 0, calendar.steps_per_year)
 
-  now = loss.tally(Scene.of(shown.plan), shown.plan.panels(), when, when + 1)
+  now = loss.tally(Scene.of(shown.plan), shown.plan.wiring, shown.plan.panels(), when, when + 1)
   [now, shown.months[calendar.month_of(when)], shown.year]
 }
 

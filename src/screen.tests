@@ -152,7 +152,11 @@ fn check_pane(frame: Frame, fresh: Forecast, saved: Forecast?) {
   if year.lost.is_empty() {
     expected.push("No panels yet: p places one.")
   } else {
-    spans = [loss.tally(Scene.of(fresh.plan), fresh.plan.panels(), when, when + 1), part, year]
+    spans = [
+      loss.tally(Scene.of(fresh.plan), fresh.plan.wiring, fresh.plan.panels(), when, when + 1),
+      part,
+      year,
+    ]
     worst = worst_of(year.lost)
     expected.push("Panel Now {name} Year")
     for index in 0..year.lost.size {
@@ -423,7 +427,13 @@ test "a roof and a list that scroll still show each panel's own shadows and figu
   for index in 0..24 { pieces.push(panel(index % 12 * 8, 5 + index / 12 * 30)) }
   var user = Driver.on(Roof { ..sample_roof, width: 25, length: 12 }, pieces)
   fresh = Forecast.of(user.state.working.plan)
-  now = loss.tally(Scene.of(fresh.plan), fresh.plan.panels(), user.state.when, user.state.when + 1)
+  now = loss.tally(
+    Scene.of(fresh.plan),
+    fresh.plan.wiring,
+    fresh.plan.panels(),
+    user.state.when,
+    user.state.when + 1,
+  )
   expect worst_of(fresh.year.lost) == 21
 
   _ = user.press("\t\t")
