@@ -14,7 +14,7 @@ pub data Carry { index: Size, held: Piece, before: Layout }
 
 // An obstacle is as it was when the form opened. It has the index of the piece that it replaces,
 // unless it's new.
-pub type Subject = roof | obstacle(Obstacle, Spot, Size?)
+pub type Subject = roof | wiring | obstacle(Obstacle, Spot, Size?)
 
 pub data Asking { subject: Subject, form: Form }
 
@@ -247,6 +247,10 @@ pub fn App.ask_about_roof(edit self) {
   @asking = Asking { subject: :roof, form: Form.for_roof(@working.plan.site) }
 }
 
+pub fn App.ask_about_wiring(edit self) {
+  @asking = Asking { subject: :wiring, form: Form.for_wiring(@working.plan.wiring) }
+}
+
 pub fn App.ask_about_new(edit self, kind: Kind) {
   // There's no use in asking for its size if not even the smallest would fit.
   smallest = Piece { at: @cursor, shape: :obstacle(Obstacle(kind, 0.05, 0.05)) }
@@ -284,7 +288,12 @@ pub fn App.submit(edit self) {
 }
 
 fn answered(plan: Layout, asking: Asking) -> Layout {
-  :obstacle(original, at, index) = asking.subject else return plan.on_roof(asking.form.roof())
-  placed = Piece { at, shape: :obstacle(asking.form.obstacle(original)) }
-  if index is some(replaced) { plan.replacing(replaced, placed) } else { plan.adding(placed) }
+  match asking.subject {
+    :roof => plan.on_roof(asking.form.roof())
+    :wiring => plan.wired(asking.form.wiring())
+    :obstacle(original, at, index) => {
+      placed = Piece { at, shape: :obstacle(asking.form.obstacle(original)) }
+      if index is some(replaced) { plan.replacing(replaced, placed) } else { plan.adding(placed) }
+    }
+  }
 }

@@ -12,6 +12,7 @@ pub fn show(edit state: App) {
 fn title_of(subject: Subject) -> Str {
   match subject {
     :roof => "Roof"
+    :wiring => "Wiring"
     :obstacle(obstacle, _, _) => obstacle.kind.title
   }
 }

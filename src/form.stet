@@ -1,4 +1,5 @@
-// The numbers that the user types in: the roof's, and an obstacle's.
+// What the user types in about the roof, an obstacle or the wiring.
+import ./circuit { Minimum, Scheme, Wiring }
 import ./piece { Height, Kind, Obstacle, Width }
 import ./roof { Bearing, EaveHeight, Latitude, Number, Pitch, Roof, Side, brief }
 
@@ -14,6 +15,8 @@ pub table Question | title: Str    | hint: Str {
   stack_depth      | "Depth"       | "m level, front to back, 0.05 to 50"
   tree_height      | "Height"      | "m above the ground, 0.05 to 100"
   tree_width       | "Width"       | "m across the crown, 0.05 to 50"
+  wiring           | "Wiring"      | "area, optimizers or strings"
+  minimum          | "Minimum"     | "panels on a string, 1 to 30"
 }
 
 // Where a field's text has come from, since the form opened.
@@ -88,6 +91,23 @@ pub fn Form.obstacle(self, original: Obstacle) -> Obstacle {
   Obstacle { kind: original.kind, height, width, depth: :level(depth) }
 }
 
+pub fn Form.for_wiring(wiring: Wiring) -> Form {
+  Form {
+    fields: [
+      Field { question: :wiring, text: wiring.scheme.name },
+      Field { question: :minimum, text: "{wiring.minimum}" },
+    ],
+  }
+}
+
+pub fn Form.wiring(self) -> Wiring {
+  word = @fields[0].text.trim().lower_ascii()
+  scheme = Scheme.all.first_where(each => word == each.name or word == each.name.first_bytes(1))
+    else fail BadAnswer { field: 0 }
+  count = @fields[1].text.trim().to_int() else fail BadAnswer { field: 1 }
+  Wiring { scheme, minimum: Minimum.of(count) else fail BadAnswer { field: 1 } }
+}
+
 fn Form.number(self, index: Size) -> Number {
   Field { question, text, .. } = @fields[index]
   value = read_answer(question, text.trim().upper_ascii()) else fail BadAnswer { field: index }
@@ -132,8 +152,14 @@ pub fn Form.go_to(edit self, index: Int) {
   @fields[@active].is_edited = false
 }
 
+table kind_of_answer(question: Question) -> Str {
+  :wiring  => "one of these"
+  :minimum => "a whole number"
+  else     => "a number"
+}
+
 pub fn Form.reject(edit self, answer: BadAnswer) {
   @go_to(answer.field)
   question = @fields[@active].question
-  @problem = "{question.title} has to be a number: {question.hint}."
+  @problem = "{question.title} has to be {kind_of_answer(question)}: {question.hint}."
 }

@@ -11,7 +11,8 @@ fn roof_with(index: Size, answer: Str) -> Roof {
   form.roof()
 }
 
-test "a form that's left alone changes nothing" (site: Roof, obstacle: Obstacle) {
+test "a form that's left alone changes nothing" (site: Roof, obstacle: Obstacle, wiring: Wiring) {
+  expect Form.for_wiring(wiring).wiring() == wiring
   expect Form.for_roof(site).roof() == site
   expect Form.for_obstacle(obstacle, site).obstacle(obstacle) == obstacle
 }
@@ -86,4 +87,24 @@ test "in any order of typing, Depth is what she typed there, or else follows Wid
   expect (answer.kind, answer.height, answer.width) == (kind, height, width)
   expect answer.front_to_back() == depth
   expect form.fields[2].text == brief(answer.level_depth(site))
+}
+
+fn wiring_with(index: Size, answer: Str) -> Wiring {
+  var form = Form.for_wiring(circuit.by_area)
+  form.answer(index, answer)
+  form.wiring()
+}
+
+test "a wiring is its name or its first letter, in either case" {
+  expect wiring_with(0, each("a", "A", "Area")).scheme == :area
+  expect wiring_with(0, each("o", "OPTIMIZERS")).scheme == :optimizers
+  expect wiring_with(0, each("S", " strings ")).scheme == :strings
+  expect wiring_with(0, each("x", " ", "opt", "1")) fails BadAnswer { field: 0 }
+}
+
+test "a minimum is a whole number from 1 to 30" {
+  expect wiring_with(1, "1").minimum == 1 and wiring_with(1, " 30").minimum == 30
+  expect wiring_with(1, each("0", "31", "2.5", "2.999", "-4", " ", "four")) fails BadAnswer {
+    field: 1,
+  }
 }

@@ -98,6 +98,7 @@ fn arrange(edit state: App) {
   if typed('t') { state.ask_about_new(:tree) }
   if typed('e') { state.ask_about_chosen() }
   if typed('o') { state.ask_about_roof() }
+  if typed('i') { state.ask_about_wiring() }
   if typed(' ') { state.pick_up() }
   if typed('r') { state.rotate() }
   if typed('x') or ui.is_pressed(:delete) { state.remove() }
