@@ -5,7 +5,7 @@ import ./form { BadAnswer, Form }
 import ./grid { Rect }
 import ./layout { Layout, Refusal }
 import ./layout_file { NotSaved }
-import ./piece { Kind, Obstacle, Orientation, Piece, Spot }
+import ./piece { Kind, Obstacle, Orientation, Piece, Spot, StringNumber }
 import ./roof { Roof, sample_roof }
 
 // A piece that has been picked up. `held` follows the cursor anywhere, while the layout keeps the
@@ -196,6 +196,16 @@ pub fn App.add_panel(edit self) {
 
   @change_to(@working.plan.adding(added) catch reason { return @say(reason.message) })
   @cursor = added.at
+}
+
+pub fn App.put_on_string(edit self, string: StringNumber) {
+  plan = @working.plan
+  if @chosen() is some(index) and plan.pieces[index].is_panel() {
+    strung = Piece { ..plan.pieces[index], string }
+    @change_to(plan.replacing(index, strung) catch _ { panic("it hasn't moved") })
+  } else {
+    @say("There's no panel under the cursor.")
+  }
 }
 
 pub fn App.remove(edit self) {

@@ -6,6 +6,7 @@ import ./calendar
 import ./grid
 import ./layout { Layout }
 import ./layout_file { NotSaved }
+import ./piece { last_string }
 
 // Returns two lines about the keys that work now.
 pub fn hints(state: App) -> [Str; 2] {
@@ -103,6 +104,9 @@ fn arrange(edit state: App) {
   if typed('r') { state.rotate() }
   if typed('x') or ui.is_pressed(:delete) { state.remove() }
   if typed('u') { state.undo() }
+  for string in 1..=last_string {
+    if typed(Char('0' + u8(string))) { state.put_on_string(string) }
+  }
 }
 
 fn save(edit state: App, write: fn(Layout, Layout?) fails NotSaved) {

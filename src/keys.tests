@@ -35,6 +35,23 @@ test "a new panel is on string 1, but p on a panel continues its string" {
     == [panel(2, 2, 3), panel(6, 2, 3), panel(6, 10, 1)]
 }
 
+test "a digit puts a panel on that string, which it keeps when it's moved or turned" {
+  string = each(1..10)
+  expect pieces_after([], ["p5{string}r dr "]) == [panel(3, 2, string)]
+  expect pieces_after([], ["p23u"]) == [panel(2, 2, 2)]
+}
+
+test "a digit says so if there's no panel" {
+  var user = Driver.on(sample_roof, [usual(:chimney, 2, 2)])
+  expect user.press(each("2", "D2")).contains("There's no panel") and user.state.history.is_empty()
+}
+
+test "the wiring can't be changed while a piece is carried or the saved layout is on show" {
+  var user = Driver.on(sample_roof, [panel(2, 2)])
+  before = user.press(each(" ", "kf"))
+  expect user.press(each("i", "2")) == before and user.state.working.plan.pieces == [panel(2, 2)]
+}
+
 test "a refusal is explained until the next key" {
   var user = Driver.on(sample_roof)
   expect user.press("Ap").contains("It has to be wholly on the roof.")

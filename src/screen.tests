@@ -346,7 +346,7 @@ test "a month's figures add up the shadows that the arrow keys show in it" {
 const edits = [
   "w", "a", "S", "D", "\t", "\x1b[Z", " ", "\x1b", "r", "p", "x", "u", "k", "k", "ff", "f", "b",
   "\t d ", "\t w ", "\t aa ", "\t Ds", "\tr", "\tp", "\tx", "\te3\r", "\tav\r", "\tDc2\t0.5\r",
-  "\tSSSt\r", "o-20\r", "o60\t5\r",
+  "\tSSSt\r", "o-20\r", "o60\t5\r", "ia\r", "io\r", "is\t1\r", "is\t2\r", "\t1", "\t2",
 ]
 
 fn forecast_for(edit known: List<Forecast>, plan: Layout) -> Forecast {

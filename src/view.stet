@@ -116,7 +116,7 @@ fn cursor_summary(state: App) -> Text {
   match chosen.shape {
     :panel(_) => {
       number = (plan.panel_index(index) else panic("it's a panel")) + 1
-      "Panel {number}: {place(plan.site, chosen.at)}"
+      "Panel {number}: {place(plan.site, chosen.at)}, on string {chosen.string}"
     }
     :obstacle(Obstacle { kind, height, .. }) => "{kind.title}, {brief(height)} m high"
   }

@@ -1,6 +1,8 @@
 // These tests wire a roof as the installer would, and read what that costs from the screen.
 import ./driver { Driver, escape, lost_figures }
+import ./piece { Piece }
 import ./roof { Roof, sample_roof }
+import ./samples { panel, usual }
 
 // Whether a line of the screen ends in these words, however they're spaced.
 fn has_row(screen: Str, row: Str) -> Bool {
@@ -62,4 +64,42 @@ test "the form stays open after a bad answer" {
 test "accepting the form as it stands changes nothing" {
   user = after_keys("i\r")
   expect user.state.asking is none and user.state.history.is_empty()
+}
+
+test "which panel is the worst depends on the wiring" {
+  var user = Driver.on(Roof { ..sample_roof, latitude: -34, facing: 20, pitch: 25 }, [
+    panel(4, 8),
+    Piece { ..panel(28, 8), shape: :panel(:landscape) },
+    usual(:vent, 30, 6),
+    usual(:tree, 2, -16),
+  ])
+  for (keys, first, second) in [
+    ("", "7.4% worst", "5.2%"),
+    ("io\r", "11.3%", "16.9% worst"),
+    ("is\t1\r\t\t2", "12.9%", "44.1% worst"),
+  ] {
+    screen = user.press(keys)
+    expect has_row(screen.lines()[4], first) and has_row(screen.lines()[5], second)
+  }
+}
+
+fn strings_of(user: Driver) -> List<Int> {
+  user.state.working.plan.panels().map(each => each.string)
+}
+
+test "deleting a panel changes what its own string loses, and no other" {
+  var user = after_keys("{row_of_six}is\r\t\t\t\t2\t2\t2")
+  before = user.press("")
+  expect lost_figures(before) == ("127.3", "2592.3") and has_row(before.lines()[4], "82.9% worst")
+  expect before.lines()[7..10].all(line => has_row(line, "14.8%"))
+
+  after = user.press("\t\t\tx")
+  expect lost_figures(after) == ("80.0", "1678.3") and has_row(after.lines()[4], "72.7% worst")
+  expect after.lines()[6..9].all(line => has_row(line, "14.8%"))
+  expect strings_of(user) == [1, 1, 2, 2, 2]
+
+  expect user.press("u")
+    .contains("Panel 2: 1.5 m from the left, 1.5 m up from the eave, on string 1")
+  expect user.press("\t\t\t\tp").contains("on string 2")
+  expect strings_of(user) == [1, 1, 1, 2, 2, 2, 2]
 }
