@@ -1,5 +1,6 @@
 // The planner's state, and what the user can do to it. Nothing here knows about the screen.
 import ./calendar { Instant }
+import ./circuit { Scheme, Wiring }
 import ./forecast { Forecast }
 import ./form { BadAnswer, Form }
 import ./grid { Rect }
@@ -25,6 +26,9 @@ pub data App {
   is_showing_saved: Bool = false,
   // The last forecast that `obstacle_cost` made, so that scrubbing doesn't make it again.
   without_obstacle: Forecast? = none,
+  is_showing_wiring: Bool = false,
+  // The last forecasts that `yearly_losses` made, one for each scheme, to revise next time.
+  rewired: List<Forecast> = [],
   is_confirming_quit: Bool = false,
   when: Instant = calendar.at(11, 21, 12),
   cursor: Spot = Spot { x: 2, y: 2 },
@@ -145,6 +149,27 @@ pub fn App.obstacle_cost(edit self) -> (Int, Int)? {
     shown.months[month].total_lost() - cleared.months[month].total_lost(),
     shown.year.total_lost() - cleared.year.total_lost(),
   )
+}
+
+// Returns what the layout on show would lose in a year under each of `Scheme.all`.
+pub fn App.yearly_losses(edit self) -> List<Int> {
+  claim identical(self, App { ..old self, rewired: @rewired })
+
+  // The cached forecasts are never for another layout.
+  claim result.size == 3 and @rewired.size == 3
+  claim every index, scheme in Scheme.all {
+    @rewired[index].plan == @shown().plan.wired(Wiring { ..@shown().plan.wiring, scheme })
+      and result[index] == @rewired[index].year.lost.sum()
+  }
+
+  shown = @shown()
+  @rewired = Scheme.all.map(scheme => {
+    plan = shown.plan.wired(Wiring { ..shown.plan.wiring, scheme })
+    nearest = if plan == shown.plan { shown } else { @rewired.get(Int(scheme)) else shown }
+    nearest.revised(plan)
+  })
+
+  @rewired.map(each => each.year.total_lost())
 }
 
 fn App.change_to(edit self, take plan: Layout) {

@@ -44,6 +44,7 @@ pub fn Forecast.of(take plan: Layout) -> Forecast {
 pub fn Forecast.revised(self, take plan: Layout) -> Forecast {
   claim result.plan == plan
 
+  if plan == @plan { return self }
   if Scene.of(plan) != Scene.of(@plan) or plan.wiring != @plan.wiring { return Forecast.of(plan) }
   panels = plan.panels()
   months = cores.map(all_months, month => @month_with(month, panels))

@@ -43,6 +43,7 @@ pub fn handle(edit state: App, write: fn(Layout, Layout?) fails NotSaved) {
     if not state.is_showing_saved { arrange(edit state) }
   }
 
+  if typed('g') { state.is_showing_wiring = not state.is_showing_wiring }
   if typed('k') { save(edit state, write) }
   if typed('q') {
     if state.has_unsaved_work() { state.is_confirming_quit = true } else { ui.quit() }

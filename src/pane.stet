@@ -1,8 +1,10 @@
 // The side pane, which puts numbers on the shadows.
 import extra/tui { Frame, Run, Style }
 import ./calendar { Instant, Month, month_names, month_start }
+import ./circuit { Scheme }
 import ./forecast { Forecast }
 import ./loss { Tally }
+import ./piece { last_string }
 import ./shade { Scene }
 
 pub const width = 33
@@ -10,6 +12,8 @@ pub const width = 33
 const heading = Style { bold: true }
 const muted = Style { dim: true }
 const alarm = Style { color: :red, bold: true }
+
+const no_panels = "No panels yet: p places one."
 
 type Line = List<Run>
 
@@ -26,7 +30,7 @@ pub fn draw(edit frame: Frame, shown: Forecast, when: Instant, chosen: Size?, sa
 
   var lines: List<Line> = [line("Lost to shade (estimates)", heading)]
   if shown.year.lost.is_empty() {
-    lines.push(line("No panels yet: p places one.", muted))
+    lines.push(line(no_panels, muted))
   } else {
     lines += share_table(shown, when, chosen, rows: frame.rows - totals.size - 2)
     lines.push(worst_line(shown))
@@ -38,6 +42,29 @@ pub fn draw(edit frame: Frame, shown: Forecast, when: Instant, chosen: Size?, sa
   }
 
   for row, runs in lines + totals { frame.put_row(0, row, runs) }
+}
+
+// `yearly_losses` has the layout's loss under each of `Scheme.all`.
+pub fn draw_wiring(edit frame: Frame, shown: Forecast, when: Instant, yearly_losses: [Int]) {
+  if frame.columns < width { return ask_for_room(edit frame) }
+
+  wiring = shown.plan.wiring
+  var lines: List<Line> = [line("Lost by string (estimates)", heading)]
+  if shown.year.lost.is_empty() {
+    lines.push(line(no_panels, muted))
+  } else {
+    lines += string_table(shown, when)
+    lines.push(worst_line(shown))
+  }
+
+  lines.push(line("Minimum: {wiring.minimum} to a string", muted))
+  lines.push(line("Yearly kWh lost (estimates)", heading))
+  for index, scheme in Scheme.all {
+    text = scheme.name.pad_end(17) + energy(yearly_losses[index]).pad_start(9)
+    lines.push(line(text, Style { bold: scheme == wiring.scheme }))
+  }
+
+  for row, runs in lines { frame.put_row(0, row, runs) }
 }
 
 fn ask_for_room(edit frame: Frame) {
@@ -101,6 +128,23 @@ fn share_table(shown: Forecast, when: Instant, chosen: Size?, rows: Int) -> List
 
   totals = spans.map(span => share(span.total_lost(), span.total_unshaded()))
   lines + [line(share_row("All", totals), heading)]
+}
+
+fn string_table(shown: Forecast, when: Instant) -> List<Line> {
+  (month, spans, panels) = (calendar.month_of(when), spans_at(shown, when), shown.plan.panels())
+  var lines: List<Line> = [line(share_row("Panels   Now", [month_names[month], "Year"]), muted)]
+  for string in 1..=last_string {
+    members =
+      List.filled_by(panels.size, index => index).filter(index => panels[index].string == string)
+    if members.is_empty() { continue }
+    shares =
+      spans.map(span => share(members.sum(index => span.lost[index]), span.unshaded * members.size))
+    text = share_row("S{string} " + "{members.size}".pad_start(2), shares)
+    is_short = members.size < shown.plan.wiring.minimum
+    lines.push(if is_short { line("{text} short", Style { color: :yellow }) } else { line(text) })
+  }
+
+  lines
 }
 
 fn worst_line(shown: Forecast) -> Line {

@@ -48,6 +48,25 @@ test "a long list shows the worst panel, or the one that's chosen" {
   expect lines_for(pieces, at(2, 21, 12), chosen: 0)[2].starts_with("1 ")
 }
 
+test "the wiring page lists only the strings that have panels, in order" {
+  plan = laid_out(sample_roof, [panel(0, 0, 7), panel(4, 0, 2), panel(8, 0, 7)])
+  shown = Forecast.of(plan.wired(circuit.Wiring { scheme: :area, minimum: 2 }))
+  var frame = Frame.new((width, 10))
+  draw_wiring(edit frame, shown, at(2, 21, 0), [0, 280_000, 560_000])
+  expect frame.text().lines() == [
+    " Lost by string (estimates)",
+    " Panels   Now    Mar   Year",
+    " S2  1      -     0%     0% short",
+    " S7  2      -     0%     0%",
+    " No panel loses anything.",
+    " Minimum: 2 to a string",
+    " Yearly kWh lost (estimates)",
+    " area                   0.0",
+    " optimizers             1.0",
+    " strings                2.0",
+  ]
+}
+
 expect share(1, 100_000) == "<0.1%" and share(0, 5) == "0%" and share(1, 3) == "33.3%"
 
 test "a large roof's figures don't run together" {

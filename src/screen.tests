@@ -459,8 +459,8 @@ test "at every width, a figure is shown whole, or not at all, or is marked as cu
     Driver.on(Roof { ..sample_roof, width: 50 }, [usual(:vent, 9, 1)] + many, (120, 24))
   }
 
-  // The pane has a comparison, and the status line has an obstacle's cost.
-  wide = user.press("k\t")
+  // The pane has a comparison or the wiring page, and the status line has an obstacle's cost.
+  wide = user.press(each("k\t", "g\t"))
   whole = pane_lines(user.frame())
   for columns in 1..120 {
     user.session.resize((columns, 24))

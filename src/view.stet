@@ -33,19 +33,24 @@ pub fn show(edit state: App, write: fn(Layout, Layout?) fails NotSaved) {
     when == (old state).when and shown.plan == (old state).shown().plan
   }
 
+  claim before pane.draw_wiring(_, shown, when, _) {
+    when == (old state).when and shown.plan == (old state).shown().plan
+  }
+
   // Only k saves, and nothing else changes the layout that's kept for comparing.
   claim before App.save(_, _) { last keys.typed(letter) returned true and letter == 'k' }
   claim if App.save never called { state.saved?.plan == (old state).saved?.plan }
 
   header(state)
-  ui.row(height: :fill, () => plan_and_pane(state))
+  ui.row(height: :fill, () => plan_and_pane(edit state))
   status_line(edit state)
   for hint in keys.hints(state) { ui.label(" {hint}", style: Style { dim: true }) }
   keys.handle(edit state, write)
   dialogs.show(edit state)
 }
 
-fn plan_and_pane(state: App) {
+fn plan_and_pane(edit state: App) {
+  yearly_losses = if state.is_showing_wiring { state.yearly_losses() } else { none }
   (shown, cursor) = (state.shown(), state.cursor.cell())
   chosen = state.chosen()
   marks = Marks { cursor, chosen, blocked: state.obstruction().map(((_, area)) => area) }
@@ -53,10 +58,10 @@ fn plan_and_pane(state: App) {
 
   baseline = if state.is_showing_saved { none } else { state.saved }
   chosen_panel = if chosen is some(index) { shown.plan.panel_index(index) } else { none }
-  ui.canvas(
-    width: :fixed(pane.width),
-    (edit frame) => pane.draw(edit frame, shown, state.when, chosen_panel, baseline),
-  )
+  ui.canvas(width: :fixed(pane.width), (edit frame) => match yearly_losses {
+    some(losses) => pane.draw_wiring(edit frame, shown, state.when, losses)
+    none => pane.draw(edit frame, shown, state.when, chosen_panel, baseline)
+  })
 }
 
 fn header(state: App) {

@@ -1,8 +1,17 @@
 // These tests wire a roof as the installer would, and read what that costs from the screen.
+import io
+import system { FakeDisk }
+import ./app { App }
+import ./circuit { Scheme, Wiring }
 import ./driver { Driver, escape, lost_figures }
+import ./forecast { Forecast }
+import ./layout_file
+import ./pane
 import ./piece { Piece }
 import ./roof { Roof, sample_roof }
 import ./samples { panel, usual }
+
+with Fs, Disk = FakeDisk.new()
 
 // Whether a line of the screen ends in these words, however they're spaced.
 fn has_row(screen: Str, row: Str) -> Bool {
@@ -30,6 +39,7 @@ test "a chimney costs more with optimizers than by area, and more again on a sho
   expect lost_figures(strung) == ("111.1", "2199.7")
   expect has_row(strung, "1 89.3% 87.7% 82.9% worst")
   expect has_row(strung, "2 89.3% 87.7% 82.9%") and has_row(strung, "3 89.3% 87.7% 82.9%")
+  expect has_row(user.press("g"), "S1 3 89.3% 87.7% 82.9% short") and user.press("g") == strung
 }
 
 test "with the chimney gone, nothing is lost under any wiring" {
@@ -102,4 +112,86 @@ test "deleting a panel changes what its own string loses, and no other" {
     .contains("Panel 2: 1.5 m from the left, 1.5 m up from the eave, on string 1")
   expect user.press("\t\t\t\tp").contains("on string 2")
   expect strings_of(user) == [1, 1, 1, 2, 2, 2, 2]
+}
+
+fn has_totals(screen: Str, area: Str, optimizers: Str, strings: Str) -> Bool {
+  has_row(screen, "area {area}")
+    and has_row(screen, "optimizers {optimizers}")
+    and has_row(screen, "strings {strings}")
+}
+
+test "the page compares the three wirings whichever is in use, and marks a short string" {
+  var user = after_keys("{row_of_six}gi{each("a", "o", "s")}\r")
+  expect has_totals(user.press(""), "535.2", "1199.2", "1529.1")
+  for (minimum, is_short) in [(6, false), (7, true)] {
+    screen = user.press("i\t{minimum}\r")
+    expect has_totals(screen, "535.2", "1199.2", "4420.5") and screen.contains("short") == is_short
+  }
+}
+
+// Two rows of six, each on its own string, between a chimney and a tree.
+fn on_two_strings() -> Driver {
+  rows = List.filled_by(12, index => panel(8 + index % 6 * 4, 4 + index / 6 * 8, 1 + index / 6))
+  var user = Driver.on(sample_roof, rows + [usual(:chimney, 4, 8), usual(:tree, 32, -24)])
+  _ = user.press("is\r")
+  user
+}
+
+fn shows_two_strings(screen: Str) -> Bool {
+  has_row(screen, "S1 6 89.3% 48.8% 18.5%")
+    and has_row(screen, "S2 6 29.2% 47.4% 12.5%")
+    and has_totals(screen, "607.5", "1151.6", "1647.6")
+}
+
+test "each string has its own figures, and an obstacle's cost follows the wiring" {
+  var user = on_two_strings()
+  screen = user.press("\t".repeat(13))
+  expect lost_figures(screen) == ("243.6", "1647.6") and screen.contains("Worst: #7, 260.4 kWh")
+  expect screen.contains("costs an estimated 18.8 kWh in Dec, 671.1 kWh a year")
+  expect shows_two_strings(user.press("g"))
+  expect user.press("i\t5\r").contains("Worst: #1, 268.6 kWh")
+}
+
+fn opened() -> Driver {
+  Driver { ..Driver.on(sample_roof), state: App.start(layout_file.load("plan.json")) }
+}
+
+test "the wiring and the strings are saved, compared and flipped with the rest" {
+  var user = on_two_strings()
+  screen = user.press("k" + "\t".repeat(6) + "\t1".repeat(6))
+  expect lost_figures(screen) == ("196.9", "1319.4")
+  expect has_row(screen, "Output change +46.7 +328.2")
+  expect user.press("g").contains("S1 12") and shows_two_strings(user.press("f"))
+  expect lost_figures(user.press("g")) == ("243.6", "1647.6")
+  expect user.press("q").contains("Quit without saving?")
+
+  [plan] = user.written else panic("she saved once")
+  layout_file.save("plan.json", plan, known: none)
+  var again = opened()
+  expect lost_figures(again.press("")) == ("243.6", "1647.6")
+  expect shows_two_strings(again.press("g"))
+}
+
+test "a file from before there was wiring opens as it was, with every panel on string 1" {
+  io.save("plan.json", samples.old_file)
+  var user = opened()
+  expect lost_figures(user.press("")) == ("28.4", "278.9")
+  asked = user.press("i").words().list().join(" ")
+  expect asked.contains("Wiring area ") and asked.contains("Minimum 4 ")
+  expect user.press("\rg").contains(" S1  2 ")
+  _ = user.press("q")
+  expect user.session.has_quit()
+}
+
+test "the page follows a panel while it's carried, and is never left over from another layout" {
+  set_time_limit(120s)
+  var user = after_keys("{row_of_three}is\t2\r")
+  for keys in ["k\t g", "w", "W", escape, "\t3", "gxg", "f", "f", "io\t1\r", "o50\r", "u", "b"] {
+    screen = user.press(keys)
+    plan = user.state.shown().plan
+    for scheme in Scheme.all {
+      fresh = Forecast.of(plan.wired(Wiring { ..plan.wiring, scheme }))
+      expect has_row(screen, "{scheme.name} {pane.energy(fresh.year.total_lost())}")
+    }
+  }
 }
