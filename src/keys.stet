@@ -27,6 +27,12 @@ pub fn hints(state: App) -> [Str; 2] {
   ]
 }
 
+pub fn wiring_hints(state: App) -> Text {
+  page = if state.is_showing_wiring { "g back to the panels" } else { "g wiring page" }
+  if state.carry is not none or state.is_showing_saved { return page }
+  "i wiring  1-9 string  {page}"
+}
+
 pub fn handle(edit state: App, write: fn(Layout, Layout?) fails NotSaved) {
   // A notice lasts until the next key.
   ui.intercept_keys(_ => {

@@ -33,7 +33,12 @@ fn Pixel.color(self) -> tui.Color {
 
 // What's drawn over the layout while it's being edited. `blocked` is a piece that's held where it
 // doesn't fit.
-pub data Marks { cursor: Cell? = none, chosen: Size? = none, blocked: Rect? = none }
+pub data Marks {
+  cursor: Cell? = none,
+  chosen: Size? = none,
+  blocked: Rect? = none,
+  names_strings: Bool = false,
+}
 
 data Picture { shown: read Forecast, now: Shade, port: read Viewport, marks: Marks, worst: Size? }
 
@@ -148,7 +153,8 @@ table panel_surface(is_rim: Bool, is_chosen: Bool, is_worst: Bool) -> Surface {
 fn Picture.label(self, index: Size, placed: Piece) -> Text {
   if placed.shape is :obstacle(obstacle) { return obstacle.kind.title.first_bytes(1) }
   panel = @shown.plan.panel_index(index) else panic("it isn't an obstacle")
-  if panel == @worst { "{panel + 1}!" } else { "{panel + 1}" }
+  name = if @marks.names_strings { "S{placed.string}" } else { "{panel + 1}" }
+  if panel == @worst { "{name}!" } else { name }
 }
 
 // Each letter keeps the color of the upper pixel that it covers, so shadows show through labels.

@@ -55,7 +55,7 @@ fn spied(cell: Cell, color: tui.Color, letter: Char? = none) -> Spied {
 
 // Returns the pixels inside the plan's border. The cursor hides two, and a letter hides one.
 fn pixels(frame: Frame, plan: Layout, cursor: Cell) -> List<Spied> {
-  (columns, rows) = (frame.columns - 33 - 2, frame.rows - 5 - 2)
+  (columns, rows) = (frame.columns - 33 - 2, frame.rows - 6 - 2)
   port = Viewport.fitting(plan, cursor, columns, 2 * rows)
   var found = List<Spied>()
   for row, runs in frame.runs()[3..3 + rows] {
@@ -115,7 +115,7 @@ fn check_plan(edit user: Driver, fresh: Forecast) -> List<Spied> {
 // Returns the pane's lines, with single spaces between their words.
 fn pane_lines(frame: Frame) -> List<Text> {
   text = frame.text()
-  text.lines()[2..frame.rows - 3].map(line => {
+  text.lines()[2..frame.rows - 4].map(line => {
     var words = ""
     for letter in line.pad_end(frame.columns).char_list()[frame.columns - 33..] {
       words.push_char(letter)
@@ -214,7 +214,7 @@ const day_on = "\x1b[1;2A"
 
 test "at any scale, the plan has the shadows of the header's date and time, on roof and panels" {
   site = each(sample_roof, Roof { ..sample_roof, latitude: -34, facing: 20 })
-  var user = Driver.on(site, crowded, each((60, 16), (80, 24), (117, 41), (200, 60)))
+  var user = Driver.on(site, crowded, each((60, 17), (80, 24), (117, 41), (200, 60)))
   fresh = Forecast.of(user.state.working.plan)
   var kinds = Set<(Paint, Bool)>()
   for keys in [
@@ -257,11 +257,23 @@ test "each panel bears its number, and only the worst is red and has a mark" {
   expect Set.of(red.map(pixel => pixel.cell)).size == red_cells
 }
 
+test "while the wiring page is open, each panel bears its string, and the worst is still marked" {
+  var user = Driver.on(sample_roof, crowded, each((80, 24), (200, 60)))
+  _ = user.press("g\t\t7\t\t\t\t\t2\t\t")
+  plan = user.state.working.plan
+  seen = check_plan(edit user, Forecast.of(plan))
+  labels = plan.panels().map(each => {
+    seen.filter(pixel => each.area().has(pixel.cell)).filter_map(pixel => pixel.letter)
+  })
+
+  expect labels == [['S', '7'], ['S', '1'], ['S', '2', '!'], ['S', '1']]
+}
+
 // This one doesn't ask the viewport where the cells are. The sun is 30 degrees high at a bearing of
 // 125, so a vent of 1 m throws its shadow 5.7 cells to the left and 4 up.
 test "a morning shadow is drawn up and to the left, on a roof that faces south" {
   vent = obstacle(:vent, 12, 1, 1, 0.25)
-  var user = Driver.on(Roof { ..sample_roof, pitch: 0, width: 4, length: 3 }, [vent], (55, 15))
+  var user = Driver.on(Roof { ..sample_roof, pitch: 0, width: 4, length: 3 }, [vent], (55, 16))
   screen = user.press(page_up.repeat(3) + left.repeat(12))
   expect screen.contains("21 Mar 09:00")
   expect screen.lines()[2..12].map(line => copy line.char_list()[..22])
@@ -308,7 +320,7 @@ test "a month's figures add up the shadows that the arrow keys show in it" {
   set_time_limit(120s)
   site = Roof { ..sample_roof, width: 2.5, length: 2.25, facing: 200 }
   var user =
-    Driver.on(site, [obstacle(:chimney, 4, 0, 1.2, 0.5), panel(0, 2), panel(6, 2)], (80, 20))
+    Driver.on(site, [obstacle(:chimney, 4, 0, 1.2, 0.5), panel(0, 2), panel(6, 2)], (80, 21))
   plan = user.state.working.plan
   expect user.press("S{up.repeat(6)}").contains(" 1 Feb ")
   lines = pane_lines(user.frame())
@@ -467,14 +479,14 @@ test "at every width, a figure is shown whole, or not at all, or is marked as cu
     screen = user.press("")
     lines = screen.lines()
     if columns < 33 {
-      message = lines[2..21].join("").words().list().join("")
+      message = lines[2..20].join("").words().list().join("")
       expect message.contains("wider") and not message.bytes.any(byte => byte.is_digit())
       expect not screen.contains("%") and not screen.contains("kWh")
     } else {
       expect pane_lines(user.frame()) == whole
     }
 
-    for row in [0, 1, 21] {
+    for row in [0, 1, 20] {
       expect lines[row] == wide.lines()[row] or lines[row].ends_with("…")
     }
   }

@@ -45,6 +45,7 @@ pub fn show(edit state: App, write: fn(Layout, Layout?) fails NotSaved) {
   ui.row(height: :fill, () => plan_and_pane(edit state))
   status_line(edit state)
   for hint in keys.hints(state) { ui.label(" {hint}", style: Style { dim: true }) }
+  wiring_line(state)
   keys.handle(edit state, write)
   dialogs.show(edit state)
 }
@@ -53,7 +54,13 @@ fn plan_and_pane(edit state: App) {
   yearly_losses = if state.is_showing_wiring { state.yearly_losses() } else { none }
   (shown, cursor) = (state.shown(), state.cursor.cell())
   chosen = state.chosen()
-  marks = Marks { cursor, chosen, blocked: state.obstruction().map(((_, area)) => area) }
+  marks = Marks {
+    cursor,
+    chosen,
+    blocked: state.obstruction().map(((_, area)) => area),
+    names_strings: state.is_showing_wiring,
+  }
+
   ui.canvas((edit frame) => plan_view.draw(edit frame, shown, state.when, cursor, marks))
 
   baseline = if state.is_showing_saved { none } else { state.saved }
@@ -112,6 +119,13 @@ fn status_line(edit state: App) {
   month = calendar.month_names[calendar.month_of(state.when)]
   cost = "{pane.energy(in_month)} kWh in {month}, {pane.energy(in_year)} kWh a year"
   ui.label(" {cursor_summary(state)}: costs an estimated {cost}", style: Style { bold: true })
+}
+
+fn wiring_line(state: App) {
+  ui.row(gap: 2, () => {
+    ui.label(" Wiring: {state.shown().plan.wiring.scheme.name}", width: :fixed(19))
+    ui.label(keys.wiring_hints(state), style: Style { dim: true }, width: :fill)
+  })
 }
 
 fn cursor_summary(state: App) -> Text {

@@ -195,3 +195,22 @@ test "the page follows a panel while it's carried, and is never left over from a
     }
   }
 }
+
+test "the screen names the wiring of the layout on show, beside the keys that work" {
+  var user = after_keys("pk")
+  expect has_row(user.press("io\r"), "Wiring: optimizers i wiring 1-9 string g wiring page")
+  expect has_row(user.press("f"), "Wiring: area g wiring page")
+  expect has_row(user.press("fis\r g"), "Wiring: strings g back to the panels")
+}
+
+test "nine strings and the three wirings fit on 80 × 24" {
+  row = List.filled_by(9, index => panel(index * 4, 8, 9 - index))
+  var user = Driver.on(sample_roof, row + [usual(:chimney, 8, 4)])
+  lines = user.press("kg").lines().map(line => "{line}")
+  for string in 1..=9 {
+    expect lines[3 + string].contains(" S{string}  1 ") and lines[3 + string].ends_with("% short")
+  }
+
+  expect lines[18].contains(" strings ")
+    and lines[20] == " Cursor: 0.5 m from the left, 0.5 m up from the eave"
+}
