@@ -1,6 +1,7 @@
 #!/usr/bin/env python3
 # Opens the largest roof, full of panels among vents and trees, in the built program. It scrubs,
-# moves a panel, saves, removes a tree and changes the pitch, and prints how long each took.
+# moves a panel, saves, removes a tree, changes the pitch and the wiring and opens the wiring page,
+# and prints how long each took.
 import fcntl, json, os, pty, select, struct, subprocess, termios, time
 
 
@@ -44,6 +45,8 @@ try:
     press("remove a tree", "\x1b[Z" * 2 + "x", "Cursor:")
     press("refuse a pitch", "o\t\t\t70\r", "overlap")
     press("change the pitch", "\x7f\x7f5\rq", "saving?")
+    press("wire it as one string", "nis\r", "strings")
+    press("open the wiring page", "gq", "saving?")
     os.write(terminal, b"y")
     while program.poll() is None and select.select([terminal], [], [], 1)[0]:
         os.read(terminal, 1 << 16)
