@@ -22,16 +22,37 @@ fn lost_bypassing(light: Light, shaded: Int) -> Int {
 
 fn lost_dimmed(light: Light) -> Int { light.direct * cells_per_panel }
 
+// The claims go by what's made, as README.md does, and not by what's lost.
+spec fn made_bypassing(light: Light, unshaded_strips: Int) -> Int {
+  (light.direct + light.diffuse) * 7 * unshaded_strips
+}
+
+spec fn made_dimmed(light: Light) -> Int { light.diffuse * 28 }
+
+pub spec fn should_bypass(light: Light, minimum: Int, panels: Int, shaded: Int) -> Bool {
+  unshaded = 4 * panels - shaded
+  shaded == 0
+    or (unshaded >= 4 * minimum and made_bypassing(light, unshaded) >= panels * made_dimmed(light))
+}
+
 pub fn lost_with_optimizer(light: Light, shaded: Strips) -> Int {
+  claim made_bypassing(light, 4) - result
+    == max(made_bypassing(light, 4 - shaded), made_dimmed(light))
+
   min(lost_bypassing(light, shaded), lost_dimmed(light))
 }
 
 pub fn lost_on_string(light: Light, shaded: Strips, is_bypassing: Bool) -> Int {
+  claim made_bypassing(light, 4) - result
+    == if is_bypassing { made_bypassing(light, 4 - shaded) } else { made_dimmed(light) }
+
   if is_bypassing { lost_bypassing(light, shaded) } else { lost_dimmed(light) }
 }
 
 // Whether a string of `panels` panels, with `shaded` shaded strips in all, escapes being dimmed.
 pub fn string_bypasses(light: Light, minimum: Minimum, panels: Int, shaded: Int) -> Bool {
+  claim result == should_bypass(light, minimum, panels, shaded)
+
   if shaded == 0 { return true }
   panels * strips_per_panel - shaded >= minimum * strips_per_panel
     and lost_bypassing(light, shaded) <= panels * lost_dimmed(light)

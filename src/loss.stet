@@ -2,11 +2,16 @@
 //
 // Energy is counted in whole units, so that sums are exact and ties are real. One unit is one watt
 // per square meter, on one cell, for one step of the calendar.
+part loss_rules
+
 import ./calendar { Instant, steps_per_year }
 import ./circuit { Minimum, Strips, Wiring }
-import ./piece { Panel, StringNumber, cells_per_panel, cells_per_strip, last_string }
+import ./piece {
+  Panel, StringNumber, cells_per_panel, cells_per_strip, last_string, strips_per_panel,
+}
 import ./shade { Scene, Shade }
 import ./sun { Light }
+import ./grid { Cell }
 
 // What a panel makes under 1,000 W/m².
 pub const panel_watts = 400
@@ -39,7 +44,14 @@ fn shaded_cells(now: Shade, panel: Panel) -> Int {
   is_shaded.count(each => each)
 }
 
+spec fn has_covered_cell(now: Shade, panel: Panel, strip: Int) -> Bool {
+  any along in 0..cells_per_strip { now.covers(panel.strip_cell(strip, along)) }
+}
+
 fn is_strip_shaded(now: Shade, panel: Panel, strip: Int) -> Bool {
+  require 0 <= strip < strips_per_panel
+  claim result == has_covered_cell(now, panel, strip)
+
   area = panel.area()
   for shadow in now.shadows {
     if not shadow.bounds.overlaps(area) { continue }
@@ -52,6 +64,9 @@ fn is_strip_shaded(now: Shade, panel: Panel, strip: Int) -> Bool {
 }
 
 fn shaded_strips(now: Shade, panel: Panel) -> Strips {
+  claim result == [0, 1, 2, 3].count(strip => has_covered_cell(now, panel, strip))
+  claim if now.shadows.is_empty() { result == 0 }
+
   area = panel.area()
   if not now.shadows.any(shadow => shadow.bounds.overlaps(area)) { return 0 }
   [0, 1, 2, 3].count(strip => is_strip_shaded(now, panel, strip))
@@ -76,22 +91,41 @@ fn on_string(panels: [Panel], string: StringNumber) -> List<Panel> {
 
 // What one of `panels` loses in one step.
 pub spec fn lost_at(now: Shade, wiring: Wiring, panels: [Panel], panel: Panel) -> Int {
+  claim 0 <= result <= unshaded(now.light)
+  claim if now.shadows.is_empty() { result == 0 }
+
   match wiring.scheme {
     :area => lost_by_area(now, panel)
     :optimizers => circuit.lost_with_optimizer(now.light, shaded_strips(now, panel))
-    :strings => {
-      string = panels.filter(other => other.string == panel.string)
-      shaded = string.sum(other => shaded_strips(now, other))
-      is_bypassing = circuit.string_bypasses(now.light, wiring.minimum, string.size, shaded)
-      circuit.lost_on_string(now.light, shaded_strips(now, panel), is_bypassing)
-    }
+    :strings =>
+      lost_among(now, wiring.minimum, panels.filter(other => other.string == panel.string), panel)
   }
 }
 
+// `string` has all the panels of this one's string.
+spec fn lost_among(now: Shade, minimum: Minimum, string: [Panel], panel: Panel) -> Int {
+  shaded = string.sum(other => shaded_strips(now, other))
+  is_bypassing = circuit.should_bypass(now.light, minimum, string.size, shaded)
+  circuit.lost_on_string(now.light, shaded_strips(now, panel), is_bypassing)
+}
+
 fn losses_on_strings(now: Shade, minimum: Minimum, panels: [Panel]) -> List<Int> {
+  claim result.size == panels.size
+  claim every index, panel in panels {
+    result[index]
+      == lost_among(now, minimum, panels.filter(other => other.string == panel.string), panel)
+  }
+
   strips = panels.map(panel => shaded_strips(now, panel))
   var sizes = [0; last_string + 1], shaded = [0; last_string + 1]
   for index, panel in panels {
+    invariant every number in 1..=last_string {
+      sizes[number] == panels[..index].filter(other => other.string == number).size
+        and shaded[number] == panels[..index]
+          .filter(other => other.string == number)
+          .sum(other => shaded_strips(now, other))
+    }
+
     sizes[panel.string] += 1
     shaded[panel.string] += strips[index]
   }
@@ -185,6 +219,36 @@ pub fn tally(scene: Scene, wiring: Wiring, panels: [Panel], first: Int, end: Int
   sum
 }
 
+proof fn only_its_string_matters(
+  scene: Scene,
+  wiring: Wiring,
+  some_panels: [Panel],
+  others: [Panel],
+  panel: Panel,
+  first: Int,
+  end: Int,
+) {
+  claim if wiring.scheme is not :strings
+      or some_panels.filter(other => other.string == panel.string)
+        == others.filter(other => other.string == panel.string) {
+    lost_between(scene, wiring, some_panels, panel, first, end)
+      == lost_between(scene, wiring, others, panel, first, end)
+  }
+
+  decreases max(end - first, 0)
+
+  if first < end {
+    only_its_string_matters(scene, wiring, some_panels, others, panel, first, end - 1)
+  }
+}
+
+proof fn whole_string_is_kept(panels: [Panel], string: Int, keeps: fn(Panel) -> Bool) {
+  claim if every panel in panels { panel.string != string or keeps(panel) } {
+    panels.filter(keeps).filter(other => other.string == string)
+      == panels.filter(other => other.string == string)
+  }
+}
+
 // Whether a panel is sure to lose just what it did among those `known`.
 fn is_unaffected(panel: Panel, wiring: Wiring, known: [Panel], panels: [Panel]) -> Bool {
   known.has(panel)
@@ -209,6 +273,34 @@ pub fn Tally.revised(
 
   fresh = panels.filter(panel => not is_unaffected(panel, wiring, known, panels))
   added = tally(scene, wiring, fresh, first, end)
+  prove every panel in panels {
+    if not fresh.has(panel) {
+      lost_between(scene, wiring, known, panel, first, end)
+        == lost_between(scene, wiring, panels, panel, first, end)
+    }
+  } by {
+    only_its_string_matters(scene, wiring, known, panels, panel, first, end)
+  }
+
+  // A string is worked out whole or not at all.
+  prove every panel in fresh {
+    lost_between(scene, wiring, fresh, panel, first, end)
+      == lost_between(scene, wiring, panels, panel, first, end)
+  } by {
+    prove if wiring.scheme is :strings {
+      on_string(known, panel.string) != on_string(panels, panel.string)
+    } by {
+      prove on_string(panels, panel.string).has(panel)
+    }
+
+    whole_string_is_kept(
+      panels,
+      panel.string,
+      other => not is_unaffected(other, wiring, known, panels),
+    )
+    only_its_string_matters(scene, wiring, fresh, panels, panel, first, end)
+  }
+
   lost = panels.map(panel => match fresh.find(panel) {
     some(index) => added.lost[index]
     none => @lost[known.find(panel) else panic("a panel is either known or fresh")]

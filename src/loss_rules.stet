@@ -1,0 +1,105 @@
+// Proofs of the rules that hold between wirings, and between strings.
+part of loss
+
+pub proof fn each_wiring_loses_at_least_the_last(
+  now: Shade,
+  minimum: Minimum,
+  panels: [Panel],
+  panel: Panel,
+) {
+  claim lost_at(now, Wiring { scheme: :area, minimum }, panels, panel)
+    <= lost_at(now, Wiring { scheme: :optimizers, minimum }, panels, panel)
+  claim lost_at(now, Wiring { scheme: :optimizers, minimum }, panels, panel)
+    <= lost_at(now, Wiring { scheme: :strings, minimum }, panels, panel)
+
+  shaded_cells_are_in_shaded_strips(now, panel)
+}
+
+proof fn shaded_cells_are_in_shaded_strips(now: Shade, panel: Panel) {
+  claim shaded_cells(now, panel) <= cells_per_strip * shaded_strips(now, panel)
+
+  spec numbers = range_list(0, 28)
+  if panel.orientation is :portrait {
+    prove every index in 0..28 { panel.cell(index) == panel.strip_cell(index % 4, index / 4) }
+    count_is_no_more(
+      numbers,
+      index => now.covers(panel.cell(index)),
+      index => has_covered_cell(now, panel, index % 4),
+    )
+  } else {
+    prove every index in 0..28 { panel.cell(index) == panel.strip_cell(index / 7, index % 7) }
+    count_is_no_more(
+      numbers,
+      index => now.covers(panel.cell(index)),
+      index => has_covered_cell(now, panel, index / 7),
+    )
+  }
+
+  seven_cells_to_a_strip(strip => has_covered_cell(now, panel, strip))
+}
+
+proof fn count_is_no_more(numbers: [Int], narrow: fn(Int) -> Bool, wide: fn(Int) -> Bool) {
+  require every number in numbers { not narrow(number) or wide(number) }
+  claim numbers.count(narrow) <= numbers.count(wide)
+}
+
+proof fn seven_cells_to_a_strip(is_counted: fn(Int) -> Bool) {
+  claim range_list(0, 28).count(index => is_counted(index % 4))
+    == 7 * [0, 1, 2, 3].count(is_counted)
+  claim range_list(0, 28).count(index => is_counted(index / 7))
+    == 7 * [0, 1, 2, 3].count(is_counted)
+
+  prove every end in 0..=28 {
+    range_list(0, end).count(index => is_counted(index / 7))
+      == [0, 1, 2, 3].sum(strip => if is_counted(strip) {
+        max(0, min(end - 7 * strip, 7))
+      } else {
+        0
+      })
+  }
+}
+
+// In the same light, shadows that differ only off a panel's string cost it just the same.
+pub proof fn shade_on_other_strings_costs_nothing(
+  now: Shade,
+  altered: Shade,
+  wiring: Wiring,
+  panels: [Panel],
+  panel: Panel,
+) {
+  require panels.has(panel), identical(now.light, altered.light)
+  require every other in panels {
+    other.string != panel.string or is_shaded_alike(now, altered, other)
+  }
+
+  claim lost_at(now, wiring, panels, panel) == lost_at(altered, wiring, panels, panel)
+
+  spec string = panels.filter(other => other.string == panel.string)
+  prove every other in string { shaded_strips(now, other) == shaded_strips(altered, other) } by {
+    only_its_cells_matter(now, altered, other)
+  }
+
+  sum_same(string, other => shaded_strips(now, other), other => shaded_strips(altered, other))
+  only_its_cells_matter(now, altered, panel)
+}
+
+spec fn is_shaded_alike(now: Shade, altered: Shade, panel: Panel) -> Bool {
+  every cell: Cell {
+    not panel.area().has(cell) or now.covers(cell) == altered.covers(cell)
+  }
+}
+
+proof fn only_its_cells_matter(now: Shade, altered: Shade, panel: Panel) {
+  require is_shaded_alike(now, altered, panel)
+  claim shaded_strips(now, panel) == shaded_strips(altered, panel)
+  claim shaded_cells(now, panel) == shaded_cells(altered, panel)
+
+  count_same(
+    range_list(0, 28),
+    index => now.covers(panel.cell(index)),
+    index => altered.covers(panel.cell(index)),
+  )
+  prove every strip in 0..4 {
+    has_covered_cell(now, panel, strip) == has_covered_cell(altered, panel, strip)
+  }
+}
