@@ -18,16 +18,16 @@ pub proof fn each_wiring_loses_at_least_the_last(
 proof fn shaded_cells_are_in_shaded_strips(now: Shade, panel: Panel) {
   claim shaded_cells(now, panel) <= cells_per_strip * shaded_strips(now, panel)
 
+  // Cells are numbered by rows. A strip is a column of a portrait panel, or a row of a landscape
+  // one.
   spec numbers = range_list(0, 28)
   if panel.orientation is :portrait {
-    prove every index in 0..28 { panel.cell(index) == panel.strip_cell(index % 4, index / 4) }
     count_is_no_more(
       numbers,
       index => now.covers(panel.cell(index)),
       index => has_covered_cell(now, panel, index % 4),
     )
   } else {
-    prove every index in 0..28 { panel.cell(index) == panel.strip_cell(index / 7, index % 7) }
     count_is_no_more(
       numbers,
       index => now.covers(panel.cell(index)),
@@ -79,7 +79,6 @@ pub proof fn shade_on_other_strings_costs_nothing(
     only_its_cells_matter(now, altered, other)
   }
 
-  sum_same(string, other => shaded_strips(now, other), other => shaded_strips(altered, other))
   only_its_cells_matter(now, altered, panel)
 }
 
@@ -99,7 +98,4 @@ proof fn only_its_cells_matter(now: Shade, altered: Shade, panel: Panel) {
     index => now.covers(panel.cell(index)),
     index => altered.covers(panel.cell(index)),
   )
-  prove every strip in 0..4 {
-    has_covered_cell(now, panel, strip) == has_covered_cell(altered, panel, strip)
-  }
 }
