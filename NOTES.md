@@ -1,7 +1,11 @@
 # Notes
 
 ## Open questions about the spec
-None.
+- **Should a shadow that's within the Tolerance be free?** By the Tolerance ticket's words, a panel with
+  one cell in shadow and a Tolerance of 1 loses nothing with `optimizers` or `strings`, while `area`
+  still charges for that cell. That breaks rule 9, which the ticket doesn't name, so the rule is kept:
+  at an instant when its strips would cost a panel less than `area` does, it loses what `area` says.
+  If such a shadow should be free, rule 9 has to be limited to a Tolerance of 0.
 
 ## Rules that must always hold
 1. A shadow falls where the sun would really put it on my sloping roof, in either hemisphere. A chimney
@@ -20,6 +24,8 @@ None.
 9. At every instant, a panel loses at least as much with optimizers as by area, and at least as much
    on a string as with optimizers.
 10. Shade on one string never costs a panel on another anything.
+11. With a Tolerance of 0, every figure is what it was before there was a Tolerance.
+12. Whatever I've just changed, the figures are those for the Tolerance of the layout on show.
 
 ## Other rules that a user would notice
 - A file holds one roof face, which is a rectangle. Its sides are 1 to 50 m and its pitch is 0° to 89°.
@@ -44,7 +50,9 @@ None.
 - Panels are numbered in the order they were placed, and deleting one renumbers those after it.
 - If panels tie for worst, the lowest number is flagged. If none loses anything, none is.
 - An obstacle's cost is what removing it would win back, so shade that it shares isn't counted.
-- Minimum is typed as digits, and isn't rounded like other numbers, so `4.0` is refused.
+- Minimum and Tolerance are typed as digits, and aren't rounded like other numbers, so `2.0` is refused.
+- Whether a string bypasses or is dimmed goes by its shaded strips alone. Only then is a panel's loss
+  raised to what `area` says, and that costs no other panel anything.
 - A panel keeps its string when it's moved or turned. A string is marked `short` under any wiring.
 - The bottom line of the screen names the wiring, and has the hints for its keys.
 - Whether the wiring page is open isn't part of the layout, so it isn't saved or undone.
@@ -65,4 +73,5 @@ None.
 - A file that doesn't hold a valid layout stops the planner from starting or saving, and is left alone.
   One that lacks any of the roof's six figures isn't valid, and the message at the start names one.
 - In a file, a panel with no string is on string 1, and a layout with no wiring has `area` and 4. A
-  wiring that lacks its scheme or its minimum isn't valid.
+  wiring that lacks its scheme or its minimum isn't valid. With no Tolerance, it has 0, and with one
+  that the form would refuse, it isn't valid.
