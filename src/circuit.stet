@@ -8,7 +8,10 @@ pub type Scheme = area | optimizers | strings
 // The fewest panels that the inverter needs on a string.
 pub type Minimum = Int where 1 <= it <= 30
 
-pub data Wiring { scheme: Scheme, minimum: Minimum }
+// How many of a strip's cells can be in shadow before it stops.
+pub type Tolerance = Int where 0 <= it <= 3
+
+pub data Wiring { scheme: Scheme, minimum: Minimum, tolerance: Tolerance = 0 }
 
 pub const by_area = Wiring { scheme: :area, minimum: 4 }
 

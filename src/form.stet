@@ -1,5 +1,5 @@
 // What the user types in about the roof, an obstacle or the wiring.
-import ./circuit { Minimum, Scheme, Wiring }
+import ./circuit { Minimum, Scheme, Tolerance, Wiring }
 import ./piece { Height, Kind, Obstacle, Width }
 import ./roof { Bearing, EaveHeight, Latitude, Number, Pitch, Roof, Side, brief }
 
@@ -17,6 +17,7 @@ pub table Question | title: Str    | hint: Str {
   tree_width       | "Width"       | "m across the crown, 0.05 to 50"
   wiring           | "Wiring"      | "area, optimizers or strings"
   minimum          | "Minimum"     | "panels on a string, 1 to 30"
+  tolerance        | "Tolerance"   | "shaded cells in a strip, 0 to 3"
 }
 
 // Where a field's text has come from, since the form opened.
@@ -96,6 +97,7 @@ pub fn Form.for_wiring(wiring: Wiring) -> Form {
     fields: [
       Field { question: :wiring, text: wiring.scheme.name },
       Field { question: :minimum, text: "{wiring.minimum}" },
+      Field { question: :tolerance, text: "{wiring.tolerance}" },
     ],
   }
 }
@@ -104,8 +106,15 @@ pub fn Form.wiring(self) -> Wiring {
   word = @fields[0].text.trim().lower_ascii()
   scheme = Scheme.all.first_where(each => word == each.name or word == each.name.first_bytes(1))
     else fail BadAnswer { field: 0 }
-  count = @fields[1].text.trim().to_int() else fail BadAnswer { field: 1 }
-  Wiring { scheme, minimum: Minimum.of(count) else fail BadAnswer { field: 1 } }
+  Wiring {
+    scheme,
+    minimum: Minimum.of(@whole_number(1)) else fail BadAnswer { field: 1 },
+    tolerance: Tolerance.of(@whole_number(2)) else fail BadAnswer { field: 2 },
+  }
+}
+
+fn Form.whole_number(self, index: Size) -> Int {
+  @fields[index].text.trim().to_int() else fail BadAnswer { field: index }
 }
 
 fn Form.number(self, index: Size) -> Number {
@@ -153,9 +162,9 @@ pub fn Form.go_to(edit self, index: Int) {
 }
 
 table kind_of_answer(question: Question) -> Str {
-  :wiring  => "one of these"
-  :minimum => "a whole number"
-  else     => "a number"
+  :wiring                => "one of these"
+  :minimum or :tolerance => "a whole number"
+  else                   => "a number"
 }
 
 pub fn Form.reject(edit self, answer: BadAnswer) {

@@ -108,3 +108,8 @@ test "a minimum is a whole number from 1 to 30" {
     field: 1,
   }
 }
+
+test "a tolerance is a whole number from 0 to 3" {
+  expect wiring_with(2, "0").tolerance == 0 and wiring_with(2, " 3").tolerance == 3
+  expect wiring_with(2, each("4", "-1", "1.5", "1.0", "x", " ")) fails BadAnswer { field: 2 }
+}

@@ -77,6 +77,21 @@ test "a file with a wiring or a string that can't be is refused" {
   expect load_text(on_strings.replace(good, bad)) fails json.Error { .. }
 }
 
+fn with_tolerance(written: Str) -> Text {
+  on_strings.replace(`"minimum":5`, `"minimum":5,"tolerance":` + written)
+}
+
+test "a file's tolerance is from 0 to 3, and is 0 if it has none" {
+  tolerance = each(0..=3)
+  expect load_text(with_tolerance("{tolerance}"))?.wiring.tolerance == tolerance
+  expect load_text(on_strings)?.wiring.tolerance == 0
+}
+
+test "a file with a tolerance that the form would refuse is refused" {
+  written = each("4", "-1", "1.5", "1.0", "1e0", `"x"`, "null")
+  expect load_text(with_tolerance(written)) fails json.Error { .. }
+}
+
 test "a file with no wiring has area, a minimum of 4 and every panel on string 1" {
   plan = load_text(samples.old_file) else panic("it was just written")
   expect plan.wiring == Wiring { scheme: :area, minimum: 4 }
@@ -165,7 +180,7 @@ test "whatever is left out of a saved file, it's refused and not made up" (site:
   for path in members_of(whole.root()) {
     // Without one of these, a piece or a layout is just as an older planner saved it.
     name = path[path.size - 1]
-    if name is "depth" | "string" | "wiring" { continue }
+    if name is "depth" | "string" | "wiring" | "tolerance" { continue }
 
     var rest = whole.tree()
     expect rest.remove_at(path.map(step => step[..])) is not none

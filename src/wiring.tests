@@ -64,6 +64,10 @@ test "the form stays open after a bad answer" {
     ("\t0", "Minimum has to be a whole number"),
     ("\t31", "Minimum has to be a whole number"),
     ("s\t2.5", "Minimum has to be a whole number"),
+    ("\t\t4", "Tolerance has to be a whole number"),
+    ("\t\t-1", "Tolerance has to be a whole number"),
+    ("\t\t1.5", "Tolerance has to be a whole number"),
+    ("\t\tx", "Tolerance has to be a whole number"),
   )
   var user = Driver.on(sample_roof)
   expect user.press("i{keys}\r").contains(problem) and user.state.asking is not none
@@ -74,6 +78,16 @@ test "the form stays open after a bad answer" {
 test "accepting the form as it stands changes nothing" {
   user = after_keys("i\r")
   expect user.state.asking is none and user.state.history.is_empty()
+}
+
+test "the form shows the layout's tolerance, and keeps it when the rest is changed" {
+  var user = Driver.on(sample_roof)
+  asked = user.press("i").words().list().join(" ")
+  expect asked.contains("Tolerance 0 shaded cells in a strip, 0 to 3")
+  _ = user.press("\t\t2\ri\r")
+  expect user.state.asking is none and user.state.history.size == 1
+  _ = user.press("is\t5\r")
+  expect user.state.working.plan.wiring == Wiring { scheme: :strings, minimum: 5, tolerance: 2 }
 }
 
 test "which panel is the worst depends on the wiring" {

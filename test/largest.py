@@ -56,6 +56,6 @@ finally:
 
 pieces[1]["at"]["y"] -= 1
 pieces = [{**piece, "string": 1} for piece in pieces]
-wiring = {"scheme": "area", "minimum": 4}
+wiring = {"scheme": "area", "minimum": 4, "tolerance": 0}
 with open("large.json") as file:
     assert json.load(file) == {"site": site, "wiring": wiring, "pieces": pieces}
