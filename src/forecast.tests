@@ -40,7 +40,7 @@ test "a distant tree costs in midwinter and not in midsummer, whichever months t
 
 test "a revised forecast is the one that a fresh start gives" {
   chimney = usual(:chimney, 10, 4)
-  wiring = Wiring { scheme: each(Scheme.all), minimum: 2 }
+  wiring = Wiring { scheme: each(Scheme.all), minimum: 2, tolerance: each(0, 2) }
   pieces = [panel(6, 8), chimney, panel(10, 8), panel(14, 8), panel(18, 8, 2), panel(2, 8, 3)]
   before = Forecast.of(laid_out(sample_roof, pieces).wired(wiring))
   plan = each(
@@ -50,6 +50,7 @@ test "a revised forecast is the one that a fresh start gives" {
     before.plan.replacing(1, usual(:chimney, 11, 4)),
     before.plan.replacing(2, panel(10, 8, string: 2)),
     before.plan.wired(Wiring { scheme: :strings, minimum: 3 }),
+    before.plan.wired(Wiring { ..wiring, tolerance: 1 }),
     before.plan.adding(panel(6, 0)),
     before.plan.on_roof(Roof { ..sample_roof, latitude: 50 }),
   )

@@ -5,7 +5,7 @@
 part loss_rules
 
 import ./calendar { Instant, steps_per_year }
-import ./circuit { Minimum, Strips, Wiring }
+import ./circuit { Strips, Tolerance, Wiring }
 import ./piece {
   Panel, StringNumber, cells_per_panel, cells_per_strip, last_string, strips_per_panel,
 }
@@ -48,7 +48,7 @@ spec fn has_covered_cell(now: Shade, panel: Panel, strip: Int) -> Bool {
   any along in 0..cells_per_strip { now.covers(panel.strip_cell(strip, along)) }
 }
 
-fn is_strip_shaded(now: Shade, panel: Panel, strip: Int) -> Bool {
+fn is_strip_touched(now: Shade, panel: Panel, strip: Int) -> Bool {
   require 0 <= strip < strips_per_panel
   claim result == has_covered_cell(now, panel, strip)
 
@@ -63,13 +63,31 @@ fn is_strip_shaded(now: Shade, panel: Panel, strip: Int) -> Bool {
   false
 }
 
-fn shaded_strips(now: Shade, panel: Panel) -> Strips {
-  claim result == [0, 1, 2, 3].count(strip => has_covered_cell(now, panel, strip))
+spec fn covered_cells(now: Shade, panel: Panel, strip: Int) -> Int {
+  range_list(0, cells_per_strip).count(along => now.covers(panel.strip_cell(strip, along)))
+}
+
+fn is_strip_shaded(now: Shade, tolerance: Tolerance, panel: Panel, strip: Int) -> Bool {
+  require 0 <= strip < strips_per_panel
+  claim result == (covered_cells(now, panel, strip) > tolerance)
+
+  if tolerance == 0 { return is_strip_touched(now, panel, strip) }
+  var covered = 0
+  for along in 0..cells_per_strip {
+    if now.covers(panel.strip_cell(strip, along)) { covered += 1 }
+    if covered > tolerance { return true }
+  }
+
+  false
+}
+
+fn shaded_strips(now: Shade, tolerance: Tolerance, panel: Panel) -> Strips {
+  claim result == [0, 1, 2, 3].count(strip => covered_cells(now, panel, strip) > tolerance)
   claim if now.shadows.is_empty() { result == 0 }
 
   area = panel.area()
   if not now.shadows.any(shadow => shadow.bounds.overlaps(area)) { return 0 }
-  [0, 1, 2, 3].count(strip => is_strip_shaded(now, panel, strip))
+  [0, 1, 2, 3].count(strip => is_strip_shaded(now, tolerance, panel, strip))
 }
 
 // What a panel makes in one step if nothing shades it.
@@ -85,6 +103,13 @@ pub fn lost_by_area(now: Shade, panel: Panel) -> Int {
   now.light.direct * shaded_cells(now, panel)
 }
 
+// A shadow that stops no strip still takes the direct light from its cells, so no wiring loses less
+// than `area` does.
+fn at_least_by_area(now: Shade, tolerance: Tolerance, panel: Panel, lost_by_strips: Int) -> Int {
+  // With no tolerance, every shaded cell is in a shaded strip, so there's no need to count them.
+  if tolerance == 0 { lost_by_strips } else { max(lost_by_strips, lost_by_area(now, panel)) }
+}
+
 fn on_string(panels: [Panel], string: StringNumber) -> List<Panel> {
   panels.filter(panel => panel.string == string)
 }
@@ -94,36 +119,41 @@ pub spec fn lost_at(now: Shade, wiring: Wiring, panels: [Panel], panel: Panel) -
   claim 0 <= result <= unshaded(now.light)
   claim if now.shadows.is_empty() { result == 0 }
 
-  match wiring.scheme {
+  lost = match wiring.scheme {
     :area => lost_by_area(now, panel)
-    :optimizers => circuit.lost_with_optimizer(now.light, shaded_strips(now, panel))
-    :strings =>
-      lost_among(now, wiring.minimum, panels.filter(other => other.string == panel.string), panel)
+    :optimizers =>
+      circuit.lost_with_optimizer(now.light, shaded_strips(now, wiring.tolerance, panel))
+    :strings => lost_among(now, wiring, panels.filter(other => other.string == panel.string), panel)
   }
+
+  max(lost, lost_by_area(now, panel))
 }
 
 // `string` has all the panels of this one's string.
-spec fn lost_among(now: Shade, minimum: Minimum, string: [Panel], panel: Panel) -> Int {
-  shaded = string.sum(other => shaded_strips(now, other))
-  is_bypassing = circuit.should_bypass(now.light, minimum, string.size, shaded)
-  circuit.lost_on_string(now.light, shaded_strips(now, panel), is_bypassing)
+spec fn lost_among(now: Shade, wiring: Wiring, string: [Panel], panel: Panel) -> Int {
+  shaded = string.sum(other => shaded_strips(now, wiring.tolerance, other))
+  is_bypassing = circuit.should_bypass(now.light, wiring.minimum, string.size, shaded)
+  circuit.lost_on_string(now.light, shaded_strips(now, wiring.tolerance, panel), is_bypassing)
 }
 
-fn losses_on_strings(now: Shade, minimum: Minimum, panels: [Panel]) -> List<Int> {
+fn losses_on_strings(now: Shade, wiring: Wiring, panels: [Panel]) -> List<Int> {
   claim result.size == panels.size
   claim every index, panel in panels {
-    result[index]
-      == lost_among(now, minimum, panels.filter(other => other.string == panel.string), panel)
+    result[index] == max(
+      lost_among(now, wiring, panels.filter(other => other.string == panel.string), panel),
+      lost_by_area(now, panel),
+    )
   }
 
-  strips = panels.map(panel => shaded_strips(now, panel))
+  Wiring { minimum, tolerance, .. } = wiring
+  strips = panels.map(panel => shaded_strips(now, tolerance, panel))
   var sizes = [0; last_string + 1], shaded = [0; last_string + 1]
   for index, panel in panels {
     invariant every number in 1..=last_string {
       sizes[number] == panels[..index].filter(other => other.string == number).size
         and shaded[number] == panels[..index]
           .filter(other => other.string == number)
-          .sum(other => shaded_strips(now, other))
+          .sum(other => shaded_strips(now, tolerance, other))
     }
 
     sizes[panel.string] += 1
@@ -133,7 +163,8 @@ fn losses_on_strings(now: Shade, minimum: Minimum, panels: [Panel]) -> List<Int>
   List.filled_by(panels.size, index => {
     string = panels[index].string
     is_bypassing = circuit.string_bypasses(now.light, minimum, sizes[string], shaded[string])
-    circuit.lost_on_string(now.light, strips[index], is_bypassing)
+    lost = circuit.lost_on_string(now.light, strips[index], is_bypassing)
+    at_least_by_area(now, tolerance, panels[index], lost)
   })
 }
 
@@ -143,9 +174,11 @@ pub fn losses_at(now: Shade, wiring: Wiring, panels: [Panel]) -> List<Int> {
 
   match wiring.scheme {
     :area => panels.map(panel => lost_by_area(now, panel))
-    :optimizers =>
-      panels.map(panel => circuit.lost_with_optimizer(now.light, shaded_strips(now, panel)))
-    :strings => losses_on_strings(now, wiring.minimum, panels)
+    :optimizers => panels.map(panel => {
+      lost = circuit.lost_with_optimizer(now.light, shaded_strips(now, wiring.tolerance, panel))
+      at_least_by_area(now, wiring.tolerance, panel, lost)
+    })
+    :strings => losses_on_strings(now, wiring, panels)
   }
 }
 

@@ -1,4 +1,5 @@
 import random
+import vectors { vec3 }
 import ./calendar { at }
 import ./circuit { Scheme }
 import ./grid { Cell }
@@ -6,6 +7,7 @@ import ./layout { Layout }
 import ./piece { Piece }
 import ./roof { Roof, sample_roof }
 import ./samples { laid_out, obstacle, panel, usual }
+import ./solid
 
 test "a panel's numbered cells are all of its cells, once each" (placed: Panel) {
   cells = List.filled_by(cells_per_panel, index => placed.cell(index))
@@ -50,34 +52,45 @@ test "panels that mirror each other across a chimney's noon line lose the same" 
 
 // This slow model follows README.md, and works with what's made where the code works with what's
 // lost.
-fn clear_strips(now: Shade, placed: Panel) -> Int {
+fn shaded_by_strip(now: Shade, placed: Panel) -> [Int; 4] {
   area = placed.area()
   is_tall = area.top - area.bottom > area.right - area.left
-  var shaded = Set<Int>()
+  var counts = [0; 4]
   for x in area.left..area.right {
     for y in area.bottom..area.top {
       if now.covers(Cell { x, y }) {
-        shaded.add(if is_tall { x } else { y })
+        counts[if is_tall { x - area.left } else { y - area.bottom }] += 1
       }
     }
   }
 
-  4 - shaded.size
+  counts
 }
 
-fn model_output(now: Shade, wiring: Wiring, panels: [Panel], placed: Panel) -> Int {
+fn clear_strips(now: Shade, wiring: Wiring, placed: Panel) -> Int {
+  shaded_by_strip(now, placed).count(cells => cells <= wiring.tolerance)
+}
+
+fn output_by_strips(now: Shade, wiring: Wiring, panels: [Panel], placed: Panel) -> Int {
   (quarter, dimmed) = (7 * (now.light.direct + now.light.diffuse), 28 * now.light.diffuse)
-  bypassing = quarter * clear_strips(now, placed)
+  bypassing = quarter * clear_strips(now, wiring, placed)
   if wiring.scheme is :optimizers { return max(bypassing, dimmed) }
 
   string = panels.filter(other => other.string == placed.string)
-  clear = string.sum(other => clear_strips(now, other))
+  clear = string.sum(other => clear_strips(now, wiring, other))
   if clear == 4 * string.size { return 4 * quarter }
   if clear >= 4 * wiring.minimum and clear * quarter >= string.size * dimmed {
     bypassing
   } else {
     dimmed
   }
+}
+
+fn model_output(now: Shade, wiring: Wiring, panels: [Panel], placed: Panel) -> Int {
+  by_area = 28 * now.light.diffuse + (28 - shaded_by_strip(now, placed).sum()) * now.light.direct
+  if wiring.scheme is :area { return by_area }
+  by_strips = output_by_strips(now, wiring, panels, placed)
+  if wiring.tolerance == 0 { by_strips } else { min(by_strips, by_area) }
 }
 
 // Returns about a dozen panels, turned either way and on three strings, among three obstacles.
@@ -98,16 +111,17 @@ fn scattered(edit rng: random.Rng) -> Layout {
   plan
 }
 
-test "optimizers and strings lose what the slow model says, and each at least as much as the last" {
+test "each wiring loses what the slow model says, and at least as much as the last" {
+  tolerance = each(0..=3)
   var rng = random.new(each(0..12)), strict_orders = 0
   plan = scattered(edit rng)
   panels = plan.panels()
   for _ in 0..150 {
     (now, minimum) = (Scene.of(plan).shade_at(rng.below(steps_per_year)), 1 + rng.below(5))
-    lost = Scheme.all.map(scheme => losses_at(now, Wiring { scheme, minimum }, panels))
+    lost = Scheme.all.map(scheme => losses_at(now, Wiring { scheme, minimum, tolerance }, panels))
     for index, placed in panels {
-      for scheme in [Scheme.optimizers, :strings] {
-        made = model_output(now, Wiring { scheme, minimum }, panels, placed)
+      for scheme in Scheme.all {
+        made = model_output(now, Wiring { scheme, minimum, tolerance }, panels, placed)
         expect lost[Int(scheme)][index] == unshaded(now.light) - made
       }
 
@@ -117,4 +131,41 @@ test "optimizers and strings lose what the slow model says, and each at least as
   }
 
   expect strict_orders > 0
+}
+
+// At noon, this shades just these cells, each by its own small block. One may be listed twice.
+fn shading(cells: [(Int, Int)]) -> Shade {
+  clear = Scene { site: Roof { ..sample_roof, pitch: 0 }, obstacles: [] }.shade_at(at(2, 21, 12))
+  shadows = cells.map(((x, y)) => shade.Shadow {
+    caster: solid.Solid {
+      form: :block,
+      center: vec3((F64(x) + 0.5) / 4.0, (F64(y) + 0.5) / 4.0, 0.0),
+      radii: vec3(0.01, 0.01, 0.01),
+    },
+    bounds: Cell { x, y }.area(),
+  })
+
+  Shade { ..clear, shadows }
+}
+
+const in_corner = Panel { at: piece.Spot { x: 0, y: 0 }, orientation: :portrait, string: 1 }
+
+test "a strip's cells count wherever they are, and one that's in two shadows counts once" {
+  now = shading([(0, 0), (0, 3), (0, 6), (1, 2), (1, 2), (3, 1), (3, 5)])
+  (tolerance, strips): (Tolerance, Int) = each((0, 3), (1, 2), (2, 1), (3, 0))
+  expect shaded_strips(now, tolerance, in_corner) == strips
+}
+
+test "a shadow that's tolerated still costs what it does by area" {
+  wiring = Wiring { scheme: each(Scheme.all), minimum: 4, tolerance: 1 }
+  clipped = shading([(0, 0), (2, 0)])
+  expect losses_at(clipped, wiring, [in_corner]) == [2 * clipped.light.direct]
+}
+
+test "a tolerated shadow adds nothing to a stopped strip, unless area would cost more" {
+  wiring = Wiring { scheme: :optimizers, minimum: 4, tolerance: 3 }
+  stopped = [(0, 0), (0, 1), (0, 2), (0, 3), (1, 0), (1, 1), (1, 2)]
+  light = shading([]).light
+  expect losses_at(shading(stopped), wiring, [in_corner]) == [unshaded(light) / 4]
+  expect losses_at(shading(stopped + [(2, 0), (2, 1)]), wiring, [in_corner]) == [9 * light.direct]
 }

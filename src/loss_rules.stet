@@ -3,20 +3,20 @@ part of loss
 
 pub proof fn each_wiring_loses_at_least_the_last(
   now: Shade,
-  minimum: Minimum,
+  wiring: Wiring,
   panels: [Panel],
   panel: Panel,
 ) {
-  claim lost_at(now, Wiring { scheme: :area, minimum }, panels, panel)
-    <= lost_at(now, Wiring { scheme: :optimizers, minimum }, panels, panel)
-  claim lost_at(now, Wiring { scheme: :optimizers, minimum }, panels, panel)
-    <= lost_at(now, Wiring { scheme: :strings, minimum }, panels, panel)
+  claim lost_at(now, Wiring { ..wiring, scheme: :area }, panels, panel)
+    <= lost_at(now, Wiring { ..wiring, scheme: :optimizers }, panels, panel)
+  claim lost_at(now, Wiring { ..wiring, scheme: :optimizers }, panels, panel)
+    <= lost_at(now, Wiring { ..wiring, scheme: :strings }, panels, panel)
 
   shaded_cells_are_in_shaded_strips(now, panel)
 }
 
 proof fn shaded_cells_are_in_shaded_strips(now: Shade, panel: Panel) {
-  claim shaded_cells(now, panel) <= cells_per_strip * shaded_strips(now, panel)
+  claim shaded_cells(now, panel) <= cells_per_strip * shaded_strips(now, 0, panel)
 
   // Cells are numbered by rows. A strip is a column of a portrait panel, or a row of a landscape
   // one.
@@ -75,11 +75,13 @@ pub proof fn shade_on_other_strings_costs_nothing(
   claim lost_at(now, wiring, panels, panel) == lost_at(altered, wiring, panels, panel)
 
   spec string = panels.filter(other => other.string == panel.string)
-  prove every other in string { shaded_strips(now, other) == shaded_strips(altered, other) } by {
-    only_its_cells_matter(now, altered, other)
+  prove every other in string {
+    shaded_strips(now, wiring.tolerance, other) == shaded_strips(altered, wiring.tolerance, other)
+  } by {
+    only_its_cells_matter(now, altered, wiring.tolerance, other)
   }
 
-  only_its_cells_matter(now, altered, panel)
+  only_its_cells_matter(now, altered, wiring.tolerance, panel)
 }
 
 spec fn is_shaded_alike(now: Shade, altered: Shade, panel: Panel) -> Bool {
@@ -88,9 +90,9 @@ spec fn is_shaded_alike(now: Shade, altered: Shade, panel: Panel) -> Bool {
   }
 }
 
-proof fn only_its_cells_matter(now: Shade, altered: Shade, panel: Panel) {
+proof fn only_its_cells_matter(now: Shade, altered: Shade, tolerance: Tolerance, panel: Panel) {
   require is_shaded_alike(now, altered, panel)
-  claim shaded_strips(now, panel) == shaded_strips(altered, panel)
+  claim shaded_strips(now, tolerance, panel) == shaded_strips(altered, tolerance, panel)
   claim shaded_cells(now, panel) == shaded_cells(altered, panel)
 
   count_same(

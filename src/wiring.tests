@@ -2,8 +2,9 @@
 import io
 import system { FakeDisk }
 import ./app { App }
+import ./calendar
 import ./circuit { Scheme, Wiring }
-import ./driver { Driver, escape, lost_figures }
+import ./driver { Driver, escape, left, lost_figures, right }
 import ./forecast { Forecast }
 import ./layout_file
 import ./pane
@@ -227,4 +228,55 @@ test "nine strings and the three wirings fit on 80 × 24" {
 
   expect lines[18].contains(" strings ")
     and lines[20] == " Cursor: 0.5 m from the left, 0.5 m up from the eave"
+}
+
+fn tolerating(cells: Int) -> Text { "i\t\t{cells}\r" }
+
+// Returns the pane's Now column, in the order of the panels.
+fn shares_now(screen: Str) -> Text {
+  rows = screen.lines()[4..]
+  end = rows.find_where(row => row.contains(" All ")) else panic("the pane has that row")
+  rows[..end].filter_map(row => row.words().first_where(word => word.ends_with("%"))).join(" ")
+}
+
+test "a strip stops only when more of its cells are in shadow than the tolerance" {
+  (tolerance, morning, afternoon): (Int, Str, Str) = each(
+    (0, "87.1% 75.0% 0%", "0% 87.1% 87.1%"),
+    (1, "87.1% 50.0% 0%", "0% 75.0% 87.1%"),
+    (2, "87.1% 50.0% 0%", "0% 75.0% 75.0%"),
+    (3, "87.1% 25.0% 0%", "0% 50.0% 75.0%"),
+  )
+  var user = after_keys("{row_of_three}io\r{tolerating(tolerance)}")
+  early = user.press(left.repeat(9))
+  expect early.contains("21 Dec 09:45") and shares_now(early) == morning
+  late = user.press(right.repeat(18))
+  expect late.contains("21 Dec 14:15") and shares_now(late) == afternoon
+}
+
+const all_dimmed = "86.5% 86.5% 86.5% 86.5% 86.5% 86.5%"
+const bypassing = "0% 75.0% 100.0% 25.0% 0% 0%"
+
+test "a tolerance can leave a string enough strips to bypass" {
+  var user = after_keys("{row_of_six}is\r")
+  screen = user.press(right.repeat(10))
+  expect screen.contains("21 Dec 14:30") and shares_now(screen) == all_dimmed
+  expect shares_now(user.press(tolerating(1))) == bypassing
+  expect user.press("g").contains(" S1  6  33.3% ")
+}
+
+test "a landscape panel's strips tolerate shade along their length" {
+  var user = Driver.on(Roof { ..sample_roof, latitude: -34, facing: 20, pitch: 25 }, [
+    Piece { ..panel(28, 8), shape: :panel(:landscape) },
+    usual(:vent, 30, 6),
+  ])
+  user.state.when = calendar.at(5, 21, 8)
+  expect shares_now(user.press("io\r")) == "75.0%"
+  expect shares_now(user.press(tolerating(1))) == "25.0%"
+}
+
+test "area ignores the tolerance" {
+  var user = after_keys(row_of_three)
+  before = user.press("")
+  after = user.press(tolerating(3))
+  expect lost_figures(after) == ("36.7", "479.9") and after == before
 }
