@@ -58,6 +58,7 @@ pub fn draw_wiring(edit frame: Frame, shown: Forecast, when: Instant, yearly_los
   }
 
   lines.push(line("Minimum: {wiring.minimum} to a string", muted))
+  lines.push(line("Tolerance: {wiring.tolerance} of a strip's cells", muted))
   lines.push(line("Yearly kWh lost (estimates)", heading))
   for index, scheme in Scheme.all {
     text = scheme.name.pad_end(17) + energy(yearly_losses[index]).pad_start(9)

@@ -50,8 +50,8 @@ test "a long list shows the worst panel, or the one that's chosen" {
 
 test "the wiring page lists only the strings that have panels, in order" {
   plan = laid_out(sample_roof, [panel(0, 0, 7), panel(4, 0, 2), panel(8, 0, 7)])
-  shown = Forecast.of(plan.wired(circuit.Wiring { scheme: :area, minimum: 2 }))
-  var frame = Frame.new((width, 10))
+  shown = Forecast.of(plan.wired(circuit.Wiring { scheme: :area, minimum: 2, tolerance: 3 }))
+  var frame = Frame.new((width, 11))
   draw_wiring(edit frame, shown, at(2, 21, 0), [0, 280_000, 560_000])
   expect frame.text().lines() == [
     " Lost by string (estimates)",
@@ -60,6 +60,7 @@ test "the wiring page lists only the strings that have panels, in order" {
     " S7  2      -     0%     0%",
     " No panel loses anything.",
     " Minimum: 2 to a string",
+    " Tolerance: 3 of a strip's cells",
     " Yearly kWh lost (estimates)",
     " area                   0.0",
     " optimizers             1.0",

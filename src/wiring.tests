@@ -226,7 +226,8 @@ test "nine strings and the three wirings fit on 80 × 24" {
     expect lines[3 + string].contains(" S{string}  1 ") and lines[3 + string].ends_with("% short")
   }
 
-  expect lines[18].contains(" strings ")
+  expect lines[15].contains(" Tolerance: 0 ")
+    and lines[19].contains(" strings ")
     and lines[20] == " Cursor: 0.5 m from the left, 0.5 m up from the eave"
 }
 
@@ -279,4 +280,75 @@ test "area ignores the tolerance" {
   before = user.press("")
   after = user.press(tolerating(3))
   expect lost_figures(after) == ("36.7", "479.9") and after == before
+}
+
+test "the page's totals follow the tolerance of the layout on show, whichever wiring is in use" {
+  set_time_limit(120s)
+  var user = after_keys("{row_of_three}i{each("a", "o", "s")}\t2\rkg")
+  var totals = Set<Int>()
+  for (keys, tolerance) in [
+    (tolerating(1), 1),
+    ("f", 0),
+    ("f", 1),
+    ("g{tolerating(3)}g", 3),
+    ("\t w", 3),
+    ("{escape}", 3),
+    ("u", 1),
+    ("b", 0),
+  ] {
+    screen = user.press(keys)
+    expect screen.contains("Tolerance: {tolerance} ")
+    for scheme in Scheme.all {
+      fresh = Forecast.of(user.state.shown().plan.wired(Wiring { scheme, minimum: 2, tolerance }))
+      expect has_row(screen, "{scheme.name} {pane.energy(fresh.year.total_lost())}")
+      totals.add(fresh.year.total_lost())
+    }
+  }
+
+  // Area has one for each place of the panel. The others have one for each tolerance too.
+  expect totals.size == 2 + 2 * 4
+}
+
+test "an obstacle's cost follows the tolerance" {
+  var user = after_keys("{row_of_three}io\r")
+  expect user.press("").contains("57.3 kWh in Dec, 1051.2 kWh a year")
+  screen = user.press(tolerating(2))
+  (month, year) = lost_figures(screen)
+  expect year != "1051.2" and screen.contains("{month} kWh in Dec, {year} kWh a year")
+}
+
+test "the tolerance is saved, flipped and undone with the rest" {
+  var user = after_keys("{row_of_six}is\rk{right.repeat(10)}{tolerating(1)}")
+  expect user.press("q").contains("Quit without saving?")
+  expect shares_now(user.press("nf")) == all_dimmed and user.press("g").contains("Tolerance: 0 ")
+  expect user.press("f").contains("Tolerance: 1 ") and user.press("u").contains("Tolerance: 0 ")
+  expect shares_now(user.press("g")) == all_dimmed and not user.state.has_unsaved_work()
+
+  _ = user.press("{tolerating(1)}kq")
+  expect user.session.has_quit()
+  [_, plan] = user.written else panic("she saved twice")
+  layout_file.save("plan.json", plan, known: none)
+  var again = opened()
+  expect shares_now(again.press(right.repeat(10))) == bypassing
+  expect again.press("g").contains("Tolerance: 1 ")
+}
+
+// The planner saved README.md's example like this before there was a tolerance.
+const with_no_tolerance = `
+  {"site":{"latitude":45.0,"width":10.0,"length":6.0,"pitch":30.0,"facing":180.0,"eave_height":3.0},
+  "wiring":{"scheme":"strings","minimum":4},
+  "pieces":[{"at":{"x":2,"y":6},"shape":{"panel":"portrait"},"string":1},
+  {"at":{"x":6,"y":6},"shape":{"panel":"portrait"},"string":1},
+  {"at":{"x":10,"y":6},"shape":{"panel":"portrait"},"string":1},
+  {"at":{"x":6,"y":2},"shape":{"obstacle":
+  {"kind":"chimney","height":2.0,"width":0.75,"depth":{"level":0.75}}},"string":1}]}
+  `
+
+test "a file from before there was a tolerance opens as it was, with 0" {
+  io.save("plan.json", with_no_tolerance)
+  var user = opened()
+  expect lost_figures(user.press("")) == ("111.1", "2199.7")
+  expect user.press("i").words().list().join(" ").contains("Tolerance 0 ")
+  _ = user.press("\rq")
+  expect user.session.has_quit()
 }
