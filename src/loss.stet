@@ -20,12 +20,14 @@ pub fn kilowatt_hours(energy: Int) -> F64 {
   F64(energy) * F64(panel_watts) / 1e6 / F64(cells_per_panel * calendar.steps_per_hour)
 }
 
-fn shaded_cells(now: Shade, panel: Panel) -> Int {
-  claim result == range_list(0, cells_per_panel).count(index => now.covers(panel.cell(index)))
+// Returns none if no shadow is anywhere near, as it is most of the time.
+fn cells_in_shadow(now: Shade, panel: Panel) -> [Bool; cells_per_panel]? {
+  claim every index in 0..cells_per_panel {
+    now.covers(panel.cell(index)) == (result is some(cells) and cells[index])
+  }
 
-  // Most of the time, no shadow is anywhere near.
   area = panel.area()
-  first = now.shadows.find_where(shadow => shadow.bounds.overlaps(area)) else return 0
+  first = try now.shadows.find_where(shadow => shadow.bounds.overlaps(area))
 
   var is_shaded = [false; cells_per_panel]
   for at in first..now.shadows.size {
@@ -41,6 +43,13 @@ fn shaded_cells(now: Shade, panel: Panel) -> Int {
     }
   }
 
+  is_shaded
+}
+
+fn shaded_cells(now: Shade, panel: Panel) -> Int {
+  claim result == range_list(0, cells_per_panel).count(index => now.covers(panel.cell(index)))
+
+  is_shaded = cells_in_shadow(now, panel) else return 0
   is_shaded.count(each => each)
 }
 
@@ -63,31 +72,47 @@ fn is_strip_touched(now: Shade, panel: Panel, strip: Int) -> Bool {
   false
 }
 
-spec fn covered_cells(now: Shade, panel: Panel, strip: Int) -> Int {
-  range_list(0, cells_per_strip).count(along => now.covers(panel.strip_cell(strip, along)))
-}
-
-fn is_strip_shaded(now: Shade, tolerance: Tolerance, panel: Panel, strip: Int) -> Bool {
-  require 0 <= strip < strips_per_panel
-  claim result == (covered_cells(now, panel, strip) > tolerance)
-
-  if tolerance == 0 { return is_strip_touched(now, panel, strip) }
-  var covered = 0
-  for along in 0..cells_per_strip {
-    if now.covers(panel.strip_cell(strip, along)) { covered += 1 }
-    if covered > tolerance { return true }
-  }
-
-  false
-}
-
-fn shaded_strips(now: Shade, tolerance: Tolerance, panel: Panel) -> Strips {
-  claim result == [0, 1, 2, 3].count(strip => covered_cells(now, panel, strip) > tolerance)
+fn touched_strips(now: Shade, panel: Panel) -> Strips {
+  claim result == [0, 1, 2, 3].count(strip => has_covered_cell(now, panel, strip))
   claim if now.shadows.is_empty() { result == 0 }
 
   area = panel.area()
   if not now.shadows.any(shadow => shadow.bounds.overlaps(area)) { return 0 }
-  [0, 1, 2, 3].count(strip => is_strip_shaded(now, tolerance, panel, strip))
+  [0, 1, 2, 3].count(strip => is_strip_touched(now, panel, strip))
+}
+
+spec fn covered_cells(now: Shade, panel: Panel, strip: Int) -> Int {
+  range_list(0, cells_per_strip).count(along => now.covers(panel.strip_cell(strip, along)))
+}
+
+spec fn shaded_strips(now: Shade, tolerance: Tolerance, panel: Panel) -> Strips {
+  claim if now.shadows.is_empty() { result == 0 }
+
+  [0, 1, 2, 3].count(strip => covered_cells(now, panel, strip) > tolerance)
+}
+
+// A shadow that stops no strip still takes the direct light from its cells, so the panel loses at
+// least `least_lost`, whatever is made of its strips.
+data Shading { strips: Strips, least_lost: Int }
+
+fn shading_of(now: Shade, tolerance: Tolerance, panel: Panel) -> Shading {
+  claim result.strips == shaded_strips(now, tolerance, panel)
+  claim result.least_lost == if tolerance == 0 { 0 } else { lost_by_area(now, panel) }
+
+  // With no tolerance, every shaded cell is in a shaded strip, so there's no need to count them.
+  if tolerance == 0 {
+    return Shading { strips: touched_strips(now, panel), least_lost: 0 }
+  }
+
+  is_shaded = cells_in_shadow(now, panel) else return Shading { strips: 0, least_lost: 0 }
+  Shading {
+    strips: [0, 1, 2, 3].count(strip => count_in_strip(is_shaded, panel, strip) > tolerance),
+    least_lost: now.light.direct * is_shaded.count(each => each),
+  }
+}
+
+fn count_in_strip(is_shaded: [Bool; cells_per_panel], panel: Panel, strip: Int) -> Int {
+  [0, 1, 2, 3, 4, 5, 6].count(along => is_shaded[panel.strip_index(strip, along)])
 }
 
 // What a panel makes in one step if nothing shades it.
@@ -101,13 +126,6 @@ pub fn lost_by_area(now: Shade, panel: Panel) -> Int {
   claim if now.shadows.is_empty() { result == 0 }
 
   now.light.direct * shaded_cells(now, panel)
-}
-
-// A shadow that stops no strip still takes the direct light from its cells, so no wiring loses less
-// than `area` does.
-fn at_least_by_area(now: Shade, tolerance: Tolerance, panel: Panel, lost_by_strips: Int) -> Int {
-  // With no tolerance, every shaded cell is in a shaded strip, so there's no need to count them.
-  if tolerance == 0 { lost_by_strips } else { max(lost_by_strips, lost_by_area(now, panel)) }
 }
 
 fn on_string(panels: [Panel], string: StringNumber) -> List<Panel> {
@@ -146,7 +164,7 @@ fn losses_on_strings(now: Shade, wiring: Wiring, panels: [Panel]) -> List<Int> {
   }
 
   Wiring { minimum, tolerance, .. } = wiring
-  strips = panels.map(panel => shaded_strips(now, tolerance, panel))
+  shadings = panels.map(panel => shading_of(now, tolerance, panel))
   var sizes = [0; last_string + 1], shaded = [0; last_string + 1]
   for index, panel in panels {
     invariant every number in 1..=last_string {
@@ -157,14 +175,14 @@ fn losses_on_strings(now: Shade, wiring: Wiring, panels: [Panel]) -> List<Int> {
     }
 
     sizes[panel.string] += 1
-    shaded[panel.string] += strips[index]
+    shaded[panel.string] += shadings[index].strips
   }
 
   List.filled_by(panels.size, index => {
     string = panels[index].string
     is_bypassing = circuit.string_bypasses(now.light, minimum, sizes[string], shaded[string])
-    lost = circuit.lost_on_string(now.light, strips[index], is_bypassing)
-    at_least_by_area(now, tolerance, panels[index], lost)
+    Shading { strips, least_lost } = shadings[index]
+    max(circuit.lost_on_string(now.light, strips, is_bypassing), least_lost)
   })
 }
 
@@ -175,8 +193,8 @@ pub fn losses_at(now: Shade, wiring: Wiring, panels: [Panel]) -> List<Int> {
   match wiring.scheme {
     :area => panels.map(panel => lost_by_area(now, panel))
     :optimizers => panels.map(panel => {
-      lost = circuit.lost_with_optimizer(now.light, shaded_strips(now, wiring.tolerance, panel))
-      at_least_by_area(now, wiring.tolerance, panel, lost)
+      Shading { strips, least_lost } = shading_of(now, wiring.tolerance, panel)
+      max(circuit.lost_with_optimizer(now.light, strips), least_lost)
     })
     :strings => losses_on_strings(now, wiring, panels)
   }

@@ -134,7 +134,7 @@ test "each wiring loses what the slow model says, and at least as much as the la
 }
 
 // At noon, this shades just these cells, each by its own small block. One may be listed twice.
-fn shading(cells: [(Int, Int)]) -> Shade {
+fn shadows_on(cells: [(Int, Int)]) -> Shade {
   clear = Scene { site: Roof { ..sample_roof, pitch: 0 }, obstacles: [] }.shade_at(at(2, 21, 12))
   shadows = cells.map(((x, y)) => shade.Shadow {
     caster: solid.Solid {
@@ -151,21 +151,22 @@ fn shading(cells: [(Int, Int)]) -> Shade {
 const in_corner = Panel { at: piece.Spot { x: 0, y: 0 }, orientation: :portrait, string: 1 }
 
 test "a strip's cells count wherever they are, and one that's in two shadows counts once" {
-  now = shading([(0, 0), (0, 3), (0, 6), (1, 2), (1, 2), (3, 1), (3, 5)])
+  now = shadows_on([(0, 0), (0, 3), (0, 6), (1, 2), (1, 2), (3, 1), (3, 5)])
   (tolerance, strips): (Tolerance, Int) = each((0, 3), (1, 2), (2, 1), (3, 0))
-  expect shaded_strips(now, tolerance, in_corner) == strips
+  expect shading_of(now, tolerance, in_corner).strips == strips
 }
 
 test "a shadow that's tolerated still costs what it does by area" {
   wiring = Wiring { scheme: each(Scheme.all), minimum: 4, tolerance: 1 }
-  clipped = shading([(0, 0), (2, 0)])
+  clipped = shadows_on([(0, 0), (2, 0)])
   expect losses_at(clipped, wiring, [in_corner]) == [2 * clipped.light.direct]
 }
 
 test "a tolerated shadow adds nothing to a stopped strip, unless area would cost more" {
   wiring = Wiring { scheme: :optimizers, minimum: 4, tolerance: 3 }
   stopped = [(0, 0), (0, 1), (0, 2), (0, 3), (1, 0), (1, 1), (1, 2)]
-  light = shading([]).light
-  expect losses_at(shading(stopped), wiring, [in_corner]) == [unshaded(light) / 4]
-  expect losses_at(shading(stopped + [(2, 0), (2, 1)]), wiring, [in_corner]) == [9 * light.direct]
+  light = shadows_on([]).light
+  expect losses_at(shadows_on(stopped), wiring, [in_corner]) == [unshaded(light) / 4]
+  expect losses_at(shadows_on(stopped + [(2, 0), (2, 1)]), wiring, [in_corner])
+    == [9 * light.direct]
 }

@@ -64,6 +64,18 @@ pub fn Panel.strip_cell(self, strip: Int, along: Int) -> Cell {
   }
 }
 
+// The number that `cell` gives the same cell.
+pub fn Panel.strip_index(self, strip: Int, along: Int) -> Int {
+  claim if 0 <= strip < 4 and 0 <= along < 7 {
+    0 <= result < cells_per_panel and @cell(result) == @strip_cell(strip, along)
+  }
+
+  match @orientation {
+    :portrait => along * strips_per_panel + strip
+    :landscape => strip * cells_per_strip + along
+  }
+}
+
 // These three are in meters.
 pub type Height = Number where 0.05 <= it <= 100
 pub type Width = Number where 0.05 <= it <= 50
