@@ -98,13 +98,28 @@ data Shading { strips: Strips, least_lost: Int }
 fn shading_of(now: Shade, tolerance: Tolerance, panel: Panel) -> Shading {
   claim result.strips == shaded_strips(now, tolerance, panel)
   claim result.least_lost == if tolerance == 0 { 0 } else { lost_by_area(now, panel) }
+  claim if tolerance == 0 {
+    lost_by_area(now, panel) <= now.light.direct * cells_per_strip * result.strips
+  }
 
   // With no tolerance, every shaded cell is in a shaded strip, so there's no need to count them.
   if tolerance == 0 {
+    proof one_cell_stops_a_strip(now, panel)
+    proof shaded_cells_are_in_shaded_strips(now, panel)
     return Shading { strips: touched_strips(now, panel), least_lost: 0 }
   }
 
   is_shaded = cells_in_shadow(now, panel) else return Shading { strips: 0, least_lost: 0 }
+  prove every strip in 0..strips_per_panel {
+    count_in_strip(is_shaded, panel, strip) == covered_cells(now, panel, strip)
+  } by {
+    count_same(
+      range_list(0, cells_per_strip),
+      along => is_shaded[panel.strip_index(strip, along)],
+      along => now.covers(panel.strip_cell(strip, along)),
+    )
+  }
+
   Shading {
     strips: [0, 1, 2, 3].count(strip => count_in_strip(is_shaded, panel, strip) > tolerance),
     least_lost: now.light.direct * is_shaded.count(each => each),
@@ -112,6 +127,10 @@ fn shading_of(now: Shade, tolerance: Tolerance, panel: Panel) -> Shading {
 }
 
 fn count_in_strip(is_shaded: [Bool; cells_per_panel], panel: Panel, strip: Int) -> Int {
+  require 0 <= strip < strips_per_panel
+  claim result
+    == range_list(0, cells_per_strip).count(along => is_shaded[panel.strip_index(strip, along)])
+
   [0, 1, 2, 3, 4, 5, 6].count(along => is_shaded[panel.strip_index(strip, along)])
 }
 

@@ -11,12 +11,67 @@ pub proof fn each_wiring_loses_at_least_the_last(
     <= lost_at(now, Wiring { ..wiring, scheme: :optimizers }, panels, panel)
   claim lost_at(now, Wiring { ..wiring, scheme: :optimizers }, panels, panel)
     <= lost_at(now, Wiring { ..wiring, scheme: :strings }, panels, panel)
+}
 
+// On a string it can, since a panel that was dimmed with the rest may now be bypassed.
+pub proof fn more_tolerance_never_costs_more_with_optimizers(
+  now: Shade,
+  wiring: Wiring,
+  higher: Tolerance,
+  panels: [Panel],
+  panel: Panel,
+) {
+  require wiring.scheme is :optimizers, higher >= wiring.tolerance
+  claim lost_at(now, Wiring { ..wiring, tolerance: higher }, panels, panel)
+    <= lost_at(now, wiring, panels, panel)
+}
+
+// These two give the model as it was before there was a tolerance, when any cell stopped a strip
+// and nothing was raised to the loss by area.
+spec fn ordinary_strips(now: Shade, panel: Panel) -> Strips {
+  [0, 1, 2, 3].count(strip => has_covered_cell(now, panel, strip))
+}
+
+spec fn ordinary_loss(now: Shade, wiring: Wiring, panels: [Panel], panel: Panel) -> Int {
+  string = panels.filter(other => other.string == panel.string)
+  shaded = string.sum(other => ordinary_strips(now, other))
+  is_bypassing = circuit.should_bypass(now.light, wiring.minimum, string.size, shaded)
+  match wiring.scheme {
+    :area => lost_by_area(now, panel)
+    :optimizers => circuit.lost_with_optimizer(now.light, ordinary_strips(now, panel))
+    :strings => circuit.lost_on_string(now.light, ordinary_strips(now, panel), is_bypassing)
+  }
+}
+
+pub proof fn no_tolerance_changes_nothing(
+  now: Shade,
+  wiring: Wiring,
+  panels: [Panel],
+  panel: Panel,
+) {
+  claim if wiring.tolerance == 0 or wiring.scheme is :area {
+    lost_at(now, wiring, panels, panel) == ordinary_loss(now, wiring, panels, panel)
+  }
+
+  spec string = panels.filter(other => other.string == panel.string)
+  prove every other in string { shaded_strips(now, 0, other) == ordinary_strips(now, other) } by {
+    one_cell_stops_a_strip(now, other)
+  }
+
+  one_cell_stops_a_strip(now, panel)
   shaded_cells_are_in_shaded_strips(now, panel)
 }
 
+proof fn one_cell_stops_a_strip(now: Shade, panel: Panel) {
+  claim shaded_strips(now, 0, panel) == ordinary_strips(now, panel)
+
+  prove every strip in 0..4 {
+    (covered_cells(now, panel, strip) > 0) == has_covered_cell(now, panel, strip)
+  }
+}
+
 proof fn shaded_cells_are_in_shaded_strips(now: Shade, panel: Panel) {
-  claim shaded_cells(now, panel) <= cells_per_strip * shaded_strips(now, 0, panel)
+  claim shaded_cells(now, panel) <= cells_per_strip * ordinary_strips(now, panel)
 
   // Cells are numbered by rows. A strip is a column of a portrait panel, or a row of a landscape
   // one.
@@ -94,6 +149,16 @@ proof fn only_its_cells_matter(now: Shade, altered: Shade, tolerance: Tolerance,
   require is_shaded_alike(now, altered, panel)
   claim shaded_strips(now, tolerance, panel) == shaded_strips(altered, tolerance, panel)
   claim shaded_cells(now, panel) == shaded_cells(altered, panel)
+
+  prove every strip in 0..4 {
+    covered_cells(now, panel, strip) == covered_cells(altered, panel, strip)
+  } by {
+    count_same(
+      range_list(0, 7),
+      along => now.covers(panel.strip_cell(strip, along)),
+      along => altered.covers(panel.strip_cell(strip, along)),
+    )
+  }
 
   count_same(
     range_list(0, 28),
