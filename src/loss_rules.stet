@@ -54,9 +54,7 @@ pub proof fn no_tolerance_changes_nothing(
   }
 
   spec string = panels.filter(other => other.string == panel.string)
-  prove every other in string { shaded_strips(now, 0, other) == ordinary_strips(now, other) } by {
-    one_cell_stops_a_strip(now, other)
-  }
+  prove every other in string { shaded_strips(now, 0, other) == ordinary_strips(now, other) }
 
   one_cell_stops_a_strip(now, panel)
   shaded_cells_are_in_shaded_strips(now, panel)
@@ -152,17 +150,5 @@ proof fn only_its_cells_matter(now: Shade, altered: Shade, tolerance: Tolerance,
 
   prove every strip in 0..4 {
     covered_cells(now, panel, strip) == covered_cells(altered, panel, strip)
-  } by {
-    count_same(
-      range_list(0, 7),
-      along => now.covers(panel.strip_cell(strip, along)),
-      along => altered.covers(panel.strip_cell(strip, along)),
-    )
   }
-
-  count_same(
-    range_list(0, 28),
-    index => now.covers(panel.cell(index)),
-    index => altered.covers(panel.cell(index)),
-  )
 }
