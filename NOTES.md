@@ -56,7 +56,8 @@
 - A panel keeps its string when it's moved or turned. A string is marked `short` under any wiring.
 - The bottom line of the screen names the wiring, and has the hints for its keys.
 - Whether the wiring page is open isn't part of the layout, so it isn't saved or undone.
-- Energy is given to a tenth of a kWh, or in whole kWh from 10,000 up.
+- Energy is given to a tenth of a kWh, or in whole kWh from 10,000 up. An exact half may be rounded
+  either way.
 - The saved layout has its own roof and wiring, so the comparison includes any change to those.
 - The whole roof is drawn dark when the sun is down or behind it. At night, a share shows as `-`.
 - The cursor, a label or a piece that's held where it doesn't fit can hide a cell's shadow, which still

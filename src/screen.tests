@@ -8,6 +8,7 @@ import ./forecast { Forecast }
 import ./grid { Cell }
 import ./layout { Layout }
 import ./loss { Tally }
+import ./pane
 import ./piece { Piece, Spot }
 import ./roof { Roof, sample_roof }
 import ./samples { obstacle, panel, usual }
@@ -135,7 +136,17 @@ fn percent(lost: Int, unshaded: Int) -> Text {
 }
 
 // 1,000 W/m² on 28 cells for four steps makes 0.4 kWh.
-fn kwh(energy: Int) -> Text { tenths(4 * energy, 10 * 1000 * 28 * 4) }
+fn rounded_kwh(energy: Int) -> Text { tenths(4 * energy, 10 * 1000 * 28 * 4) }
+
+// A figure that's exactly halfway between two tenths may be printed as either.
+fn kwh(energy: Int) -> Text {
+  if energy % 28_000 != 14_000 { return rounded_kwh(energy) }
+  printed = pane.energy(energy)
+  expect printed == rounded_kwh(energy) or printed == rounded_kwh(energy - 1)
+  printed
+}
+
+expect kwh(19_754_000) == "70.5" and kwh(19_782_000) == "70.7"
 
 fn output(span: Tally) -> Int { span.lost.sum(lost => span.unshaded - lost) }
 
@@ -359,6 +370,7 @@ const edits = [
   "w", "a", "S", "D", "\t", "\x1b[Z", " ", "\x1b", "r", "p", "x", "u", "k", "k", "ff", "f", "b",
   "\t d ", "\t w ", "\t aa ", "\t Ds", "\tr", "\tp", "\tx", "\te3\r", "\tav\r", "\tDc2\t0.5\r",
   "\tSSSt\r", "o-20\r", "o60\t5\r", "ia\r", "io\r", "is\t1\r", "is\t2\r", "\t1", "\t2",
+  "io\t\t1\r", "is\t1\t3\r", "i\t\t0\r",
 ]
 
 fn forecast_for(edit known: List<Forecast>, plan: Layout) -> Forecast {
