@@ -1,8 +1,8 @@
 #!/usr/bin/env python3
 # Opens the largest roof, full of panels among vents and trees, in the built program. It scrubs,
 # moves a panel, saves, removes a tree, changes the pitch and the wiring and opens the wiring page,
-# and prints how long each took.
-import fcntl, json, os, pty, select, struct, subprocess, termios, time
+# and prints how long each took. With --tolerance, it then changes that too.
+import fcntl, json, os, pty, select, struct, subprocess, sys, termios, time
 
 
 def obstacle(kind, x, y, height, width):
@@ -47,6 +47,9 @@ try:
     press("change the pitch", "\x7f\x7f5\rq", "saving?")
     press("wire it as one string", "nis\r", "strings")
     press("open the wiring page", "gq", "saving?")
+    if "--tolerance" in sys.argv:
+        press("change the tolerance", "ni\t\t3\ri", "shaded")
+        press("ask to quit", "\rq", "saving?")
     os.write(terminal, b"y")
     while program.poll() is None and select.select([terminal], [], [], 1)[0]:
         os.read(terminal, 1 << 16)
