@@ -18,6 +18,9 @@ carry it clear with Space, `DDDDD` and Space, and the pane shows what you gained
 **Are optimizers worth selling?** Press `u` to put panel 2 back, and `g` for the wiring page. It
 shows that the row loses 479.9 kWh a year by area, 1051.2 with optimizers and 2199.7 as one string.
 
+**Are shade-tolerant panels worth it?** Press `i`, Tab twice, `2` and Enter for a Tolerance of 2.
+The loss falls to 703.5 kWh with optimizers, and 1902.3 as one string.
+
 | Keys | What they do |
 |-|-|
 | ← → | Change the time by 15 minutes, or with Shift by an hour |
@@ -28,7 +31,7 @@ shows that the row loses 479.9 kWh a year by area, 1051.2 with optimizers and 21
 | Space | Pick up the piece under the cursor, or put it down. Esc puts it back |
 | `r` `e` `x` `u` | Turn a panel, edit an obstacle, delete a piece, undo |
 | `o` | Change the latitude, or the roof's size, pitch, direction or eave height |
-| `i` | Choose the wiring, and the Minimum: the fewest panels that the inverter needs on a string |
+| `i` | Choose the wiring, the Minimum (the fewest panels that the inverter needs on a string) and the panels' Tolerance of shade |
 | `1` to `9` | Put the panel under the cursor on that string |
 | `g` | Switch to the wiring page and back. It gives each string's panels and shares, and compares the wirings |
 | `k` | Save the layout. From then on, the pane compares yours with it |
@@ -49,19 +52,26 @@ shows that the row loses 479.9 kWh a year by area, 1051.2 with optimizers and 21
 - A tree is a trunk and a solid oval crown, in leaf all year.
 
 ### Wiring
-A panel has four strips, each one cell wide, running its long way. A strip is shaded if any of its
-cells is. Each quarter hour, a panel either *bypasses*, so that a shaded strip makes nothing and each
-other a quarter of the unshaded output, or is *dimmed*, and makes only what the sky's light gives.
-Every figure follows the wiring, which the bottom line names.
+A panel has four strips, each one cell wide, running its long way. A strip is shaded if more of its
+seven cells are in shadow than the Tolerance, wherever they are and whatever shades them. That's 0
+for an ordinary panel, and up to 3 for a shade-tolerant one. It applies to all the layout's panels,
+and the wiring page shows it.
 
-- `area` leaves wiring out. A panel loses direct light in proportion to its shaded area.
+Each quarter hour, a panel either *bypasses*, so that a shaded strip makes nothing and each other a
+quarter of the unshaded output, or is *dimmed*, and makes only what the sky's light gives. Every
+figure follows the wiring, which the bottom line names.
+
+- `area` leaves wiring and Tolerance out. A panel loses direct light in proportion to its shaded area.
 - With `optimizers`, each panel runs whichever way makes more.
-- With `strings`, a string with no shaded strip loses nothing. Otherwise its panels all bypass, if it
+- With `strings`, a string with no shaded strip runs in full. Otherwise its panels all bypass, if it
   has at least 4 × Minimum unshaded strips and would make at least as much that way. If not, they're
   all dimmed, even those in full sun.
 
-This has its limits. Any shaded cell stops a whole strip, which is harsh. And a real inverter wouldn't
-start on a string of fewer panels than Minimum, which here runs and is only marked `short`.
+A shadow that's within the Tolerance stops no strip, but it still blocks the sun. So at any instant
+when its strips would cost a panel less than `area` does, it loses what `area` says.
+
+This has its limits. A strip is all or nothing, which is harsh at a Tolerance of 0. And a real inverter
+wouldn't start on a string of fewer panels than Minimum, which here runs and is only marked `short`.
 
 ## What's proved, and what's tested
 The numbers are those of the rules in NOTES.md. A proof covers every layout, and every call that
@@ -104,10 +114,17 @@ returns. Each rule is proved up to a point, and tested from there on.
    save leaves it whole. That a file with a figure missing is refused is only tested too.
 8. **Old layouts.** Proved: a new height or width alone leaves a chimney's or a vent's depth as it is.
    Only tested: that an old file opens with the same losses, exactly, at five pitches.
-9. **The order of the wirings.** Proved: at any instant, a panel loses at least as much with
-   optimizers as by area, and at least as much on a string as with optimizers.
+9. **The order of the wirings.** Proved: at any instant and any Tolerance, a panel loses at least as
+   much with optimizers as by area, and at least as much on a string as with optimizers.
 10. **Separate strings.** Proved: in the same light, shadows that differ only off a string's panels
     cost each of them just the same. Nor do the panels on other strings make any difference.
+11. **No Tolerance.** Proved: with a Tolerance of 0, or with `area`, a panel's loss at any instant is
+    that of the model in which any shaded cell stops a strip. Only tested: that a file with no
+    Tolerance opens with 0.
+12. **The Tolerance on show.** Proved: the sums of rule 3, and an obstacle's cost, go by the Tolerance
+    of the layout on show. With optimizers, a higher one never costs a panel more. (On a string it can,
+    when a panel that was dimmed is now bypassed.) Only tested: the form, undoing a change of
+    Tolerance, and the number on the wiring page.
 
 Every obstacle is proved to have a cost, which is the loss with it less the loss without it. What the
 other keys do, the forms, the compass, the comparison's figures and narrow windows are only tested.
