@@ -74,8 +74,12 @@ This has its limits. A strip is all or nothing, which is harsh at a Tolerance of
 wouldn't start on a string of fewer panels than Minimum, which here runs and is only marked `short`.
 
 ## What's proved, and what's tested
-The numbers are those of the rules in NOTES.md. A proof covers every layout, and every call that
-returns. Each rule is proved up to a point, and tested from there on.
+The numbers are those of the rules in NOTES.md. What's proved holds for every layout, though no proof
+says that the planner can't crash or stall.
+
+The proofs stop short of what you type and read. Apart from what's listed below, the keys, the forms
+and the screen are only tested. That includes turning a loss into kWh or a percentage, the totals, the
+comparison with the saved layout, and each string's shares and `short`.
 
 1. **Shadows.** Proved: a cell is in shadow just when the sun shines on the roof and one of the
    layout's obstacles shades it, however many there are. Only tested: all the geometry. That's the
@@ -83,48 +87,39 @@ returns. Each rule is proved up to a point, and tested from there on.
    shadow, against worked examples and a slow model, on roofs of any size in both hemispheres.
 2. **No direct light.** Proved: none counts when the sun, as the program places it, is down or behind
    the roof. Only tested: the angle at which it meets the roof, and what an unshaded panel makes.
-3. **Losses and the screen.** Proved: a panel's loss now, in a month or over the year is the sum,
-   over its quarter hours, of what the model above makes of its string's shaded cells, and is never
-   left over from an earlier layout or wiring. Nor are the three yearly totals that are worked out for
-   the wiring page. Only tested: that strips run the long way, and all that the page prints, including
-   each string's shares and `short`. Proved of the screen: the header, the plan and the pane are given
-   the same instant and layout. A pixel of roof or panel counts as dark by those same shadows, and the
-   pane's three columns take the sums for that instant, its month and the year. Only tested: which cell
-   a pixel shows, its color, and how figures are printed. The tests press keys and read all of that
-   back from the screen, at several sizes. By area, one adds up every frame of a month that way, and
-   another a year of plans painted directly.
+3. **Losses and the screen.** Proved: a panel's loss now, in a month or over the year adds up what the
+   model above gives for each quarter hour. Neither that nor the wiring page's three yearly totals is
+   ever left over from an earlier layout. The header, the plan and the pane work from the same instant
+   and layout, and the plan from the same shadows as the losses. Only tested: that strips run the long
+   way, and that each shadow is drawn in the right place and color.
 4. **The worst panel.** Proved, for every wiring: the one that's picked loses the most over the year, is
-   the first of any that tie, and there is one whenever any panel loses something. The plan marks just
-   its pixels as the worst, apart from a chosen panel's rim and a piece that's held over it. Only
-   tested: that those come out red, the `!`, and the pane's flag.
+   the first of any that tie, and there is one whenever any panel loses something. The plan marks that
+   panel and no other. Only tested: that the mark comes out red, the `!`, and the pane's flag.
 5. **Limits on a loss.** Proved: no panel loses more than it would make unshaded, and with no
-   obstacles none loses anything. The printed shares are only tested.
+   obstacles none loses anything.
 6. **Placement.** Proved: every panel is wholly on the roof, and shares no cell with another piece.
    A change to one piece leaves the rest alone. A chimney or a vent takes up just enough cells for its
    width and its length up the slope. A change of roof keeps each piece's corner, height, width and
-   level depth, and is refused just when they wouldn't all fit. Checked at run time: a file, as it's
-   read. Only tested: working out that length from a depth, and an old chimney's depth from its
-   length, and which piece a key changes.
-7. **Saving.** Proved: the file is written only at `k`, which hands over the layout that's being
-   edited. A save replaces only the layout that yours is compared with, or one that's the same as
-   yours. Only a save changes which layout that is: to yours if it succeeds, or to someone else's that
-   it finds in the file. The saved text can't read back as a different layout. Only tested: the line
-   that passes the layouts from the key to the save (`write_layout`), that the file is the one that was
-   opened, that it's accepted when it's read, that two planners take turns, and that a crash during a
-   save leaves it whole. That a file with a figure missing is refused is only tested too.
+   level depth, and is refused just when they wouldn't all fit. A file's pieces are checked as it's
+   read. Only tested: converting between a level depth and a length up the slope.
+7. **Saving.** Proved: the file is written only at `k`, and the saved text can't read back as a
+   different layout. A save replaces only the layout that yours is compared with, or one that's the
+   same as yours. If it finds someone else's, yours is compared with that from then on, so the next `k`
+   replaces it. Nothing makes sure that you've seen the warning by then (see REVIEWS.md). Only tested:
+   that your layout reaches the file that you opened and opens again, that two planners take turns, that
+   a crash during a save leaves the file whole, and that a file with a figure missing is refused.
 8. **Old layouts.** Proved: a new height or width alone leaves a chimney's or a vent's depth as it is.
-   Only tested: that an old file opens with the same losses, exactly, at five pitches.
+   Only tested: that an old file opens with exactly the losses that it had.
 9. **The order of the wirings.** Proved: at any instant and any Tolerance, a panel loses at least as
-   much with optimizers as by area, and at least as much on a string as with optimizers.
-10. **Separate strings.** Proved: in the same light, shadows that differ only off a string's panels
-    cost each of them just the same. Nor do the panels on other strings make any difference.
-11. **No Tolerance.** Proved: with a Tolerance of 0, or with `area`, a panel's loss at any instant is
-    that of the model in which any shaded cell stops a strip. Only tested: that a file with no
-    Tolerance opens with 0.
-12. **The Tolerance on show.** Proved: the sums of rule 3, and an obstacle's cost, go by the Tolerance
+   much with optimizers as by area, and at least as much on a string as with optimizers. Above a
+   Tolerance of 0, the first holds only because a smaller loss is raised to what `area` says.
+10. **Separate strings.** Proved: a panel's loss doesn't depend on the panels of other strings, or on
+    any shadow that misses its own string.
+11. **No Tolerance.** Proved: with a Tolerance of 0, any shaded cell stops its strip, and no loss has
+    to be raised to what `area` says. With `area`, Tolerance makes no difference. Only tested: that the
+    figures match those from before there was a Tolerance, and that a file with none opens with 0.
+12. **The Tolerance on show.** Proved: the losses of rule 3, and an obstacle's cost, go by the Tolerance
     of the layout on show. With optimizers, a higher one never costs a panel more. (On a string it can,
-    when a panel that was dimmed is now bypassed.) Only tested: the form, undoing a change of
-    Tolerance, and the number on the wiring page.
+    when a panel that was dimmed is now bypassed.)
 
-Every obstacle is proved to have a cost, which is the loss with it less the loss without it. What the
-other keys do, the forms, the compass, the comparison's figures and narrow windows are only tested.
+Every obstacle is proved to have a cost, which is the loss with it less the loss without it.
