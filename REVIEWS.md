@@ -56,3 +56,66 @@ All of it was on the built program, through a terminal.
   replaced while open, or reached through links. Two planners saving at once.
 - The largest roof, where most edits take 4 to 14 s. Carrying a panel among a dozen on strings takes
   25 ms a key with Tolerance 2, and 42 ms with the wiring page open (19 and 35 with Tolerance 0).
+
+## 2027-01-07, a second look at the same code (87a9dc2)
+Two bugs, one in saving and one in speed. None in the drawn shadows, in old files or in undo.
+
+### Bug 1: `k` then `q` hides the warning, and the planner then says to press the key that destroys someone else's layout
+This is akin to the bug above, but here the second `k` isn't hasty. It's what the screen asks for.
+
+**Input.** Save README.md's example, and open that file in two planners. In B, type Tab, `x` and `k`.
+In A, type Tab and `2`, and then `kq`, to save and quit. A says "This layout has changes that aren't
+saved. To keep them, go back and press k." Do so, at leisure: Esc, and `k`.
+
+**Right answer.** B's layout stays in the file until A's user has been told that it's there (rule 7).
+
+**What it did.** A says "Saved.", and B's layout is gone. Neither the question nor the screen after Esc
+mentions another layout. If `kq` arrive together, the warning is never drawn. With 0.15 s between them,
+it lasts 0.15 s, or under 10 ms on a roof of 120 panels. An arrow key in place of `q` wipes it too.
+
+### Bug 2: holding a key while carrying a tree freezes a large layout for up to minutes
+**Input.** Open the roof that test/largest.py writes, with each vent 0.25 m deep. Press Shift-Tab and
+Space to pick up the last tree, and hold `a` for under two seconds (50 keys, at 30 a second).
+
+**Right answer.** The figures for where the tree ends up, within a few seconds of letting go. The file
+with the tree in that place opens in 2.4 s.
+
+**What it did.** It drew one step, and then nothing until two minutes had passed. Ctrl-C waits as well:
+after 30 such keys it took 92 s. The review above timed single edits, and not a key that's held.
+
+| Layout | Caught up after |
+|-|-|
+| 1,400 panels, 20 vents, 10 trees, `area` | 121 s, with no frame from 3 s on |
+| 120 panels, 5 chimneys, 3 trees, `strings`, Tolerance 2 | 11 s |
+| The same, with the wiring page open | 32 s, with one frame on the way after the first |
+
+A dozen panels with a chimney and a tree keep up. So does scrubbing, on all of these roofs.
+
+### For the owner to decide
+1. **With a Tolerance, an obstacle can cost less than nothing.** In this file, Tab says that the vent
+   "costs an estimated -0.4 kWh in Dec", and deleting it lowers December's output from 36.5 to 36.1.
+   NOTES.md allows it, since a string chooses how to run before its loss is raised to what `area` says,
+   so it belongs with the open question. It's rare: one of about 3,400 obstacles that were tried.
+
+       {"site":{"latitude":-2,"width":4.96,"length":5.73,"pitch":54,"facing":0,"eave_height":5},"wiring":{"scheme":"strings","minimum":1,"tolerance":2},"pieces":[{"at":{"x":2,"y":15},"shape":{"obstacle":{"kind":"vent","height":0.82,"width":0.52}}},{"at":{"x":13,"y":3},"shape":{"panel":"portrait"}},{"at":{"x":11,"y":15},"shape":{"panel":"landscape"}},{"at":{"x":5,"y":10},"shape":{"panel":"landscape"}},{"at":{"x":6,"y":14},"shape":{"obstacle":{"kind":"vent","height":1.6,"width":0.24,"depth":{"level":0.83}}}},{"at":{"x":3,"y":5},"shape":{"panel":"landscape"}},{"at":{"x":19,"y":8},"shape":{"obstacle":{"kind":"tree","height":11,"width":5}}}]}
+
+2. **A mistyped folder isn't noticed until `k`, and a long path then hides the reason.** Start the
+   planner on `customers/2027/january/smith-12-acacia-avenue/south-facing-roof.json`, with no such folder.
+   It begins a new layout. At 80 columns, `k` shows only "Not saved:" and most of the path, since the
+   status line is cut short as NOTES.md says. There's no way to save under another name.
+
+### What was tried
+All of it was on the built program, through a terminal.
+- The plan's colors, read back cell by cell and compared with a separate model of the sun and the rays:
+  400 screens of 80 random layouts, in both hemispheres. All 170,865 cells were rightly lit or dark, and
+  only the panel that the pane calls worst was red.
+- 60 layouts saved by the planners from before Depth (7c16edb) and before Tolerance (9645fb6), built from
+  the history. Each had the same totals and worst panel today, also after accepting its forms and saving.
+- 300 random edits, each followed by a flip and a save, and then all undone. Each undo gave back the
+  earlier file and figures, on both pages, and a fresh planner agreed.
+- Pairs of panels that mirror each other about a vent, to follow up the pole. They tie at five latitudes
+  from 34°S to 89°N. On a flat roof at either pole they don't quite, so the second can be flagged. That
+  fits the guess about grazing rays, and isn't counted as a bug.
+- Short and narrow windows, `NO_COLOR`, stray keys and pastes in the forms, four signals, odd file names,
+  and files with a byte order mark, CRLF, nulls, or a field that's repeated or misspelled.
+- Not tried: a file that the user may not write, since the review ran as root, and a full disk.
