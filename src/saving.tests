@@ -1,4 +1,5 @@
 // These tests open one file in two planners, A and B, whose saves really go to it.
+import random
 import system { FakeDisk }
 import extra/term_ui as ui
 import ./app { App }
@@ -6,6 +7,7 @@ import ./driver { Driver, escape, lost_figures, right }
 import ./layout { Layout }
 import ./layout_file
 import ./roof { sample_roof }
+import ./samples { laid_out, panel }
 import ./view
 
 with Fs, Disk = FakeDisk.new()
@@ -79,4 +81,38 @@ test "R replaces nothing if the file has changed again since the question" {
   expect in_file() == b.state.working.plan and in_file()?.panels().size == 1
   expect is_asking(send(edit a, "k")) and send(edit a, "R").contains("Saved.")
   expect in_file() == a.state.working.plan
+}
+
+// `own` is the layout that she opened or last saved, until she finds that the file has another.
+// `asked_about` is what the file held when the question that's on her screen came up.
+data Installer { user: Driver, own: Layout?, asked_about: Layout? = none }
+
+// Layouts differ by their one panel's string, and there are few, so that they often coincide.
+const single_keys = ["1", "2", "3", "k", "k", "k", "R", "R", "\x1b", "\x1b", "q", "b", "u", "ff"]
+
+test "whatever two planners type, only an R to the question about it replaces another's layout" {
+  set_time_limit(120s)
+  layout_file.save(file, laid_out(sample_roof, [panel(2, 2)]), known: none)
+  var rng = random.new(each(0..4)), keys_that_wrote = Set<Text>()
+  var installers = List.filled_by(2, _ => Installer { user: opened(), own: in_file() })
+  for _ in 0..250 {
+    edit she = installers[rng.below(2)]
+    key = rng.choice(single_keys) else panic("there are some")
+    (before, mine) = (in_file(), she.user.state.working.plan)
+    is_saving = key == "k" and she.asked_about is none and not she.user.state.is_confirming_quit
+    is_replacing = key == "R" and she.asked_about is not none
+    may_write = (is_saving and (before == mine or before == she.own))
+      or (is_replacing and (before == mine or before == she.asked_about))
+
+    screen = send(edit she.user, key)
+    expect in_file() == if may_write { mine } else { before }
+    if in_file() != before { keys_that_wrote.add(key) }
+    if may_write { she.own = mine }
+    if is_saving and not may_write { (she.own, she.asked_about) = (none, before) }
+    if is_replacing or key == escape { she.asked_about = none }
+    expect is_asking(screen) == (she.asked_about is not none)
+    if she.user.session.has_quit() { she = Installer { user: opened(), own: in_file() } }
+  }
+
+  expect keys_that_wrote == Set.of(["k", "R"])
 }
