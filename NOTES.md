@@ -18,7 +18,8 @@
 6. Every panel lies wholly on the roof, and never on another panel, a chimney or a vent, whatever I
    change.
 7. My saved layout changes only when I save, and it comes back as I saved it. Nobody's save
-   replaces a layout that they don't know is there.
+   replaces a layout that they don't know is there. No keys replace someone else's layout, at any
+   speed, except my `R` to the question about that very layout.
 8. A layout that I saved before chimneys had a depth, or before there was wiring, opens with the
    figures that it had.
 9. At every instant, a panel loses at least as much with optimizers as by area, and at least as much
@@ -66,9 +67,13 @@
 - Under 33 columns, the pane asks for a wider window and shows no figures. The keys still work.
 - A header or a status line that's too long for the window ends in `…`.
 - The planner always opens at noon on 21 December.
-- There's one saved layout to a file, and `k` replaces it without asking. But if someone else has put
-  another layout there, `k` saves nothing and compares with theirs, and a second `k` replaces it.
-  Their planner isn't told until their next `k`.
+- There's one saved layout to a file. `k` replaces it without asking if it's the one that I opened or
+  last saved. Once a save has found another there, `k` asks about any layout until I've saved, even the
+  one that I opened. Neither `k` nor `R` is refused if the file is gone, or holds just what I'm saving.
+- In that question, only `R`, Esc and Ctrl-C do anything. An `R` that's typed ahead counts. If it finds
+  yet another layout, the question closes and mine is compared with that one.
+- Someone whose layout was replaced isn't told until their next `k`.
+- A notice on the status line lasts until the next key other than `R`.
 - `k` doesn't save while a piece is carried or the saved layout is on show, and says so.
 - `q` asks before it drops unsaved changes. Ctrl-C and signals don't ask, and don't save.
 - A file that doesn't hold a valid layout stops the planner from starting or saving, and is left alone.

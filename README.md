@@ -35,6 +35,7 @@ The loss falls to 703.5 kWh with optimizers, and 1902.3 as one string.
 | `1` to `9` | Put the panel under the cursor on that string |
 | `g` | Switch to the wiring page and back. It gives each string's panels and shares, and compares the wirings |
 | `k` | Save the layout. From then on, the pane compares yours with it |
+| `R` | If `k` finds someone else's layout in the file, it asks first. Capital `R` replaces theirs, and Esc goes back and compares yours with it |
 | `f` `b` | Flip between your layout and the saved one, or go back to the saved one |
 | `q` | Quit |
 
@@ -102,12 +103,13 @@ comparison with the saved layout, and each string's shares and `short`.
    width and its length up the slope. A change of roof keeps each piece's corner, height, width and
    level depth, and is refused just when they wouldn't all fit. A file's pieces are checked as it's
    read. Only tested: converting between a level depth and a length up the slope.
-7. **Saving.** Proved: the file is written only at `k`, and the saved text can't read back as a
-   different layout. A save replaces only the layout that yours is compared with, or one that's the
-   same as yours. If it finds someone else's, yours is compared with that from then on, so the next `k`
-   replaces it. Nothing makes sure that you've seen the warning by then (see REVIEWS.md). Only tested:
-   that your layout reaches the file that you opened and opens again, that two planners take turns, that
-   a crash during a save leaves the file whole, and that a file with a figure missing is refused.
+7. **Saving.** Proved: the file is written only at `k` or `R`, and the saved text can't read back as a
+   different layout. `k` replaces only the layout that you opened or last saved, or one that's the same
+   as yours. What it finds in the file never becomes yours to replace with a later `k`. `R` saves only
+   while the question is open, and replaces only the layout that the last save found, or one that's the
+   same as yours. Only tested: that the question is drawn and holds off other keys, that your layout
+   reaches the file that you opened and opens again, that two planners take turns, that a crash during a
+   save leaves the file whole, and that a file with a figure missing is refused.
 8. **Old layouts.** Proved: a new height or width alone leaves a chimney's or a vent's depth as it is.
    Only tested: that an old file opens with exactly the losses that it had.
 9. **The order of the wirings.** Proved: at any instant and any Tolerance, a panel loses at least as

@@ -19,10 +19,15 @@ pub type Subject = roof | wiring | obstacle(Obstacle, Spot, Size?)
 
 pub data Asking { subject: Subject, form: Form }
 
+// Whether a save has found someone else's layout in the file since the user last saved, and if so,
+// whether the question about replacing it is open.
+pub type Conflict = absent | asking | unsettled
+
 pub data App {
   working: Forecast,
   // What the file held when it was last read or written.
   saved: Forecast? = none,
+  conflict: Conflict = :absent,
   is_showing_saved: Bool = false,
   // The last forecast that `obstacle_cost` made, so that scrubbing doesn't make it again.
   without_obstacle: Forecast? = none,
@@ -55,11 +60,45 @@ pub fn App.has_unsaved_work(self) -> Bool {
   @working.plan != (@saved?.plan else Layout.new(sample_roof))
 }
 
+// The layout that the user opened or last saved, unless the file has since been found with another.
+fn App.own_layout(self) -> Layout? {
+  if @conflict is :absent { @saved?.plan } else { none }
+}
+
 pub fn App.save(edit self, write: fn(Layout, Layout?) fails NotSaved) {
-  claim before write_layout(plan, known, _) {
-    plan == (old @working).plan and known == (old @saved)?.plan
+  claim before App.save_over(_, known, _) { known == (old self).own_layout() }
+  claim App.save_over.calls.size == 1
+
+  // What it finds in the file never becomes the user's own, so no later save replaces that either.
+  claim if write_layout returned _ {
+    @own_layout() == @working.plan
+  } else {
+    @own_layout() is none or @own_layout() == (old self).own_layout()
   }
 
+  @save_over(@own_layout(), write) catch problem {
+    if problem is :another_layout(_) { @conflict = :asking } else { @say(not_saved(problem)) }
+  }
+}
+
+// Replaces the layout that the open question is about, and no other.
+pub fn App.replace_theirs(edit self, write: fn(Layout, Layout?) fails NotSaved) {
+  proved require @conflict is :asking
+  claim before App.save_over(_, known, _) { known == (old @saved)?.plan }
+  claim App.save_over.calls.size == 1
+  claim @conflict == if write_layout returned _ { Conflict.absent } else { Conflict.unsettled }
+
+  @conflict = :unsettled
+  @save_over(@saved?.plan, write) catch problem { @say(not_saved(problem)) }
+}
+
+pub fn App.keep_theirs(edit self) {
+  @conflict = :unsettled
+  @say("Not saved: yours is now compared with the layout in the file, which f shows.")
+}
+
+fn App.save_over(edit self, known: Layout?, write: fn(Layout, Layout?) fails NotSaved) {
+  claim before write_layout(plan, expected, _) { plan == (old @working).plan and expected == known }
   claim write_layout.calls.size == 1
   claim @working.plan == (old @working).plan
   claim if write_layout returned _ { @saved?.plan == @working.plan }
@@ -67,8 +106,13 @@ pub fn App.save(edit self, write: fn(Layout, Layout?) fails NotSaved) {
     @saved?.plan == if problem is :another_layout(found) { found } else { (old @saved)?.plan }
   }
 
-  write_layout(@working.plan, @saved?.plan, write) catch problem { return @not_saved(problem) }
+  write_layout(@working.plan, known, write) catch problem {
+    if problem is :another_layout(found) { @saved = (@saved else @working).revised(found) }
+    fail problem
+  }
+
   @saved = @working
+  @conflict = :absent
   @say("Saved.")
 }
 
@@ -77,14 +121,11 @@ fn write_layout(plan: Layout, known: Layout?, write: fn(Layout, Layout?) fails N
   write(plan, known)
 }
 
-fn App.not_saved(edit self, problem: NotSaved) {
+fn not_saved(problem: NotSaved) -> Text {
   match problem {
-    :another_layout(found) => {
-      @saved = Forecast.of(found)
-      @say("Not saved: the file now has another layout. f shows it, and k replaces it.")
-    }
-    :not_a_layout => @say("Not saved: the file is no longer a roof layout. Move it, and press k.")
-    :failed(e) => @say("Not saved: {e}")
+    :another_layout(_) => "Not saved: the file has changed again. f shows what it holds now."
+    :not_a_layout => "Not saved: the file is no longer a roof layout. Move it, and press k."
+    :failed(e) => "Not saved: {e}"
   }
 }
 

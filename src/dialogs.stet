@@ -3,10 +3,14 @@ import extra/term_ui as ui
 import extra/tui { Style }
 import ./app { App, Subject }
 import ./form { Form }
+import ./keys
+import ./layout { Layout }
+import ./layout_file { NotSaved }
 
-pub fn show(edit state: App) {
+pub fn show(edit state: App, write: fn(Layout, Layout?) fails NotSaved) {
   if state.asking is some(asking) { form_dialog(edit state, copy asking.form, asking.subject) }
   if state.is_confirming_quit { quit_dialog(edit state) }
+  if state.conflict is :asking { replace_dialog(edit state, write) }
 }
 
 fn title_of(subject: Subject) -> Str {
@@ -67,5 +71,20 @@ fn quit_dialog(edit state: App) {
     }
 
     ui.key_help()
+  })
+}
+
+fn replace_dialog(edit state: App, write: fn(Layout, Layout?) fails NotSaved) {
+  ui.dialog("replace", "The file has another layout", () => {
+    ui.text("Someone else saved it. If you replace it with yours, theirs is lost.")
+    ui.text("To see theirs first, go back and press f.")
+    ui.label("Capital R replaces it  Esc goes back", style: Style { dim: true })
+    if keys.typed('R') {
+      state.replace_theirs(write)
+    } else if ui.is_pressed(:escape) {
+      state.keep_theirs()
+    }
+
+    _ = ui.is_pressed(:char('z'), mods: :ctrl)  // Or it would suspend the planner.
   })
 }

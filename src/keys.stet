@@ -34,9 +34,9 @@ pub fn wiring_hints(state: App) -> Text {
 }
 
 pub fn handle(edit state: App, write: fn(Layout, Layout?) fails NotSaved) {
-  // A notice lasts until the next key.
-  ui.intercept_keys(_ => {
-    state.notice.clear()
+  // A notice lasts until the next key, but a second R mustn't hide what came of the first.
+  ui.intercept_keys(event => {
+    if event is not :key(:char('R'), :plain) { state.notice.clear() }
     false
   })
 
@@ -56,7 +56,7 @@ pub fn handle(edit state: App, write: fn(Layout, Layout?) fails NotSaved) {
   }
 }
 
-fn typed(letter: Char) -> Bool { ui.is_pressed(:char(letter)) }
+pub fn typed(letter: Char) -> Bool { ui.is_pressed(:char(letter)) }
 
 // Returns 1 or -1 if one of a pair of opposite keys was pressed.
 fn direction(back: Key, forward: Key, mods: Mods = :plain) -> Int? {

@@ -164,8 +164,9 @@ test "a save that finds another layout in the file lets her look at it, and keep
   var user = Driver.on(sample_roof, [panel(2, 2)])
   theirs = samples.laid_out(Roof { ..sample_roof, latitude: -34 }, [])
   user.state.save((_, _) => fail NotSaved.another_layout(theirs))
-  screen = user.press("")
-  expect screen.contains("the file now has another layout. f shows it, and k replaces it.")
+  expect user.press("").contains("The file has another layout")
+  screen = user.press(escape)
+  expect screen.contains("Not saved: yours is now compared with the layout in the file, which f")
   expect screen.contains("at 45°N") and user.state.has_unsaved_work()
   expect user.press("f").contains("at 34°S")
 }

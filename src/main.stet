@@ -11,10 +11,10 @@ import ./app { App }
 import ./layout_file
 import ./view
 
-// The file is only ever written by a save, which view.show only makes at the user's k.
+// The file is only ever written by a save, which view.show only makes at the user's k or R.
 claim never uses files except [layout_file.load, layout_file.save]
-claim before layout_file.save(_, _, _) inside App.save { true }
-claim before App.save(_, _) inside view.show { true }
+claim before layout_file.save(_, _, _) inside App.save_over { true }
+claim before App.save_over(_, _, _) inside view.show { true }
 
 // Plans solar panels around the shadows on a roof.
 data Options {

@@ -101,7 +101,7 @@ test "k doesn't replace what was put in the file after the planner opened it" {
     file_text(laid_out(Roof { ..sample_roof, latitude: -34 }, [panel(9, 9)])),
     copy "notes".bytes,
   )
-  plan_while(["\rpk"], _ => {
+  plan_while(["\rpk\x1b"], _ => {
     Fs.files[default_file] = theirs
     _ = tasks.sleep(2s)
   })
@@ -131,28 +131,47 @@ fn layout_on_disk() -> Layout? {
   json.try_decode<Layout>(try Fs.files.get(default_file)?.utf8())
 }
 
-test "whatever others do to the file, k replaces only a layout that the user knows of" (
-  drawn: List<(Meddling, Version)>,
+test "whatever others do to the file, k replaces only the user's own layout, and R any layout" (
+  drawn: List<(Meddling, Version, Bool)>,
 ) {
   set_time_limit(120s)
   rounds = drawn.first_items(6)
   meddle(:saves(0))
 
-  // She knows of the layout that she opened, and then of whichever one her last k left in the file.
-  var known = version(0)
-  plan_while(rounds.map(((_, number)) => "o{number}\rk"), round => {
-    (meddling, number) = rounds[round]
+  // Her own is the one that she opened or last saved, until a save finds another.
+  var own: Layout? = version(0)
+  keys = rounds.map(((_, number, insists)) => "o{number}\rk{if insists { "R" } else { "\x1b" }}")
+  plan_while(keys, round => {
+    (meddling, number, insists) = rounds[round]
     meddle(meddling)
     (contents, held, mine) = (copy Fs.files.get(default_file), layout_on_disk(), version(number))
     _ = tasks.sleep(2s)
-    if contents is none or held == known or held == mine {
+    if contents is none or (held is not none and (held == own or held == mine or insists)) {
       expect layout_on_disk() == mine
+      own = mine
     } else {
       expect Fs.files.get(default_file) == contents
+      if held is not none { own = none }
     }
-
-    known = layout_on_disk() else known
   })
+}
+
+test "the question takes no notice of Ctrl-Z, and Ctrl-C leaves the other layout in the file" {
+  run_as_written()
+  Stdin.after(2s, "\rpk\x1a")
+  Stdin.after(3s, "\x03")
+  (_, code) = tasks.all(
+    () => {
+      _ = tasks.sleep(1s)
+      meddle(:saves(1))
+    },
+    () => main(),
+  )
+
+  expect code == 130 and layout_on_disk() == version(1)
+
+  // It gave the terminal back only at the end.
+  expect Terminal.set_input_mode.calls.count(call => call.args.mode is :normal) == 1
 }
 
 test "a file that lacks one of the roof's figures is refused, and left alone" {

@@ -37,9 +37,14 @@ pub fn show(edit state: App, write: fn(Layout, Layout?) fails NotSaved) {
     when == (old state).when and shown.plan == (old state).shown().plan
   }
 
-  // Only k saves, and nothing else changes the layout that's kept for comparing.
+  // Only k and R save, and nothing else changes the layout that's kept for comparing.
   claim before App.save(_, _) { last keys.typed(letter) returned true and letter == 'k' }
-  claim if App.save never called { state.saved?.plan == (old state).saved?.plan }
+  claim before App.replace_theirs(_, _) { last keys.typed(letter) returned true and letter == 'R' }
+  claim App.save_over.calls.size == App.save.calls.size + App.replace_theirs.calls.size
+  claim if App.save never called and App.replace_theirs never called {
+    state.saved?.plan == (old state).saved?.plan
+      and (state.conflict is :absent) == ((old state).conflict is :absent)
+  }
 
   header(state)
   ui.row(height: :fill, () => plan_and_pane(edit state))
@@ -47,7 +52,7 @@ pub fn show(edit state: App, write: fn(Layout, Layout?) fails NotSaved) {
   for hint in keys.hints(state) { ui.label(" {hint}", style: Style { dim: true }) }
   wiring_line(state)
   keys.handle(edit state, write)
-  dialogs.show(edit state)
+  dialogs.show(edit state, write)
 }
 
 fn plan_and_pane(edit state: App) {
