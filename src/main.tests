@@ -190,3 +190,15 @@ test "a file that lacks one of the roof's figures is refused, and left alone" {
   expect main() == 1 and Fs.files[default_file] == damaged.bytes
   expect Log.lines.any(line => line.contains("isn't a roof layout") and line.contains(name))
 }
+
+test "it won't start on a file in a folder that isn't there, but will once the folder is made" {
+  run_as_written()
+  folder = "customers/2027/january/smith-12-acacia-avenue"
+  Env.arguments = ["{folder}/south-facing-roof.json"]
+  Stdin.after(1s, "\rq")
+  expect main() == 1 and Log.lines.any(line => line.contains(folder) and line.contains("folder"))
+  expect Stdout.out.is_empty() and Fs.files.is_empty() and not io.exists("customers")
+
+  io.make_folders(system.any_path(folder))
+  expect main() == 0 and Stdout.out.contains("Latitude") and Fs.files.is_empty()
+}

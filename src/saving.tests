@@ -1,4 +1,5 @@
 // These tests open one file in two planners, A and B, whose saves really go to it.
+import io
 import random
 import system { FakeDisk }
 import extra/term_ui as ui
@@ -7,16 +8,17 @@ import ./driver { Driver, escape, lost_figures, right }
 import ./layout { Layout }
 import ./layout_file
 import ./roof { sample_roof }
-import ./samples { laid_out, panel }
 import ./view
 
 with Fs, Disk = FakeDisk.new()
 
-const file = "plan.json"
+const folder: Path = "customers/2027/january/smith-12-acacia-avenue"
+const file: Path = "{folder}/south-facing-roof.json"
 
 fn in_file() -> Layout? { layout_file.load(file) }
 
 fn opened() -> Driver {
+  io.make_folders(folder)
   Driver { ..Driver.on(sample_roof), state: App.start(in_file()) }
 }
 
@@ -92,7 +94,8 @@ const single_keys = ["1", "2", "3", "k", "k", "k", "R", "R", "\x1b", "\x1b", "q"
 
 test "whatever two planners type, only an R to the question about it replaces another's layout" {
   set_time_limit(120s)
-  layout_file.save(file, laid_out(sample_roof, [panel(2, 2)]), known: none)
+  var first = opened()
+  _ = send(edit first, "\rpk")
   var rng = random.new(each(0..4)), keys_that_wrote = Set<Text>()
   var installers = List.filled_by(2, _ => Installer { user: opened(), own: in_file() })
   for _ in 0..250 {
@@ -115,4 +118,13 @@ test "whatever two planners type, only an R to the question about it replaces an
   }
 
   expect keys_that_wrote == Set.of(["k", "R"])
+}
+
+test "k says so if the folder has gone, and saves once it's back" {
+  var user = opened()
+  _ = send(edit user, "\rp")
+  io.remove(folder)
+  expect send(edit user, "k").contains("Not saved: there's no such folder")
+  io.make_folders(folder)
+  expect send(edit user, "k").contains("Saved.") and in_file() == user.state.working.plan
 }
