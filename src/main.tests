@@ -202,3 +202,29 @@ test "it won't start on a file in a folder that isn't there, but will once the f
   io.make_folders(system.any_path(folder))
   expect main() == 0 and Stdout.out.contains("Latitude") and Fs.files.is_empty()
 }
+
+test "it starts on a new file just when k can save it there" {
+  run_as_written()
+  io.make_folders("a/b")
+  (folder, is_there) = each(
+    (".", true),
+    ("a", true),
+    ("a/b", true),
+    ("a/..", true),
+    ("/tmp", true),
+    ("b", false),
+    ("a/c", false),
+    ("a/b/c/d", false),
+    ("c/..", false),
+    ("/c", false),
+  )
+  Env.arguments = ["{folder}/{if is_there { "plan.json" } else { each("plan.json", "") }}"]
+  Stdin.after(1s, "\rpk")
+  Stdin.after(2s, "qy")
+  if is_there {
+    expect main() == 0 and Fs.files.size == 1
+  } else {
+    expect main() == 1 and Fs.files.is_empty() and Stdout.out.is_empty()
+    expect Log.lines.any(line => line.contains("no such folder") and line.contains(folder))
+  }
+}

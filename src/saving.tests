@@ -1,12 +1,12 @@
 // These tests open one file in two planners, A and B, whose saves really go to it.
 import io
 import random
-import system { FakeDisk }
+import system { FakeDisk, FsError }
 import extra/term_ui as ui
 import ./app { App }
 import ./driver { Driver, escape, lost_figures, right }
 import ./layout { Layout }
-import ./layout_file
+import ./layout_file { NotSaved }
 import ./roof { sample_roof }
 import ./view
 
@@ -127,4 +127,15 @@ test "k says so if the folder has gone, and saves once it's back" {
   expect send(edit user, "k").contains("Not saved: there's no such folder")
   io.make_folders(folder)
   expect send(edit user, "k").contains("Saved.") and in_file() == user.state.working.plan
+}
+
+test "whatever stops a save, the reason fits in 80 columns, however long the path is" {
+  reason = each(FsError.all)
+  var user = Driver.on(sample_roof)
+  for size in [1, 30, 60, 4000] {
+    user.state.save((_, _) => fail NotSaved.failed(io.Error { path: "x".repeat(size), reason }))
+    screen = user.press("")
+    expect screen.contains("Not saved: ")
+      and screen.contains(if reason is :missing { "no such folder" } else { "{reason}" })
+  }
 }
