@@ -76,6 +76,8 @@
 - A notice on the status line lasts until the next key other than `R`.
 - `k` doesn't save while a piece is carried or the saved layout is on show, and says so.
 - `q` asks before it drops unsaved changes. Ctrl-C and signals don't ask, and don't save.
+- If the file's folder isn't there, the planner names it, creates nothing and exits with 1. A save that
+  fails gives its reason before the path, so only the path can be cut short at 80 columns.
 - A file that doesn't hold a valid layout stops the planner from starting or saving, and is left alone.
   One that lacks any of the roof's six figures isn't valid, and the message at the start names one.
 - In a file, a panel with no string is on string 1, and a layout with no wiring has `area` and 4. A

@@ -8,7 +8,8 @@ now, this month and over the year. The worst panel is red. All the figures are e
     tmp/main smith.json
 
 The file is where the layout is saved, and is `roof-layout.json` if you name none. If it isn't there
-yet, the planner begins by asking about the roof. It's best on 80 × 24 or more, with 256 colors.
+yet, the planner begins by asking about the roof, though its folder has to exist. It's best on 80 × 24
+or more, with 256 colors.
 
 **Will that chimney cost much in December?** Press Enter to accept the sample roof. Type `Wppp` for a
 row of three panels, `SAc` for a chimney below the middle one, and `2` and Enter for its height. The
@@ -109,7 +110,8 @@ comparison with the saved layout, and each string's shares and `short`.
    while the question is open, and replaces only the layout that the last save found, or one that's the
    same as yours. Only tested: that the question is drawn and holds off other keys, that your layout
    reaches the file that you opened and opens again, that two planners take turns, that a crash during a
-   save leaves the file whole, and that a file with a figure missing is refused.
+   save leaves the file whole, that a failed save says why, and that a missing folder or a file with a
+   figure missing is refused.
 8. **Old layouts.** Proved: a new height or width alone leaves a chimney's or a vent's depth as it is.
    Only tested: that an old file opens with exactly the losses that it had.
 9. **The order of the wirings.** Proved: at any instant and any Tolerance, a panel loses at least as

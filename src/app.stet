@@ -125,7 +125,9 @@ fn not_saved(problem: NotSaved) -> Text {
   match problem {
     :another_layout(_) => "Not saved: the file has changed again. f shows what it holds now."
     :not_a_layout => "Not saved: the file is no longer a roof layout. Move it, and press k."
-    :failed(e) => "Not saved: {e}"
+    // The path comes last, since a long one is cut short. Only a folder can be missing for a save.
+    :failed(e) if e.reason is :missing => "Not saved: there's no such folder ({e.path})"
+    :failed(e) => "Not saved: {e.reason} ({e.path})"
   }
 }
 

@@ -1,9 +1,12 @@
 // The file that holds the saved layout.
 import io
 import json
+import system { Disk }
 import ./layout { Layout }
 
 pub type NotSaved = another_layout(Layout) | not_a_layout | failed(io.Error)
+
+pub data NoFolder { name: Text }
 
 // The screen stands still while a save waits for another planner's.
 const longest_wait = 5s
@@ -42,12 +45,25 @@ fn replacement(contents: [u8]?, plan: Layout, known: Layout?) -> List<u8> {
   text_of(plan).into_bytes()
 }
 
-// Returns none if nothing has been saved yet, and fails for a file that holds anything else.
+// Returns none if nothing has been saved yet. It fails for a file that holds anything else, or that
+// has no folder to be saved in.
 pub fn load(path: Path) -> Layout? {
-  claim never uses files except [files.read]
+  claim never uses files except [files.read, Disk.sync_parent]
 
-  contents = io.read(path) catch io.Error { reason: :missing, .. } { return none }
+  contents = io.read(path) catch io.Error { reason: :missing, .. } {
+    if missing_folder(path) is some(name) { fail NoFolder { name } }
+    return none
+  }
+
   layout_in(contents)
+}
+
+// `path` is missing itself. The limits let the planner look at its file but not at the folder, so
+// this syncs the folder instead, which changes nothing. `io.sync_parent` wouldn't report a failure.
+fn missing_folder(path: Path) -> Text? {
+  whole = path.display()
+  (folder, some(name)) = whole.cut_last('/') else return none
+  if name.is_empty() or Disk.sync_parent(path) is :failed(:missing) { folder } else { none }
 }
 
 fn text_of(plan: Layout) -> Text { json.pretty(json.encode(plan)) }

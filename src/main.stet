@@ -8,7 +8,7 @@ import screen_io { ScreenIo }
 import terminal
 import extra/term_ui as ui
 import ./app { App }
-import ./layout_file
+import ./layout_file { NoFolder }
 import ./view
 
 // The file is only ever written by a save, which view.show only makes at the user's k or R.
@@ -55,6 +55,7 @@ fn main() -> u8 {
   saved = layout_file.load(path) catch e {
     return match e {
       io.Error(reason) => io.report(1, "roofshade: {reason}")
+      NoFolder(folder) => io.report(1, "roofshade: there's no such folder: {folder.name}")
       json.Error(problem) =>
         io.report(1, "roofshade: {path.display()} isn't a roof layout: {problem}")
     }
