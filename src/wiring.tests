@@ -352,3 +352,37 @@ test "a file from before there was a tolerance opens as it was, with 0" {
   _ = user.press("\rq")
   expect user.session.has_quit()
 }
+
+const with_two_vents = `
+  {"site":{"latitude":-2,"width":4.96,"length":5.73,"pitch":54,"facing":0,"eave_height":5},
+  "wiring":{"scheme":"strings","minimum":1,"tolerance":2},
+  "pieces":[{"at":{"x":2,"y":15},"shape":{"obstacle":{"kind":"vent","height":0.82,"width":0.52}}},
+  {"at":{"x":13,"y":3},"shape":{"panel":"portrait"}},
+  {"at":{"x":11,"y":15},"shape":{"panel":"landscape"}},
+  {"at":{"x":5,"y":10},"shape":{"panel":"landscape"}},
+  {"at":{"x":6,"y":14},"shape":{"obstacle":
+  {"kind":"vent","height":1.6,"width":0.24,"depth":{"level":0.83}}}},
+  {"at":{"x":3,"y":5},"shape":{"panel":"landscape"}},
+  {"at":{"x":19,"y":8},"shape":{"obstacle":{"kind":"tree","height":11,"width":5}}}]}
+  `
+
+test "a vent doesn't cost less than nothing, by tipping a string into being dimmed" {
+  io.save("plan.json", with_two_vents)
+  var user = opened()
+  screen = user.press("\t")
+  expect screen.contains("costs an estimated 0.0 kWh in Dec, 1.3 kWh a year")
+  expect lost_figures(screen) == ("60.0", "1839.4")
+  cleared = user.press("x")
+  expect lost_figures(cleared).0 == "60.0" and shares_now(cleared) == "76.1% 76.1% 76.1% 76.1%"
+}
+
+test "a tolerance doesn't make a string bypass when dimming makes more" {
+  var user = after_keys("{row_of_six}is\t1\r{tolerating(each(0, 1))}")
+  user.state.when = calendar.at(2, 3, 17, 30)
+  expect shares_now(user.press("")) == "50.0% 50.0% 50.0% 50.0% 50.0% 50.0%"
+}
+
+test "README.md's example loses what it says with a tolerance of 2" {
+  var user = after_keys("{row_of_three}{tolerating(2)}")
+  expect has_totals(user.press("g"), "479.9", "703.5", "1902.3")
+}
