@@ -171,6 +171,9 @@ pub fn App.obstacle_cost(edit self) -> (Int, Int)? {
   claim (result is not none)
     == (@chosen() is some(index) and @shown().plan.pieces[index].shape is :obstacle(_))
 
+  // No obstacle costs less than nothing.
+  claim if result is some((in_month, in_year)) { in_month >= 0 and in_year >= 0 }
+
   // The cached forecast is never for another layout or another obstacle.
   spec this_month = calendar.month_of(old @when)
   claim if result is some((in_month, in_year)) {
@@ -188,6 +191,7 @@ pub fn App.obstacle_cost(edit self) -> (Int, Int)? {
 
   (shown, cleared) = (@shown(), @without_obstacle else panic("it was just made"))
   month = calendar.month_of(@when)
+  proof forecast.removing_an_obstacle_never_costs(shown, cleared, index, month)
   (
     shown.months[month].total_lost() - cleared.months[month].total_lost(),
     shown.year.total_lost() - cleared.year.total_lost(),

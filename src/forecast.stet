@@ -96,6 +96,32 @@ proof fn spans_join(scene: Scene, wiring: Wiring, panels: [Panel], middle: Int, 
   if middle < end { spans_join(scene, wiring, panels, middle, end - 1) }
 }
 
+pub proof fn removing_an_obstacle_never_costs(
+  whole: Forecast,
+  cleared: Forecast,
+  index: Size,
+  month: Month,
+) {
+  require index < whole.plan.pieces.size, not whole.plan.pieces[index].is_panel()
+  require cleared.plan == whole.plan.without(index)
+  claim cleared.months[month].lost.sum() <= whole.months[month].lost.sum()
+  claim cleared.year.lost.sum() <= whole.year.lost.sum()
+
+  spec scene = Scene.of(whole.plan)
+  spec fewer = Scene.of(cleared.plan)
+  spec wiring = whole.plan.wiring
+  spec panels = whole.plan.panels()
+  spec first = month_start(month)
+  spec end = month_start(month + 1)
+  layout.obstacle_leaves_the_panels(whole.plan, index)
+  loss.tally_adds_up(whole.months[month], scene, wiring, panels, first, end)
+  loss.tally_adds_up(cleared.months[month], fewer, wiring, panels, first, end)
+  loss.tally_adds_up(whole.year, scene, wiring, panels, 0, steps_per_year)
+  loss.tally_adds_up(cleared.year, fewer, wiring, panels, 0, steps_per_year)
+  loss.fewer_obstacles_never_cost_more(scene, fewer, wiring, panels, first, end)
+  loss.fewer_obstacles_never_cost_more(scene, fewer, wiring, panels, 0, steps_per_year)
+}
+
 pub spec fn yearly_loss(plan: Layout, index: Int) -> Int {
   panel = plan.panels().get(index) else return 0
   lost_between(Scene.of(plan), plan.wiring, plan.panels(), panel, 0, steps_per_year)

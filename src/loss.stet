@@ -257,6 +257,11 @@ pub spec fn unshaded_between(scene: Scene, first: Int, end: Int) -> Int {
   unshaded_between(scene, first, end - 1) + unshaded(scene.shade_at(end - 1).light)
 }
 
+// A proof knows nothing of a call that panics, so those that compare two scenes need this.
+pub spec fn has_shade_between(scene: Scene, first: Int, end: Int) -> Bool {
+  every when in 0..steps_per_year { not first <= when < end or scene.shade_at(when) returns _ }
+}
+
 // Whether this adds up the instants from `first` to just before `end`.
 pub spec fn Tally.is_for(
   self,
@@ -266,7 +271,8 @@ pub spec fn Tally.is_for(
   first: Int,
   end: Int,
 ) -> Bool {
-  @unshaded == unshaded_between(scene, first, end)
+  has_shade_between(scene, first, end)
+    and @unshaded == unshaded_between(scene, first, end)
     and @lost.size == panels.size
     and every index, panel in panels {
       @lost[index] == lost_between(scene, wiring, panels, panel, first, end)
