@@ -1,11 +1,7 @@
 # Notes
 
 ## Open questions about the spec
-- **Should a shadow that's within the Tolerance be free?** By the Tolerance ticket's words, a panel with
-  one cell in shadow and a Tolerance of 1 loses nothing with `optimizers` or `strings`, while `area`
-  still charges for that cell. That breaks rule 9, which the ticket doesn't name, so the rule is kept:
-  at an instant when its strips would cost a panel less than `area` does, it loses what `area` says.
-  If such a shadow should be free, rule 9 has to be limited to a Tolerance of 0.
+None.
 
 ## Rules that must always hold
 1. A shadow falls where the sun would really put it on my sloping roof, in either hemisphere. A chimney
@@ -22,11 +18,13 @@
    speed, except my `R` to the question about that very layout.
 8. A layout that I saved before chimneys had a depth, or before there was wiring, opens with the
    figures that it had.
-9. At every instant, a panel loses at least as much with optimizers as by area, and at least as much
-   on a string as with optimizers.
+9. At every instant and every Tolerance, a panel loses at least as much with optimizers as by area,
+   and at least as much on a string as with optimizers.
 10. Shade on one string never costs a panel on another anything.
 11. With a Tolerance of 0, every figure is what it was before there was a Tolerance.
 12. Whatever I've just changed, the figures are those for the Tolerance of the layout on show.
+13. No obstacle costs less than nothing, and a higher Tolerance never makes a string as a whole lose
+    more.
 
 ## Other rules that a user would notice
 - A file holds one roof face, which is a rectangle. Its sides are 1 to 50 m and its pitch is 0° to 89°.
@@ -52,8 +50,6 @@
 - If panels tie for worst, the lowest number is flagged. If none loses anything, none is.
 - An obstacle's cost is what removing it would win back, so shade that it shares isn't counted.
 - Minimum and Tolerance are typed as digits, and aren't rounded like other numbers, so `2.0` is refused.
-- Whether a string bypasses or is dimmed goes by its shaded strips alone. Only then is a panel's loss
-  raised to what `area` says, and that costs no other panel anything.
 - A panel keeps its string when it's moved or turned. A string is marked `short` under any wiring.
 - The bottom line of the screen names the wiring, and has the hints for its keys.
 - Whether the wiring page is open isn't part of the layout, so it isn't saved or undone.

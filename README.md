@@ -66,8 +66,8 @@ figure follows the wiring, which the bottom line names.
 - `area` leaves wiring and Tolerance out. A panel loses direct light in proportion to its shaded area.
 - With `optimizers`, each panel runs whichever way makes more.
 - With `strings`, a string with no shaded strip runs in full. Otherwise its panels all bypass, if it
-  has at least 4 × Minimum unshaded strips and would make at least as much that way. If not, they're
-  all dimmed, even those in full sun.
+  has at least 4 × Minimum unshaded strips and would really make at least as much that way, with each
+  panel losing at least what `area` says. If not, they're all dimmed, even those in full sun.
 
 A shadow that's within the Tolerance stops no strip, but it still blocks the sun. So at any instant
 when its strips would cost a panel less than `area` does, it loses what `area` says.
@@ -125,5 +125,6 @@ comparison with the saved layout, and each string's shares and `short`.
 12. **The Tolerance on show.** Proved: the losses of rule 3, and an obstacle's cost, go by the Tolerance
     of the layout on show. With optimizers, a higher one never costs a panel more. (On a string it can,
     when a panel that was dimmed is now bypassed.)
-
-Every obstacle is proved to have a cost, which is the loss with it less the loss without it.
+13. **Costs.** Proved: every obstacle has a cost, which is the loss with it less the loss without it,
+    and that's never below zero, in any month or over the year. At no instant does a higher Tolerance
+    make a string as a whole lose more, under any wiring.

@@ -32,10 +32,10 @@ spec fn made_bypassing(light: Light, unshaded_strips: Int) -> Int {
 
 spec fn made_dimmed(light: Light) -> Int { light.diffuse * 28 }
 
-pub spec fn should_bypass(light: Light, minimum: Int, panels: Int, shaded: Int) -> Bool {
-  unshaded = 4 * panels - shaded
-  shaded == 0
-    or (unshaded >= 4 * minimum and made_bypassing(light, unshaded) >= panels * made_dimmed(light))
+// `lost` is what the string's panels would really lose in all, if they bypassed.
+pub spec fn should_bypass(light: Light, minimum: Int, panels: Int, shaded: Int, lost: Int) -> Bool {
+  made = panels * made_bypassing(light, 4) - lost
+  shaded == 0 or (4 * panels - shaded >= 4 * minimum and made >= panels * made_dimmed(light))
 }
 
 pub fn lost_with_optimizer(light: Light, shaded: Strips) -> Int {
@@ -53,10 +53,17 @@ pub fn lost_on_string(light: Light, shaded: Strips, is_bypassing: Bool) -> Int {
 }
 
 // Whether a string of `panels` panels, with `shaded` shaded strips in all, escapes being dimmed.
-pub fn string_bypasses(light: Light, minimum: Minimum, panels: Int, shaded: Int) -> Bool {
-  claim result == should_bypass(light, minimum, panels, shaded)
+// Bypassing would cost it `lost`.
+pub fn string_bypasses(
+  light: Light,
+  minimum: Minimum,
+  panels: Int,
+  shaded: Int,
+  lost: Int,
+) -> Bool {
+  claim result == should_bypass(light, minimum, panels, shaded, lost)
 
   if shaded == 0 { return true }
   panels * strips_per_panel - shaded >= minimum * strips_per_panel
-    and lost_bypassing(light, shaded) <= panels * lost_dimmed(light)
+    and lost <= panels * lost_dimmed(light)
 }

@@ -166,11 +166,26 @@ pub spec fn lost_at(now: Shade, wiring: Wiring, panels: [Panel], panel: Panel) -
   max(lost, lost_by_area(now, panel))
 }
 
+// A panel that's bypassing still loses at least what `area` says.
+spec fn lost_if_bypassing(now: Shade, tolerance: Tolerance, panel: Panel) -> Int {
+  by_strips = circuit.lost_on_string(now.light, shaded_strips(now, tolerance, panel), true)
+  max(by_strips, lost_by_area(now, panel))
+}
+
 // `string` has all the panels of this one's string.
 spec fn lost_among(now: Shade, wiring: Wiring, string: [Panel], panel: Panel) -> Int {
-  shaded = string.sum(other => shaded_strips(now, wiring.tolerance, other))
-  is_bypassing = circuit.should_bypass(now.light, wiring.minimum, string.size, shaded)
+  is_bypassing = bypasses(now, wiring, string)
   circuit.lost_on_string(now.light, shaded_strips(now, wiring.tolerance, panel), is_bypassing)
+}
+
+spec fn bypasses(now: Shade, wiring: Wiring, string: [Panel]) -> Bool {
+  shaded = string.sum(other => shaded_strips(now, wiring.tolerance, other))
+  lost = string.sum(other => lost_if_bypassing(now, wiring.tolerance, other))
+  circuit.should_bypass(now.light, wiring.minimum, string.size, shaded, lost)
+}
+
+fn Shading.lost_on_string(self, light: Light, is_bypassing: Bool) -> Int {
+  max(circuit.lost_on_string(light, @strips, is_bypassing), @least_lost)
 }
 
 fn losses_on_strings(now: Shade, wiring: Wiring, panels: [Panel]) -> List<Int> {
@@ -184,7 +199,7 @@ fn losses_on_strings(now: Shade, wiring: Wiring, panels: [Panel]) -> List<Int> {
 
   Wiring { minimum, tolerance, .. } = wiring
   shadings = panels.map(panel => shading_of(now, tolerance, panel))
-  var sizes = [0; last_string + 1], shaded = [0; last_string + 1]
+  var sizes = [0; last_string + 1], shaded = [0; last_string + 1], lost = [0; last_string + 1]
   for index, panel in panels {
     invariant every number in 1..=last_string {
       sizes[number] == panels[..index].filter(other => other.string == number).size
@@ -193,15 +208,24 @@ fn losses_on_strings(now: Shade, wiring: Wiring, panels: [Panel]) -> List<Int> {
           .sum(other => shaded_strips(now, tolerance, other))
     }
 
+    invariant every number in 1..=last_string {
+      lost[number] == panels[..index]
+        .filter(other => other.string == number)
+        .sum(other => lost_if_bypassing(now, tolerance, other))
+    }
+
     sizes[panel.string] += 1
     shaded[panel.string] += shadings[index].strips
+    bypassing = shadings[index].lost_on_string(now.light, is_bypassing: true)
+    prove bypassing == lost_if_bypassing(now, tolerance, panel)
+    lost[panel.string] += bypassing
   }
 
   List.filled_by(panels.size, index => {
     string = panels[index].string
-    is_bypassing = circuit.string_bypasses(now.light, minimum, sizes[string], shaded[string])
-    Shading { strips, least_lost } = shadings[index]
-    max(circuit.lost_on_string(now.light, strips, is_bypassing), least_lost)
+    is_bypassing =
+      circuit.string_bypasses(now.light, minimum, sizes[string], shaded[string], lost[string])
+    shadings[index].lost_on_string(now.light, is_bypassing)
   })
 }
 

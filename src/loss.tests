@@ -71,26 +71,25 @@ fn clear_strips(now: Shade, wiring: Wiring, placed: Panel) -> Int {
   shaded_by_strip(now, placed).count(cells => cells <= wiring.tolerance)
 }
 
-fn output_by_strips(now: Shade, wiring: Wiring, panels: [Panel], placed: Panel) -> Int {
-  (quarter, dimmed) = (7 * (now.light.direct + now.light.diffuse), 28 * now.light.diffuse)
-  bypassing = quarter * clear_strips(now, wiring, placed)
+fn output_by_area(now: Shade, placed: Panel) -> Int {
+  28 * now.light.diffuse + (28 - shaded_by_strip(now, placed).sum()) * now.light.direct
+}
+
+fn output_bypassing(now: Shade, wiring: Wiring, placed: Panel) -> Int {
+  by_strips = 7 * (now.light.direct + now.light.diffuse) * clear_strips(now, wiring, placed)
+  if wiring.tolerance == 0 { by_strips } else { min(by_strips, output_by_area(now, placed)) }
+}
+
+fn model_output(now: Shade, wiring: Wiring, panels: [Panel], placed: Panel) -> Int {
+  if wiring.scheme is :area { return output_by_area(now, placed) }
+  (bypassing, dimmed) = (output_bypassing(now, wiring, placed), 28 * now.light.diffuse)
   if wiring.scheme is :optimizers { return max(bypassing, dimmed) }
 
   string = panels.filter(other => other.string == placed.string)
   clear = string.sum(other => clear_strips(now, wiring, other))
-  if clear == 4 * string.size { return 4 * quarter }
-  if clear >= 4 * wiring.minimum and clear * quarter >= string.size * dimmed {
-    bypassing
-  } else {
-    dimmed
-  }
-}
-
-fn model_output(now: Shade, wiring: Wiring, panels: [Panel], placed: Panel) -> Int {
-  by_area = 28 * now.light.diffuse + (28 - shaded_by_strip(now, placed).sum()) * now.light.direct
-  if wiring.scheme is :area { return by_area }
-  by_strips = output_by_strips(now, wiring, panels, placed)
-  if wiring.tolerance == 0 { by_strips } else { min(by_strips, by_area) }
+  if clear == 4 * string.size { return bypassing }
+  made = string.sum(other => output_bypassing(now, wiring, other))
+  if clear >= 4 * wiring.minimum and made >= string.size * dimmed { bypassing } else { dimmed }
 }
 
 // Returns about a dozen panels, turned either way and on three strings, among three obstacles.

@@ -48,6 +48,95 @@ pub proof fn relief_never_costs_a_string_more(
   require is_no_darker(lighter, now), higher >= wiring.tolerance
   claim lost_by_string(lighter, Wiring { ..wiring, tolerance: higher }, panels, string)
     <= lost_by_string(now, wiring, panels, string)
+
+  spec relieved = Wiring { ..wiring, tolerance: higher }
+  spec members = panels.filter(panel => panel.string == string)
+  prove every panel in members {
+    shaded_strips(lighter, higher, panel) <= shaded_strips(now, wiring.tolerance, panel)
+      and lost_by_area(lighter, panel) <= lost_by_area(now, panel)
+      and lost_if_bypassing(lighter, higher, panel)
+        <= lost_if_bypassing(now, wiring.tolerance, panel)
+  } by {
+    relief_never_shades_a_panel_more(now, lighter, wiring.tolerance, higher, panel)
+  }
+
+  if wiring.scheme is :strings {
+    sum_le(
+      members,
+      panel => shaded_strips(lighter, higher, panel),
+      panel => shaded_strips(now, wiring.tolerance, panel),
+    )
+    sum_le(
+      members,
+      panel => lost_if_bypassing(lighter, higher, panel),
+      panel => lost_if_bypassing(now, wiring.tolerance, panel),
+    )
+    string_runs_the_better_way(now, wiring, panels, string)
+    string_runs_the_better_way(lighter, relieved, panels, string)
+  } else {
+    sum_le(
+      members,
+      panel => lost_at(lighter, relieved, panels, panel),
+      panel => lost_at(now, wiring, panels, panel),
+    )
+  }
+}
+
+proof fn relief_never_shades_a_panel_more(
+  now: Shade,
+  lighter: Shade,
+  tolerance: Tolerance,
+  higher: Tolerance,
+  panel: Panel,
+) {
+  require is_no_darker(lighter, now), higher >= tolerance
+  claim shaded_strips(lighter, higher, panel) <= shaded_strips(now, tolerance, panel)
+  claim lost_by_area(lighter, panel) <= lost_by_area(now, panel)
+
+  prove every strip in 0..4 {
+    covered_cells(lighter, panel, strip) <= covered_cells(now, panel, strip)
+  }
+
+  count_is_no_more(
+    range_list(0, cells_per_panel),
+    index => lighter.covers(panel.cell(index)),
+    index => now.covers(panel.cell(index)),
+  )
+}
+
+// Where Minimum lets a string bypass, it loses the less of what the two ways would really cost.
+proof fn string_runs_the_better_way(now: Shade, wiring: Wiring, panels: [Panel], string: Int) {
+  require wiring.scheme is :strings
+
+  spec members = panels.filter(panel => panel.string == string)
+  spec shaded = members.sum(panel => shaded_strips(now, wiring.tolerance, panel))
+  spec bypassing = members.sum(panel => lost_if_bypassing(now, wiring.tolerance, panel))
+  spec dimmed = members.size * now.light.direct * 28
+  claim lost_by_string(now, wiring, panels, string)
+    == if shaded == 0 or 4 * members.size - shaded >= 4 * wiring.minimum {
+      min(bypassing, dimmed)
+    } else {
+      dimmed
+    }
+
+  if bypasses(now, wiring, members) {
+    sum_same(
+      members,
+      panel => lost_at(now, wiring, panels, panel),
+      panel => lost_if_bypassing(now, wiring.tolerance, panel),
+    )
+  } else {
+    prove every panel in members { lost_at(now, wiring, panels, panel) == now.light.direct * 28 }
+  }
+
+  if shaded == 0 {
+    prove every panel in members { shaded_strips(now, wiring.tolerance, panel) == 0 }
+    prove every panel in members {
+      lost_if_bypassing(now, wiring.tolerance, panel) <= now.light.direct * 28
+    }
+
+    prove bypassing <= dimmed
+  }
 }
 
 // Taking obstacles away never makes the panels lose more in all, over any span of the year.
@@ -165,7 +254,8 @@ spec fn ordinary_strips(now: Shade, panel: Panel) -> Strips {
 spec fn ordinary_loss(now: Shade, wiring: Wiring, panels: [Panel], panel: Panel) -> Int {
   string = panels.filter(other => other.string == panel.string)
   shaded = string.sum(other => ordinary_strips(now, other))
-  is_bypassing = circuit.should_bypass(now.light, wiring.minimum, string.size, shaded)
+  lost = (now.light.direct + now.light.diffuse) * 7 * shaded
+  is_bypassing = circuit.should_bypass(now.light, wiring.minimum, string.size, shaded, lost)
   match wiring.scheme {
     :area => lost_by_area(now, panel)
     :optimizers => circuit.lost_with_optimizer(now.light, ordinary_strips(now, panel))
@@ -184,7 +274,41 @@ pub proof fn no_tolerance_changes_nothing(
   }
 
   spec string = panels.filter(other => other.string == panel.string)
-  prove every other in string { shaded_strips(now, 0, other) == ordinary_strips(now, other) }
+  spec strip_output = (now.light.direct + now.light.diffuse) * 7
+  prove every other in string {
+    shaded_strips(now, 0, other) == ordinary_strips(now, other)
+      and lost_if_bypassing(now, 0, other) == strip_output * ordinary_strips(now, other)
+  } by {
+    one_cell_stops_a_strip(now, other)
+    shaded_cells_are_in_shaded_strips(now, other)
+  }
+
+  sum_scaled(
+    string,
+    strip_output,
+    other => ordinary_strips(now, other),
+    other => lost_if_bypassing(now, 0, other),
+  )
+
+  sum_same(string, other => shaded_strips(now, 0, other), other => ordinary_strips(now, other))
+  spec shaded = string.sum(other => ordinary_strips(now, other))
+  prove if wiring.tolerance == 0 {
+    string.sum(other => shaded_strips(now, wiring.tolerance, other)) == shaded
+  }
+
+  prove if wiring.tolerance == 0 {
+    string.sum(other => lost_if_bypassing(now, wiring.tolerance, other)) == strip_output * shaded
+  }
+
+  prove if wiring.tolerance == 0 {
+    bypasses(now, wiring, string) == circuit.should_bypass(
+      now.light,
+      wiring.minimum,
+      string.size,
+      shaded,
+      strip_output * shaded,
+    )
+  }
 
   one_cell_stops_a_strip(now, panel)
   shaded_cells_are_in_shaded_strips(now, panel)
@@ -260,6 +384,8 @@ pub proof fn shade_on_other_strings_costs_nothing(
   spec string = panels.filter(other => other.string == panel.string)
   prove every other in string {
     shaded_strips(now, wiring.tolerance, other) == shaded_strips(altered, wiring.tolerance, other)
+      and lost_if_bypassing(now, wiring.tolerance, other)
+        == lost_if_bypassing(altered, wiring.tolerance, other)
   } by {
     only_its_cells_matter(now, altered, wiring.tolerance, other)
   }
