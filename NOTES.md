@@ -25,6 +25,7 @@ None.
 12. Whatever I've just changed, the figures are those for the Tolerance of the layout on show.
 13. No obstacle costs less than nothing, and a higher Tolerance never makes a string as a whole lose
     more.
+14. The figures and the worst flag that I see are those of the layout that I see.
 
 ## Other rules that a user would notice
 - A file holds one roof face, which is a rectangle. Its sides are 1 to 50 m and its pitch is 0° to 89°.
@@ -70,6 +71,9 @@ None.
   yet another layout, the question closes and mine is compared with that one.
 - Someone whose layout was replaced isn't told until their next `k`.
 - A notice on the status line lasts until the next key other than `R`.
+- However long a key is held while a piece is carried, the wait afterward is at most about a second plus
+  two single steps, for Ctrl-C too. Every key counts, in order. While the planner catches up it skips
+  drawing steps, so the piece, the cursor, the time and the figures all stay as they last were.
 - `k` doesn't save while a piece is carried or the saved layout is on show, and says so.
 - `q` asks before it drops unsaved changes. Ctrl-C and signals don't ask, and don't save.
 - If the file's folder isn't there, the planner names it, creates nothing and exits with 1. A save that

@@ -29,7 +29,7 @@ The loss falls to 703.5 kWh with optimizers, and 1902.3 as one string.
 | `w` `a` `s` `d` | Move the cursor 25 cm, or in capitals 1 m. Tab and Shift-Tab jump between pieces |
 | `p` | Place a panel. On a panel, it adds another to the right, on the same string |
 | `c` `v` `t` | Place a chimney, a vent or a tree, and give its size. Trees go off the roof |
-| Space | Pick up the piece under the cursor, or put it down. Esc puts it back |
+| Space | Pick up the piece under the cursor, or put it down. Esc puts it back. On a large roof, holding a key skips drawing some steps |
 | `r` `e` `x` `u` | Turn a panel, edit an obstacle, delete a piece, undo |
 | `o` | Change the latitude, or the roof's size, pitch, direction or eave height |
 | `i` | Choose the wiring, the Minimum (the fewest panels that the inverter needs on a string) and the panels' Tolerance of shade |
@@ -128,3 +128,8 @@ comparison with the saved layout, and each string's shares and `short`.
 13. **Costs.** Proved: every obstacle has a cost, which is the loss with it less the loss without it,
     and that's never below zero, in any month or over the year. At no instant does a higher Tolerance
     make a string as a whole lose more, under any wiring.
+14. **What's on show.** Proved, beside rules 3 and 4: a picture of the plan that's reused is just what
+    painting it again would give. While a piece is carried, a move or a turn changes nothing until the
+    planner catches up, which works out one layout's figures however many are waiting. Only tested:
+    that keys which come at once do what they do one by one, and how long the wait is
+    (slow/held_key.py).

@@ -1,4 +1,4 @@
-// The planner's state, and what the user can do to it. Nothing here knows about the screen.
+// The planner's state, and what the user can do to it. Nothing here draws on the screen.
 import ./calendar { Instant }
 import ./circuit { Scheme, Wiring }
 import ./forecast { Forecast }
@@ -6,12 +6,30 @@ import ./form { BadAnswer, Form }
 import ./grid { Rect }
 import ./layout { Layout, Refusal }
 import ./layout_file { NotSaved }
+import ./picture { Painting }
 import ./piece { Kind, Obstacle, Orientation, Piece, Spot, StringNumber }
 import ./roof { Roof, sample_roof }
 
+// What a key can do while a piece stays in hand.
+pub type Step =
+  | clear_notice
+  | move(right: Int, up: Int)
+  | turn
+  | quarter_hours(Int)
+  | days(Int)
+  | months(Int)
+  | switch_page
+
 // A piece that has been picked up. `held` follows the cursor anywhere, while the layout keeps the
 // piece at the last place where it fitted, so that it can be carried across others.
-pub data Carry { index: Size, held: Piece, before: Layout }
+pub data Carry {
+  index: Size,
+  held: Piece,
+  before: Layout,
+  waiting: List<Step> = [],
+  // How many steps were waiting at the last `tick`.
+  waiting_at_tick: Size = 0,
+}
 
 // An obstacle is as it was when the form opened. It has the index of the piece that it replaces,
 // unless it's new.
@@ -39,6 +57,8 @@ pub data App {
   cursor: Spot = Spot { x: 2, y: 2 },
   carry: Carry? = none,
   asking: Asking? = none,
+  // The last picture of the plan, so that it isn't painted again for each key that's waiting.
+  painting: Frozen<Painting>? = none,
   history: List<Frozen<Layout>> = [],
   // Why the last key did nothing, or what it did if that can't be seen.
   notice: Text = "",
@@ -240,12 +260,65 @@ fn App.chosen_or_complain(edit self) -> Size? {
   @chosen()
 }
 
-pub fn App.move_cursor(edit self, right: Int, up: Int) {
-  target = @cursor.shifted(right, up) else return
-  if @carry is some(carry) {
-    @hold(Piece { ..carry.held, at: carry.held.at.shifted(right, up) else return })
+// A held key can repeat much faster than a year's figures are worked out. So while a piece is
+// carried, steps wait for `catch_up`, and until then nothing that's on show changes.
+pub fn App.request(edit self, step: Step) {
+  claim if old @carry is some(carry) {
+    identical(self, App { ..old self, carry: Carry { ..carry, waiting: carry.waiting + [step] } })
+      and Forecast.revised never called
   }
 
+  if edit @carry is some(carry) { carry.waiting.push(step) } else { @follow(step) }
+}
+
+pub fn App.is_behind(self) -> Bool { @carry is some(carry) and not carry.waiting.is_empty() }
+
+// Catches up once no key has come between two ticks. A tick goes ahead of the keys that were typed
+// while the planner was busy, so catching up at the first would leave those a whole round behind.
+pub fn App.tick(edit self) {
+  edit carry = @carry else return
+  if carry.waiting.size == carry.waiting_at_tick { return @catch_up() }
+  carry.waiting_at_tick = carry.waiting.size
+}
+
+pub fn App.catch_up(edit self) {
+  claim Forecast.revised.calls.size == 1 and not @is_behind()
+
+  plan = @follow_waiting()
+  @working = @working.revised(plan)
+}
+
+// Returns the layout that the steps lead to.
+fn App.follow_waiting(edit self) -> Layout {
+  var plan = @working.plan
+  carry = @carry else return plan
+  @carry = Carry { index: carry.index, held: carry.held, before: carry.before }
+  for step in carry.waiting {
+    @follow(step)
+    held = @carry?.held else panic("no step puts the piece down")
+
+    // If it doesn't fit, `obstruction` says why.
+    plan = plan.replacing(carry.index, held) catch _ { continue }
+  }
+
+  plan
+}
+
+fn App.follow(edit self, step: Step) {
+  match step {
+    :clear_notice => @notice.clear()
+    :move(right, up) => @move_cursor(right, up)
+    :turn => @rotate()
+    :quarter_hours(count) => @when = calendar.plus_steps(@when, count)
+    :days(count) => @when = calendar.plus_days(@when, count)
+    :months(count) => @when = calendar.plus_months(@when, count)
+    :switch_page => @is_showing_wiring = not @is_showing_wiring
+  }
+}
+
+fn App.move_cursor(edit self, right: Int, up: Int) {
+  target = @cursor.shifted(right, up) else return
+  if edit @carry is some(carry) { carry.held.at = carry.held.at.shifted(right, up) else return }
   @cursor = target
 }
 
@@ -285,16 +358,16 @@ pub fn App.remove(edit self) {
   @change_to(@working.plan.without(index))
 }
 
-pub fn App.rotate(edit self) {
+fn App.rotate(edit self) {
   index = @chosen_or_complain() else return
   current = @carry?.held else @working.plan.pieces[index]
   :panel(orientation) = current.shape else return @say("Only a panel can be turned.")
   other: Orientation = if orientation is :portrait { :landscape } else { :portrait }
   turned = Piece { ..current, shape: :panel(other) }
-  if @carry is none {
-    @change_to(@working.plan.replacing(index, turned) catch reason { return @say(reason.message) })
+  if edit @carry is some(carry) {
+    carry.held = turned
   } else {
-    @hold(turned)
+    @change_to(@working.plan.replacing(index, turned) catch reason { return @say(reason.message) })
   }
 
   @cursor = turned.at  // The cell that the cursor was on may no longer be the panel's.
@@ -305,21 +378,15 @@ pub fn App.pick_up(edit self) {
   @carry = Carry { index, held: @working.plan.pieces[index], before: @working.plan }
 }
 
-fn App.hold(edit self, held: Piece) {
-  edit carry = @carry else panic("something is being carried")
-  carry.held = held
-
-  // If it doesn't fit, `obstruction` says why.
-  @working = @working.revised(@working.plan.replacing(carry.index, held) catch _ { return })
-}
-
 pub fn App.put_down(edit self) {
+  @catch_up()
   if @obstruction() is not none { return }
   carry = @carry.take() else return
   if carry.before != @working.plan { @history.push(Frozen.of(carry.before)) }
 }
 
 pub fn App.put_back(edit self) {
+  _ = @follow_waiting()  // They may have changed the time or the page, too.
   carry = @carry.take() else return
   @cursor = carry.before.pieces[carry.index].at
   @working = @working.revised(carry.before)

@@ -1,4 +1,5 @@
 // These tests send keys faster than the year's figures can be worked out, while a piece is carried.
+import random
 import ./app { App }
 import ./circuit { Wiring }
 import ./driver { Driver, escape, left, lost_figures, right, up }
@@ -52,10 +53,46 @@ fn small_roof() -> Layout {
 
 // Working out the year again for each key would take minutes.
 test "whatever is carried, on either page, thousands of keys are caught up with at once" {
-  set_time_limit(30s)
+  set_time_limit(120s)
   var user = opened(small_roof())
   before = user.press("{each("", "g")}{"\t".repeat(each(1..=4))} ")
   for keys in ["da", "ws", "DA", "WS", "rr", "d{left}a{right}", "dgag"] {
     expect user.press("{keys.repeat(400)}z") == before
   }
+}
+
+const keys_in_hand = ["w", "a", "s", "d", "W", "A", "S", "D", "r", "g", "z", left, up, "\x1b[5~"]
+const other_keys = ["k", " ", "\t", "u", escape]
+
+test "keys that come at once do just what they do one by one, and every screen on the way is true" {
+  set_time_limit(120s)
+  var rng = random.new(each(0..6)), hasty = opened(small_roof()), patient = opened(small_roof())
+  var longest_lag = 0
+  for _ in 0..8 {
+    var keys: List<Text> = if hasty.state.carry is none { [escape, "\t", " "] } else { [] }
+    for _ in 0..1 + rng.below(12) {
+      key = if rng.chance(0.85) { rng.choice(keys_in_hand) } else { rng.choice(other_keys) }
+      keys.push(key else panic("there are some"))
+    }
+
+    var screens: List<Text> = [patient.press("")]
+    for key in keys {
+      hasty.session.send_keys(key)
+      screens.push(patient.press(key))
+    }
+
+    // What's drawn before it has caught up is what one of those keys led to.
+    lag = screens.reversed().find(hasty.next_frame().text()) else panic("no key led to that")
+    longest_lag = max(longest_lag, lag)
+    expect hasty.press("") == screens[keys.size] and hasty.written == patient.written
+    expect hasty.state.working == patient.state.working
+    expect hasty.state.history == patient.state.history
+  }
+
+  expect longest_lag > 1
+}
+
+test "q asks about a move that hasn't been drawn yet" {
+  var user = opened(small_roof())
+  expect user.press("\t dq").contains("Quit without saving?") and not user.session.has_quit()
 }

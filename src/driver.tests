@@ -21,7 +21,15 @@ pub fn Driver.on(site: Roof, pieces: [Piece] = [], size: (Int, Int) = (80, 24)) 
   Driver { state: App.new(samples.laid_out(site, pieces)), session: ui.Session.new(size) }
 }
 
+// Returns the screen once the planner has caught up with the keys.
 pub fn Driver.frame(edit self) -> Frame {
+  loop {
+    latest = @next_frame()
+    @session.advance(@session.next_timeout() else return latest)
+  }
+}
+
+pub fn Driver.next_frame(edit self) -> Frame {
   edit state = @state
   edit written = @written
   @session.render((edit provider) => with ui.View = edit provider {

@@ -36,7 +36,7 @@ pub fn wiring_hints(state: App) -> Text {
 pub fn handle(edit state: App, write: fn(Layout, Layout?) fails NotSaved) {
   // A notice lasts until the next key, but a second R mustn't hide what came of the first.
   ui.intercept_keys(event => {
-    if event is not :key(:char('R'), :plain) { state.notice.clear() }
+    if event is not :key(:char('R'), :plain) { state.request(:clear_notice) }
     false
   })
 
@@ -49,11 +49,14 @@ pub fn handle(edit state: App, write: fn(Layout, Layout?) fails NotSaved) {
     if not state.is_showing_saved { arrange(edit state) }
   }
 
-  if typed('g') { state.is_showing_wiring = not state.is_showing_wiring }
+  if typed('g') { state.request(:switch_page) }
   if typed('k') { save(edit state, write) }
   if typed('q') {
+    state.catch_up()
     if state.has_unsaved_work() { state.is_confirming_quit = true } else { ui.quit() }
   }
+
+  if state.is_behind() and ui.every("catch up", 1ms) { state.tick() }
 }
 
 pub fn typed(letter: Char) -> Bool { ui.is_pressed(:char(letter)) }
@@ -66,28 +69,27 @@ fn direction(back: Key, forward: Key, mods: Mods = :plain) -> Int? {
 }
 
 fn scrub(edit state: App) {
-  edit when = state.when
-  if direction(:left, :right) is some(sign) { when = calendar.plus_steps(when, sign) }
+  if direction(:left, :right) is some(sign) { state.request(:quarter_hours(sign)) }
   if direction(:left, :right, :shift) is some(sign) {
-    when = calendar.plus_steps(when, sign * calendar.steps_per_hour)
+    state.request(:quarter_hours(sign * calendar.steps_per_hour))
   }
 
-  if direction(:down, :up) is some(sign) { when = calendar.plus_days(when, sign * 7) }
-  if direction(:down, :up, :shift) is some(sign) { when = calendar.plus_days(when, sign) }
-  if direction(:page_down, :page_up) is some(sign) { when = calendar.plus_months(when, sign) }
+  if direction(:down, :up) is some(sign) { state.request(:days(sign * 7)) }
+  if direction(:down, :up, :shift) is some(sign) { state.request(:days(sign)) }
+  if direction(:page_down, :page_up) is some(sign) { state.request(:months(sign)) }
 }
 
 const cells_per_meter = 100 / grid.cell_centimeters
 
 fn steer(edit state: App) {
-  if direction(:char('a'), :char('d')) is some(sign) { state.move_cursor(sign, 0) }
-  if direction(:char('s'), :char('w')) is some(sign) { state.move_cursor(0, sign) }
+  if direction(:char('a'), :char('d')) is some(sign) { state.request(:move(sign, 0)) }
+  if direction(:char('s'), :char('w')) is some(sign) { state.request(:move(0, sign)) }
   if direction(:char('A'), :char('D')) is some(sign) {
-    state.move_cursor(sign * cells_per_meter, 0)
+    state.request(:move(sign * cells_per_meter, 0))
   }
 
   if direction(:char('S'), :char('W')) is some(sign) {
-    state.move_cursor(0, sign * cells_per_meter)
+    state.request(:move(0, sign * cells_per_meter))
   }
 }
 
@@ -108,7 +110,7 @@ fn arrange(edit state: App) {
   if typed('o') { state.ask_about_roof() }
   if typed('i') { state.ask_about_wiring() }
   if typed(' ') { state.pick_up() }
-  if typed('r') { state.rotate() }
+  if typed('r') { state.request(:turn) }
   if typed('x') or ui.is_pressed(:delete) { state.remove() }
   if typed('u') { state.undo() }
   for string in 1..=last_string {
@@ -118,6 +120,7 @@ fn arrange(edit state: App) {
 
 fn save(edit state: App, write: fn(Layout, Layout?) fails NotSaved) {
   if state.carry is not none {
+    state.catch_up()
     return state.say("Not saved: put the piece down first, with Space.")
   }
 
@@ -129,7 +132,7 @@ fn save(edit state: App, write: fn(Layout, Layout?) fails NotSaved) {
 }
 
 fn carry(edit state: App) {
-  if typed('r') { state.rotate() }
+  if typed('r') { state.request(:turn) }
   if typed(' ') or ui.is_pressed(:enter) { state.put_down() }
   if ui.is_pressed(:escape) { state.put_back() }
 }

@@ -42,6 +42,35 @@ pub data Marks {
 
 data Picture { shown: read Forecast, now: Shade, port: read Viewport, marks: Marks, worst: Size? }
 
+// A frame, with all that it was painted from.
+pub type Painting {
+  shown: Forecast,
+  when: Instant,
+  port: Viewport,
+  marks: Marks,
+  pub readonly frame: Frame,
+}
+  claim identical(@frame, paint(@shown, @when, @port, @marks))
+
+// The view runs twice for every key, and a large roof takes longer to paint than a key to repeat.
+pub fn repaint(
+  last: Frozen<Painting>?,
+  shown: Forecast,
+  when: Instant,
+  port: Viewport,
+  marks: Marks,
+) -> Frozen<Painting> {
+  claim identical(result.frame, paint(shown, when, port, marks))
+
+  if last is some(known)
+      and (known.when, known.port, known.marks) == (when, port, marks)
+      and known.shown == shown {
+    return known
+  }
+
+  Frozen.of(Painting { shown, when, port, marks, frame: paint(shown, when, port, marks) })
+}
+
 pub fn paint(shown: Forecast, when: Instant, port: Viewport, marks: Marks) -> Frame {
   // It paints the very shadows that the losses count at that instant, and the worst of this layout.
   claim before Picture.pixel(picture, _, _) {

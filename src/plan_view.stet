@@ -4,15 +4,24 @@ import ./calendar { Instant }
 import ./forecast { Forecast }
 import ./grid { Cell }
 import ./layout { Layout }
-import ./picture { Marks }
+import ./picture { Marks, Painting }
 import ./roof { Roof }
 import ./sun
 import ./viewport { Viewport }
 
-pub fn draw(edit frame: Frame, shown: Forecast, when: Instant, focus: Cell, marks: Marks) {
+pub fn draw(
+  edit frame: Frame,
+  edit painting: Frozen<Painting>?,
+  shown: Forecast,
+  when: Instant,
+  focus: Cell,
+  marks: Marks,
+) {
   if frame.columns < 3 or frame.rows < 3 { return }
   port = Viewport.fitting(shown.plan, focus, frame.columns - 2, (frame.rows - 2) * 2)
-  frame.put_frame(1, 1, picture.paint(shown, when, port, marks))
+  painted = picture.repaint(painting, shown, when, port, marks)
+  frame.put_frame(1, 1, painted.frame)
+  painting = painted
   border(edit frame)
   var markers = trees_out_of_view(frame, shown.plan, port)
   if sun_on_border(frame, sun.light_on(shown.plan.site, when)) is some((column, row)) {

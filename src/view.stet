@@ -15,8 +15,8 @@ import ./plan_view
 import ./roof { Roof, brief }
 import ./sun
 
-// This runs again after every key, so apart from a cache, the state changes only in a key's
-// handler. `write` saves a layout in place of the one that the file is known to hold.
+// This runs again after every key, so apart from caches, the state changes only in a key's or a
+// timer's handler. `write` saves a layout in place of the one that the file is known to hold.
 pub fn show(edit state: App, write: fn(Layout, Layout?) fails NotSaved) {
   // The header, the plan and the pane are all for one instant, and for the layout that's on show.
   claim before calendar.describe(when) { when == (old state).when }
@@ -25,7 +25,7 @@ pub fn show(edit state: App, write: fn(Layout, Layout?) fails NotSaved) {
     when == (old state).when and site == (old state).shown().plan.site
   }
 
-  claim before picture.paint(shown, when, _, _) {
+  claim before picture.repaint(_, shown, when, _, _) {
     when == (old state).when and shown.plan == (old state).shown().plan
   }
 
@@ -57,6 +57,7 @@ pub fn show(edit state: App, write: fn(Layout, Layout?) fails NotSaved) {
 
 fn plan_and_pane(edit state: App) {
   yearly_losses = if state.is_showing_wiring { state.yearly_losses() } else { none }
+  var painting = state.painting
   (shown, cursor) = (state.shown(), state.cursor.cell())
   chosen = state.chosen()
   marks = Marks {
@@ -66,7 +67,9 @@ fn plan_and_pane(edit state: App) {
     names_strings: state.is_showing_wiring,
   }
 
-  ui.canvas((edit frame) => plan_view.draw(edit frame, shown, state.when, cursor, marks))
+  ui.canvas(
+    (edit frame) => plan_view.draw(edit frame, edit painting, shown, state.when, cursor, marks)
+  )
 
   baseline = if state.is_showing_saved { none } else { state.saved }
   chosen_panel = if chosen is some(index) { shown.plan.panel_index(index) } else { none }
@@ -74,6 +77,8 @@ fn plan_and_pane(edit state: App) {
     some(losses) => pane.draw_wiring(edit frame, shown, state.when, losses)
     none => pane.draw(edit frame, shown, state.when, chosen_panel, baseline)
   })
+
+  state.painting = painting
 }
 
 fn header(state: App) {
