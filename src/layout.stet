@@ -163,8 +163,6 @@ pub fn Layout.panels(self) -> List<Panel> {
 pub proof fn obstacle_leaves_the_panels(plan: Layout, index: Size) {
   require index < plan.pieces.size, not plan.pieces[index].is_panel()
   claim plan.without(index).panels() == plan.panels()
-
-  prove plan.pieces == plan.pieces[..index] + [plan.pieces[index]] + plan.pieces[index + 1..]
 }
 
 // Returns the piece that the plan shows on a cell. Crowns are left out over the roof, where they

@@ -311,6 +311,7 @@ pub fn tally(scene: Scene, wiring: Wiring, panels: [Panel], first: Int, end: Int
 
   var sum = Tally.empty(panels.size)
   for when in first..end {
+    // It has added up the instants so far.
     invariant sum.is_for(scene, wiring, panels, first, when)
 
     sum.add(scene.shade_at(when), wiring, panels)

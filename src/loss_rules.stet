@@ -49,7 +49,6 @@ pub proof fn relief_never_costs_a_string_more(
   claim lost_by_string(lighter, Wiring { ..wiring, tolerance: higher }, panels, string)
     <= lost_by_string(now, wiring, panels, string)
 
-  spec relieved = Wiring { ..wiring, tolerance: higher }
   spec members = panels.filter(panel => panel.string == string)
   prove every panel in members {
     shaded_strips(lighter, higher, panel) <= shaded_strips(now, wiring.tolerance, panel)
@@ -71,14 +70,12 @@ pub proof fn relief_never_costs_a_string_more(
       panel => lost_if_bypassing(lighter, higher, panel),
       panel => lost_if_bypassing(now, wiring.tolerance, panel),
     )
+
+    // Bypassing costs no more than it did, and is allowed if it was. Dimming costs the same.
     string_runs_the_better_way(now, wiring, panels, string)
-    string_runs_the_better_way(lighter, relieved, panels, string)
-  } else {
-    sum_le(
-      members,
-      panel => lost_at(lighter, relieved, panels, panel),
-      panel => lost_at(now, wiring, panels, panel),
-    )
+
+    // So the better of the two is no worse.
+    string_runs_the_better_way(lighter, Wiring { ..wiring, tolerance: higher }, panels, string)
   }
 }
 
@@ -134,8 +131,6 @@ proof fn string_runs_the_better_way(now: Shade, wiring: Wiring, panels: [Panel],
     prove every panel in members {
       lost_if_bypassing(now, wiring.tolerance, panel) <= now.light.direct * 28
     }
-
-    prove bypassing <= dimmed
   }
 }
 
@@ -241,8 +236,6 @@ pub proof fn tally_adds_up(
   require span.is_for(scene, wiring, panels, first, end)
   claim span.lost.sum()
     == panels.sum(panel => lost_between(scene, wiring, panels, panel, first, end))
-
-  prove span.lost == panels.map(panel => lost_between(scene, wiring, panels, panel, first, end))
 }
 
 // These two give the model as it was before there was a tolerance, when any cell stopped a strip
@@ -275,14 +268,6 @@ pub proof fn no_tolerance_changes_nothing(
 
   spec string = panels.filter(other => other.string == panel.string)
   spec strip_output = (now.light.direct + now.light.diffuse) * 7
-  prove every other in string {
-    shaded_strips(now, 0, other) == ordinary_strips(now, other)
-      and lost_if_bypassing(now, 0, other) == strip_output * ordinary_strips(now, other)
-  } by {
-    one_cell_stops_a_strip(now, other)
-    shaded_cells_are_in_shaded_strips(now, other)
-  }
-
   sum_scaled(
     string,
     strip_output,
@@ -290,7 +275,6 @@ pub proof fn no_tolerance_changes_nothing(
     other => lost_if_bypassing(now, 0, other),
   )
 
-  sum_same(string, other => shaded_strips(now, 0, other), other => ordinary_strips(now, other))
   spec shaded = string.sum(other => ordinary_strips(now, other))
   prove if wiring.tolerance == 0 {
     string.sum(other => shaded_strips(now, wiring.tolerance, other)) == shaded
@@ -298,16 +282,6 @@ pub proof fn no_tolerance_changes_nothing(
 
   prove if wiring.tolerance == 0 {
     string.sum(other => lost_if_bypassing(now, wiring.tolerance, other)) == strip_output * shaded
-  }
-
-  prove if wiring.tolerance == 0 {
-    bypasses(now, wiring, string) == circuit.should_bypass(
-      now.light,
-      wiring.minimum,
-      string.size,
-      shaded,
-      strip_output * shaded,
-    )
   }
 
   one_cell_stops_a_strip(now, panel)
