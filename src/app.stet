@@ -88,12 +88,21 @@ fn App.own_layout(self) -> Layout? {
 pub fn App.save(edit self, write: fn(Layout, Layout?) fails NotSaved) {
   claim before App.save_over(_, known, _) { known == (old self).own_layout() }
   claim App.save_over.calls.size == 1
+  claim @working.plan == (old @working).plan
 
   // What it finds in the file never becomes the user's own, so no later save replaces that either.
   claim if write_layout returned _ {
     @own_layout() == @working.plan
   } else {
     @own_layout() is none or @own_layout() == (old self).own_layout()
+  }
+
+  // It opens the question just when it finds another layout, and the question is about that one.
+  claim every write_layout(_, _, _) failed problem {
+    match problem {
+      :another_layout(found) => @conflict is :asking and @saved?.plan == found
+      else => @conflict == old @conflict and @saved?.plan == (old @saved)?.plan
+    }
   }
 
   @save_over(@own_layout(), write) catch problem {
@@ -106,6 +115,7 @@ pub fn App.replace_theirs(edit self, write: fn(Layout, Layout?) fails NotSaved) 
   proved require @conflict is :asking
   claim before App.save_over(_, known, _) { known == (old @saved)?.plan }
   claim App.save_over.calls.size == 1
+  claim @working.plan == (old @working).plan
   claim @conflict == if write_layout returned _ { Conflict.absent } else { Conflict.unsettled }
 
   @conflict = :unsettled
