@@ -73,7 +73,8 @@ None.
 - A notice on the status line lasts until the next key other than `R`.
 - However long a key is held while a piece is carried, the wait afterward is at most about a second plus
   two single steps, for Ctrl-C too. Every key counts, in order. While the planner catches up it skips
-  drawing steps, so the piece, the cursor, the time and the figures all stay as they last were.
+  drawing steps, so the piece, the cursor, the time and the figures all stay as they last were. Once
+  it's about a second behind, it draws no more until the key is let go.
 - `k` doesn't save while a piece is carried or the saved layout is on show, and says so.
 - `q` asks before it drops unsaved changes. Ctrl-C and signals don't ask, and don't save.
 - If the file's folder isn't there, the planner names it, creates nothing and exits with 1. A save that

@@ -281,7 +281,7 @@ pub fn App.request(edit self, step: Step) {
   if edit @carry is some(carry) { carry.waiting.push(step) } else { @follow(step) }
 }
 
-pub fn App.is_behind(self) -> Bool { @carry is some(carry) and not carry.waiting.is_empty() }
+pub fn App.steps_behind(self) -> Size { @carry?.waiting.size else 0 }
 
 // Catches up once no key has come between two ticks. A tick goes ahead of the keys that were typed
 // while the planner was busy, so catching up at the first would leave those a whole round behind.
@@ -292,7 +292,7 @@ pub fn App.tick(edit self) {
 }
 
 pub fn App.catch_up(edit self) {
-  claim Forecast.revised.calls.size == 1 and not @is_behind()
+  claim Forecast.revised.calls.size == 1 and @steps_behind() == 0
 
   plan = @follow_waiting()
   @working = @working.revised(plan)

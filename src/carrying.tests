@@ -92,6 +92,25 @@ test "keys that come at once do just what they do one by one, and every screen o
   expect longest_lag > 1
 }
 
+test "a held key is followed step by step, but once it's far behind, only when it's let go" {
+  typed_ahead = each(0, 40)
+  var user = opened(small_roof())
+  _ = user.press("\t\t\t\t ")
+  user.session.send_keys("a".repeat(typed_ahead))
+  for count in 1..=8 {
+    user.session.send_keys("a")
+    for _ in 0..33 {
+      _ = user.next_frame()
+      user.session.advance(1ms)
+    }
+
+    expect user.state.working.plan.pieces[3].at.x == if typed_ahead == 0 { 8 - count } else { 8 }
+  }
+
+  _ = user.frame()
+  expect user.state.working.plan.pieces[3].at.x == -typed_ahead
+}
+
 test "q asks about a move that hasn't been drawn yet" {
   var user = opened(small_roof())
   expect user.press("\t dq").contains("Quit without saving?") and not user.session.has_quit()

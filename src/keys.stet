@@ -56,7 +56,17 @@ pub fn handle(edit state: App, write: fn(Layout, Layout?) fails NotSaved) {
     if state.has_unsaved_work() { state.is_confirming_quit = true } else { ui.quit() }
   }
 
-  if state.is_behind() and ui.every("catch up", 1ms) { state.tick() }
+  catch_up_at_a_pause(edit state)
+}
+
+// About a second of a held key, since each key also has a step that clears the notice.
+const far_behind = 60
+
+// Once it's far behind, the planner waits for the key to be let go. Figures that it began sooner
+// would be out of date, and would hold up those for where the piece ends up.
+fn catch_up_at_a_pause(edit state: App) {
+  pause = if state.steps_behind() < far_behind { 1ms } else { 100ms }
+  if state.steps_behind() > 0 and ui.every("catch up", pause) { state.tick() }
 }
 
 pub fn typed(letter: Char) -> Bool { ui.is_pressed(:char(letter)) }
