@@ -76,7 +76,7 @@ This has its limits. A strip is all or nothing, which is harsh at a Tolerance of
 wouldn't start on a string of fewer panels than Minimum, which here runs and is only marked `short`.
 
 ## What's proved, and what's tested
-The numbers are those of the rules in NOTES.md. What's proved holds for every layout, though no proof
+What's proved holds for every layout, though no proof
 says that the planner can't crash or stall.
 
 The proofs stop short of what you type and read. Apart from what's listed below, the keys, the forms
@@ -122,13 +122,13 @@ comparison with the saved layout, and each string's shares and `short`.
 11. **No Tolerance.** Proved: with a Tolerance of 0, any shaded cell stops its strip, and no loss has
     to be raised to what `area` says. With `area`, Tolerance makes no difference. Only tested: that the
     figures match those from before there was a Tolerance, and that a file with none opens with 0.
-12. **The Tolerance on show.** Proved: the losses of rule 3, and an obstacle's cost, go by the Tolerance
+12. **The Tolerance on show.** Proved: the losses of item 3, and an obstacle's cost, go by the Tolerance
     of the layout on show. With optimizers, a higher one never costs a panel more. (On a string it can,
     when a panel that was dimmed is now bypassed.)
 13. **Costs.** Proved: every obstacle has a cost, which is the loss with it less the loss without it,
     and that's never below zero, in any month or over the year. At no instant does a higher Tolerance
     make a string as a whole lose more, under any wiring.
-14. **What's on show.** Proved, beside rules 3 and 4: a picture of the plan that's reused is just what
+14. **What's on show.** Proved, beside items 3 and 4: a picture of the plan that's reused is just what
     painting it again would give. While a piece is carried, a move or a turn changes nothing until the
     planner catches up, which works out one layout's figures however many are waiting. Only tested:
     that keys which come at once do what they do one by one, and how long the wait is
