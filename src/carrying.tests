@@ -1,16 +1,11 @@
 // These tests send keys faster than the year's figures can be worked out, while a piece is carried.
 import random
-import ./app { App }
 import ./circuit { Wiring }
-import ./driver { Driver, escape, left, lost_figures, right, up }
+import ./driver { Driver, escape, left, lost_figures, page_up, right, shift_tab, up }
 import ./layout { Layout }
 import ./piece { Coordinate, Piece }
 import ./roof { Roof, sample_roof }
 import ./samples { laid_out, obstacle, panel, usual }
-
-fn opened(plan: Layout) -> Driver { Driver { ..Driver.on(sample_roof), state: App.start(plan) } }
-
-const shift_tab = "\x1b[Z"
 
 fn barn(last_tree: Coordinate) -> Layout {
   var pieces = List.filled_by(120, index => {
@@ -25,7 +20,7 @@ fn barn(last_tree: Coordinate) -> Layout {
 
 test "on the barn, 50 keys take a tree 12.5 m, and Esc or one u takes it back" {
   set_time_limit(120s)
-  var user = opened(barn(84)), fresh = opened(barn(34))
+  var user = Driver.start(barn(84)), fresh = Driver.start(barn(34))
   before = user.press("{shift_tab} ")
   expected = fresh.press("{shift_tab} ")
   moved = user.press("a".repeat(50))
@@ -54,19 +49,21 @@ fn small_roof() -> Layout {
 // Working out the year again for each key would take minutes.
 test "whatever is carried, on either page, thousands of keys are caught up with at once" {
   set_time_limit(120s)
-  var user = opened(small_roof())
+  var user = Driver.start(small_roof())
   before = user.press("{each("", "g")}{"\t".repeat(each(1..=4))} ")
   for keys in ["da", "ws", "DA", "WS", "rr", "d{left}a{right}", "dgag"] {
     expect user.press("{keys.repeat(400)}z") == before
   }
 }
 
-const keys_in_hand = ["w", "a", "s", "d", "W", "A", "S", "D", "r", "g", "z", left, up, "\x1b[5~"]
+const keys_in_hand = ["w", "a", "s", "d", "W", "A", "S", "D", "r", "g", "z", left, up, page_up]
 const other_keys = ["k", " ", "\t", "u", escape]
 
 test "keys that come at once do just what they do one by one, and every screen on the way is true" {
   set_time_limit(120s)
-  var rng = random.new(each(0..6)), hasty = opened(small_roof()), patient = opened(small_roof())
+  var rng = random.new(each(0..6))
+  var hasty = Driver.start(small_roof())
+  var patient = Driver.start(small_roof())
   var longest_lag = 0
   for _ in 0..8 {
     var keys: List<Text> = if hasty.state.carry is none { [escape, "\t", " "] } else { [] }
@@ -94,7 +91,7 @@ test "keys that come at once do just what they do one by one, and every screen o
 
 test "a held key is followed step by step, but once it's far behind, only when it's let go" {
   typed_ahead = each(0, 40)
-  var user = opened(small_roof())
+  var user = Driver.start(small_roof())
   _ = user.press("\t\t\t\t ")
   user.session.send_keys("a".repeat(typed_ahead))
   for count in 1..=8 {
@@ -112,6 +109,6 @@ test "a held key is followed step by step, but once it's far behind, only when i
 }
 
 test "q asks about a move that hasn't been drawn yet" {
-  var user = opened(small_roof())
+  var user = Driver.start(small_roof())
   expect user.press("\t dq").contains("Quit without saving?") and not user.session.has_quit()
 }

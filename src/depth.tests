@@ -1,23 +1,18 @@
 // These tests enter chimneys as the installer would, and open them again from the file.
 import io
 import system { FakeDisk }
-import ./app { App }
-import ./driver { Driver, answers, escape, lost_figures }
+import ./driver { Driver, answers, escape, lost_figures, readme_example }
 import ./layout_file
 import ./roof { Roof, sample_roof }
 import ./samples { old_file, panel }
 
 with Fs, Disk = FakeDisk.new()
 
-fn opened() -> Driver {
-  Driver { ..Driver.on(sample_roof), state: App.start(layout_file.load("plan.json")) }
-}
-
 fn reopened(edit user: Driver) -> Driver {
   _ = user.press("k")
   plan = user.written.last() else panic("k saves")
   layout_file.save("plan.json", plan, known: layout_file.load("plan.json"))
-  opened()
+  Driver.open("plan.json")
 }
 
 // Returns the columns and rows of the last piece.
@@ -37,8 +32,8 @@ const pair = [panel(12, 8), panel(19, 8)]
 const to_between_pair = "DDDddWww"
 
 test "README's chimney" {
-  var user = opened()
-  screen = user.press("\rWpppSAc2\r")
+  var user = Driver.open("plan.json")
+  screen = user.press("\r{readme_example}")
   expect cells_taken(user) == (3, 4)
   expect screen.contains("Chimney, 2 m high: costs an estimated 36.7 kWh in Dec, 479.9 kWh a year")
 }
@@ -70,7 +65,7 @@ test "the form shows the same depth at a new pitch" {
 // The cursor is on its chimney.
 fn on_old_file() -> Driver {
   io.save("plan.json", old_file)
-  var user = opened()
+  var user = Driver.open("plan.json")
   _ = user.press("\t\t\t")
   user
 }

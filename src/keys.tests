@@ -1,4 +1,6 @@
-import ./driver { Driver, down, escape, left, right, up }
+import ./driver {
+  Driver, down, escape, left, page_up, right, shift_down, shift_right, shift_tab, up,
+}
 import ./forecast
 import ./piece { Piece, Spot }
 import ./roof { Roof, sample_roof }
@@ -9,8 +11,8 @@ test "the arrows scrub through the hours and the seasons" {
   expect user.press("").contains("21 Dec 12:00")
   expect user.press("{right}{right}{left}").contains("21 Dec 12:15")
   expect user.press("{up}{up}{up}{down}").contains("4 Jan 12:15")
-  expect user.press("\x1b[1;2C\x1b[1;2B").contains("3 Jan 13:15")  // With Shift.
-  expect user.press("\x1b[5~").contains("3 Feb 13:15")             // Page Up.
+  expect user.press("{shift_right}{shift_down}").contains("3 Jan 13:15")
+  expect user.press(page_up).contains("3 Feb 13:15")
 }
 
 fn pieces_after(pieces: [Piece], keys: [Str]) -> List<Piece> {
@@ -91,7 +93,7 @@ test "r turns a panel if there's room" {
 test "Tab reaches every piece, and x removes it" {
   pieces = [panel(20, 10), usual(:tree, -60, -60), usual(:vent, 0, 0)]
   expect pieces_after(pieces, ["\t\tx"]) == [pieces[0], pieces[2]]
-  expect pieces_after(pieces, ["\x1b[Zx"]) == [pieces[0], pieces[1]]  // Shift-Tab.
+  expect pieces_after(pieces, ["{shift_tab}x"]) == [pieces[0], pieces[1]]
   expect pieces_after(pieces, ["\t\txu"]) == pieces
 }
 

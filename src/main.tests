@@ -3,6 +3,7 @@ import sockets { FakeSignals }
 import system { FakeDisk, FakeEnv, FakeLog, FakeStdin, FakeStdout }
 import tasks
 import unix { FakeTerminal }
+import ./driver { ctrl_c, ctrl_z, escape }
 import ./layout { Layout }
 import ./roof { Roof, sample_roof }
 import ./samples { laid_out, obstacle, panel }
@@ -26,7 +27,7 @@ test "q quits, and the terminal is put back" {
 
 test "Ctrl-C isn't a success" {
   run_as_written()
-  Stdin.after(1s, "\x03")
+  Stdin.after(1s, ctrl_c)
   expect main() == 130
 }
 
@@ -101,7 +102,7 @@ test "k doesn't replace what was put in the file after the planner opened it" {
     file_text(laid_out(Roof { ..sample_roof, latitude: -34 }, [panel(9, 9)])),
     copy "notes".bytes,
   )
-  plan_while(["\rpk\x1b"], _ => {
+  plan_while(["\rpk{escape}"], _ => {
     Fs.files[default_file] = theirs
     _ = tasks.sleep(2s)
   })
@@ -140,7 +141,7 @@ test "whatever others do to the file, k replaces only the user's own layout, and
 
   // Her own is the one that she opened or last saved, until a save finds another.
   var own: Layout? = version(0)
-  keys = rounds.map(((_, number, insists)) => "o{number}\rk{if insists { "R" } else { "\x1b" }}")
+  keys = rounds.map(((_, number, insists)) => "o{number}\rk{if insists { "R" } else { escape }}")
   plan_while(keys, round => {
     (meddling, number, insists) = rounds[round]
     meddle(meddling)
@@ -158,8 +159,8 @@ test "whatever others do to the file, k replaces only the user's own layout, and
 
 test "the question takes no notice of Ctrl-Z, and Ctrl-C leaves the other layout in the file" {
   run_as_written()
-  Stdin.after(2s, "\rpk\x1a")
-  Stdin.after(3s, "\x03")
+  Stdin.after(2s, "\rpk{ctrl_z}")
+  Stdin.after(3s, ctrl_c)
   (_, code) = tasks.all(
     () => {
       _ = tasks.sleep(1s)

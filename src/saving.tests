@@ -2,13 +2,10 @@
 import io
 import random
 import system { FakeDisk, FsError }
-import extra/term_ui as ui
-import ./app { App }
-import ./driver { Driver, escape, lost_figures, right }
+import ./driver { Driver, escape, lost_figures, readme_example, right }
 import ./layout { Layout }
 import ./layout_file { NotSaved }
 import ./roof { sample_roof }
-import ./view
 
 with Fs, Disk = FakeDisk.new()
 
@@ -17,58 +14,43 @@ const file: Path = "{folder}/south-facing-roof.json"
 
 fn in_file() -> Layout? { layout_file.load(file) }
 
-fn opened() -> Driver {
-  io.make_folders(folder)
-  Driver { ..Driver.on(sample_roof), state: App.start(in_file()) }
-}
-
-// The keys all arrive at once. Returns the text on the screen.
-fn send(edit user: Driver, keys: Str) -> Text {
-  user.session.send_keys(keys, uses_alt: false)
-  edit state = user.state
-  frame = user.session.render((edit provider) => with ui.View = edit provider {
-    view.show(edit state, (plan, known) => layout_file.save(file, plan, known))
-  })
-
-  frame.text()
-}
-
 fn is_asking(screen: Str) -> Bool { screen.contains("The file has another layout") }
 
 // Both open README.md's example. B deletes a panel and saves, and A puts one on string 2.
 fn at_odds() -> (Driver, Driver) {
-  var first = opened()
-  _ = send(edit first, "\rWpppSAc2\rk")
-  var a = opened(), b = opened()
-  _ = send(edit b, "\txk")
-  _ = send(edit a, "\t2")
+  io.make_folders(folder)
+  var first = Driver.open(file)
+  _ = first.press_on(file, "\r{readme_example}k")
+  var a = Driver.open(file), b = Driver.open(file)
+  _ = b.press_on(file, "\txk")
+  _ = a.press_on(file, "\t2")
   (a, b)
 }
 
 test "a double k only asks, and the question stays until R replaces the other layout" {
   var a = at_odds().0
   theirs = in_file()
-  screen = send(edit a, "kk")
+  screen = a.press_on(file, "kk")
   expect in_file() == theirs and theirs?.panels().size == 2 and is_asking(screen)
-  expect send(edit a, "kqy\rr{right}") == screen
+  expect a.press_on(file, "kqy\rr{right}") == screen
   expect in_file() == theirs and not a.session.has_quit()
 
-  expect send(edit a, "R").contains("Saved.")
+  expect a.press_on(file, "R").contains("Saved.")
   expect in_file().map(plan => plan.panels().map(each => each.string)) == [2, 1, 1]
-  expect send(edit a, "3k").contains("Saved.") and in_file() == a.state.working.plan
+  expect a.press_on(file, "3k").contains("Saved.") and in_file() == a.state.working.plan
 }
 
 test "after k, q and Esc, hers is compared with theirs, and each later k asks again" {
   var a = at_odds().0
   theirs = in_file()
-  screen = send(edit a, "kq{escape}")
+  screen = a.press_on(file, "kq{escape}")
   expect not is_asking(screen) and lost_figures(screen) == ("36.7", "479.9")
   expect screen.words().list().join(" ").contains("Saved: lost 26.9 343.2")
-  expect send(edit a, "R") == screen
-  expect lost_figures(send(edit a, "f")) == ("26.9", "343.2")
-  expect send(edit a, "fq").contains("Quit without saving?")
+  expect a.press_on(file, "R") == screen
+  expect lost_figures(a.press_on(file, "f")) == ("26.9", "343.2")
+  expect a.press_on(file, "fq").contains("Quit without saving?")
   for _ in 0..2 {
-    asked = send(edit a, "{escape}k")
+    asked = a.press_on(file, "{escape}k")
     expect in_file() == theirs and is_asking(asked)
   }
 }
@@ -76,12 +58,12 @@ test "after k, q and Esc, hers is compared with theirs, and each later k asks ag
 test "R replaces nothing if the file has changed again since the question" {
   planners = at_odds()
   var a = planners.0, b = planners.1
-  _ = send(edit a, "k")
-  _ = send(edit b, "\txk")
-  screen = send(edit a, "RR")
+  _ = a.press_on(file, "k")
+  _ = b.press_on(file, "\txk")
+  screen = a.press_on(file, "RR")
   expect screen.contains("Not saved: the file has changed again") and not is_asking(screen)
   expect in_file() == b.state.working.plan and in_file()?.panels().size == 1
-  expect is_asking(send(edit a, "k")) and send(edit a, "R").contains("Saved.")
+  expect is_asking(a.press_on(file, "k")) and a.press_on(file, "R").contains("Saved.")
   expect in_file() == a.state.working.plan
 }
 
@@ -90,14 +72,15 @@ test "R replaces nothing if the file has changed again since the question" {
 data Installer { user: Driver, own: Layout?, asked_about: Layout? = none }
 
 // Layouts differ by their one panel's string, and there are few, so that they often coincide.
-const single_keys = ["1", "2", "3", "k", "k", "k", "R", "R", "\x1b", "\x1b", "q", "b", "u", "ff"]
+const single_keys = ["1", "2", "3", "k", "k", "k", "R", "R", escape, escape, "q", "b", "u", "ff"]
 
 test "whatever two planners type, only an R to the question about it replaces another's layout" {
   set_time_limit(120s)
-  var first = opened()
-  _ = send(edit first, "\rpk")
+  io.make_folders(folder)
+  var first = Driver.open(file)
+  _ = first.press_on(file, "\rpk")
   var rng = random.new(each(0..4)), keys_that_wrote = Set<Text>()
-  var installers = List.filled_by(2, _ => Installer { user: opened(), own: in_file() })
+  var installers = List.filled_by(2, _ => Installer { user: Driver.open(file), own: in_file() })
   for _ in 0..250 {
     edit she = installers[rng.below(2)]
     key = rng.choice(single_keys) else panic("there are some")
@@ -107,26 +90,27 @@ test "whatever two planners type, only an R to the question about it replaces an
     may_write = (is_saving and (before == mine or before == she.own))
       or (is_replacing and (before == mine or before == she.asked_about))
 
-    screen = send(edit she.user, key)
+    screen = she.user.press_on(file, key)
     expect in_file() == if may_write { mine } else { before }
     if in_file() != before { keys_that_wrote.add(key) }
     if may_write { she.own = mine }
     if is_saving and not may_write { (she.own, she.asked_about) = (none, before) }
     if is_replacing or key == escape { she.asked_about = none }
     expect is_asking(screen) == (she.asked_about is not none)
-    if she.user.session.has_quit() { she = Installer { user: opened(), own: in_file() } }
+    if she.user.session.has_quit() { she = Installer { user: Driver.open(file), own: in_file() } }
   }
 
   expect keys_that_wrote == Set.of(["k", "R"])
 }
 
 test "k says so if the folder has gone, and saves once it's back" {
-  var user = opened()
-  _ = send(edit user, "\rp")
-  io.remove(folder)
-  expect send(edit user, "k").contains("Not saved: there's no such folder")
   io.make_folders(folder)
-  expect send(edit user, "k").contains("Saved.") and in_file() == user.state.working.plan
+  var user = Driver.open(file)
+  _ = user.press_on(file, "\rp")
+  io.remove(folder)
+  expect user.press_on(file, "k").contains("Not saved: there's no such folder")
+  io.make_folders(folder)
+  expect user.press_on(file, "k").contains("Saved.") and in_file() == user.state.working.plan
 }
 
 test "whatever stops a save, the reason fits in 80 columns, however long the path is" {

@@ -3,7 +3,7 @@
 import random
 import extra/tui { Frame }
 import ./calendar { Instant }
-import ./driver { Driver, down, escape, left, right, up }
+import ./driver { Driver, down, escape, left, page_up, right, shift_right, shift_tab, shift_up, up }
 import ./forecast { Forecast }
 import ./grid { Cell }
 import ./layout { Layout }
@@ -219,10 +219,6 @@ const crowded = [
   usual(:vent, 33, 12),
 ]
 
-const page_up = "\x1b[5~"
-const hour_on = "\x1b[1;2C"
-const day_on = "\x1b[1;2A"
-
 test "at any scale, the plan has the shadows of the header's date and time, on roof and panels" {
   site = each(sample_roof, Roof { ..sample_roof, latitude: -34, facing: 20 })
   var user = Driver.on(site, crowded, each((60, 17), (80, 24), (117, 41), (200, 60)))
@@ -231,10 +227,10 @@ test "at any scale, the plan has the shadows of the header's date and time, on r
   for keys in [
     "",
     left,
-    hour_on.repeat(3),
+    shift_right.repeat(3),
     up,
     page_up,
-    "\t\t{day_on}",
+    "\t\t{shift_up}",
     down.repeat(19),
     "\t\t\t\t\t",
   ] {
@@ -248,7 +244,7 @@ test "at any scale, the plan has the shadows of the header's date and time, on r
 
   // On round the clock, through dusk, night and dawn.
   for _ in 0..24 {
-    _ = user.press(hour_on)
+    _ = user.press(shift_right)
     _ = check_plan(edit user, fresh)
   }
 }
@@ -315,7 +311,7 @@ test "in each month, every figure in the pane is for the header's date and time"
   _ = user.press("k\t Aw ")
   after = Forecast.of(user.state.working.plan)
   expect after.year != before.year
-  for keys in ["", "{left.repeat(9)}{day_on.repeat(10)}", "{right.repeat(40)}{day_on}"] {
+  for keys in ["", "{left.repeat(9)}{shift_up.repeat(10)}", "{right.repeat(40)}{shift_up}"] {
     _ = user.press(keys)
     for _ in 0..12 {
       _ = user.press(page_up)
@@ -356,7 +352,7 @@ test "a month's figures add up the shadows that the arrow keys show in it" {
       user.session.send_keys(right)
     }
 
-    user.session.send_keys(day_on)
+    user.session.send_keys(shift_up)
   }
 
   expect visited.size == 28 * 96 and lost[0] > 0
@@ -367,10 +363,45 @@ test "a month's figures add up the shadows that the arrow keys show in it" {
 
 // Most edits begin with Tab, or the cursor would seldom be on a piece.
 const edits = [
-  "w", "a", "S", "D", "\t", "\x1b[Z", " ", "\x1b", "r", "p", "x", "u", "k", "k", "ff", "f", "b",
-  "\t d ", "\t w ", "\t aa ", "\t Ds", "\tr", "\tp", "\tx", "\te3\r", "\tav\r", "\tDc2\t0.5\r",
-  "\tSSSt\r", "o-20\r", "o60\t5\r", "ia\r", "io\r", "is\t1\r", "is\t2\r", "\t1", "\t2",
-  "io\t\t1\r", "is\t1\t3\r", "i\t\t0\r",
+  "w",
+  "a",
+  "S",
+  "D",
+  "\t",
+  shift_tab,
+  " ",
+  escape,
+  "r",
+  "p",
+  "x",
+  "u",
+  "k",
+  "k",
+  "ff",
+  "f",
+  "b",
+  "\t d ",
+  "\t w ",
+  "\t aa ",
+  "\t Ds",
+  "\tr",
+  "\tp",
+  "\tx",
+  "\te3\r",
+  "\tav\r",
+  "\tDc2\t0.5\r",
+  "\tSSSt\r",
+  "o-20\r",
+  "o60\t5\r",
+  "ia\r",
+  "io\r",
+  "is\t1\r",
+  "is\t2\r",
+  "\t1",
+  "\t2",
+  "io\t\t1\r",
+  "is\t1\t3\r",
+  "i\t\t0\r",
 ]
 
 fn forecast_for(edit known: List<Forecast>, plan: Layout) -> Forecast {
@@ -388,7 +419,7 @@ test "after every key of a long session, the screen is true and only k has saved
     // A piece that's carried to where it doesn't fit would hold up the rest of the session.
     is_stuck = user.state.obstruction() is not none and rng.chance(0.5)
     keys = if is_stuck { escape } else { rng.choice(edits) else panic("there are some") }
-    scrub = rng.choice([left, right, up, down, page_up, day_on]) else panic("there are some")
+    scrub = rng.choice([left, right, up, down, page_up, shift_up]) else panic("there are some")
     (before, saves) = (user.state.working.plan, user.written.size)
     can_save = user.state.carry is none and not user.press("").contains("SAVED LAYOUT")
     _ = user.press(keys)
@@ -413,7 +444,7 @@ test "after every key of a long session, the screen is true and only k has saved
 test "with no colors, the glyphs still tell shadow from light" {
   var user = Driver.on(sample_roof, crowded, (200, 60))
   var glyphs = Set<(Bool, Char)>()
-  for keys in ["", "\t\t", "\t\t\t\t\t", hour_on.repeat(12)] {
+  for keys in ["", "\t\t", "\t\t\t\t\t", shift_right.repeat(12)] {
     _ = user.press(keys)
     for runs in user.frame().runs() {
       for run in runs {

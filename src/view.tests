@@ -1,5 +1,5 @@
 import json
-import ./driver { Driver, escape, left, lost_figures, right }
+import ./driver { Driver, escape, left, lost_figures, page_up, right }
 import ./roof { sample_roof }
 import ./samples { laid_out, obstacle, panel, usual }
 
@@ -53,7 +53,7 @@ test "a screen of any size can be drawn" (columns: u8, rows: u8) {
 
 test "a lone chimney costs all that's lost, in the month on show" {
   var user = Driver.on(sample_roof, [panel(2, 6), usual(:chimney, 2, 2)])
-  for (keys, name) in [("", "Dec"), ("\x1b[5~\x1b[5~", "Feb"), ("e3\r", "Feb")] {
+  for (keys, name) in [("", "Dec"), ("{page_up}{page_up}", "Feb"), ("e3\r", "Feb")] {
     screen = user.press(keys)
     (month, year) = lost_figures(screen)
     expect year != "0.0"

@@ -1,10 +1,9 @@
 // These tests wire a roof as the installer would, and read what that costs from the screen.
 import io
 import system { FakeDisk }
-import ./app { App }
 import ./calendar
 import ./circuit { Scheme, Wiring }
-import ./driver { Driver, escape, left, lost_figures, right }
+import ./driver { Driver, escape, left, lost_figures, readme_example, right }
 import ./forecast { Forecast }
 import ./layout_file
 import ./pane
@@ -25,12 +24,11 @@ fn after_keys(keys: Str) -> Driver {
   user
 }
 
-// Each has a chimney below its second panel.
-const row_of_three = "WpppSAc2\r"
+// Like README.md's example, this has a chimney below its second panel.
 const row_of_six = "WppppppSAAAAc2\r"
 
 test "a chimney costs more with optimizers than by area, and more again on a short string" {
-  var user = after_keys(row_of_three)
+  var user = after_keys(readme_example)
   expect lost_figures(user.press("")) == ("36.7", "479.9")
   optimized = user.press("io\r")
   expect lost_figures(optimized) == ("57.3", "1051.2")
@@ -44,7 +42,7 @@ test "a chimney costs more with optimizers than by area, and more again on a sho
 }
 
 test "with the chimney gone, nothing is lost under any wiring" {
-  var user = after_keys(row_of_three)
+  var user = after_keys(readme_example)
   screen = user.press("i{each("a", "o", "s")}\rx")
   expect lost_figures(screen) == ("0.0", "0.0") and not screen.contains("orst")
 }
@@ -167,10 +165,6 @@ test "each string has its own figures, and an obstacle's cost follows the wiring
   expect user.press("i\t5\r").contains("Worst: #1, 268.6 kWh")
 }
 
-fn opened() -> Driver {
-  Driver { ..Driver.on(sample_roof), state: App.start(layout_file.load("plan.json")) }
-}
-
 test "the wiring and the strings are saved, compared and flipped with the rest" {
   var user = on_two_strings()
   screen = user.press("k" + "\t".repeat(6) + "\t1".repeat(6))
@@ -182,14 +176,14 @@ test "the wiring and the strings are saved, compared and flipped with the rest" 
 
   [plan] = user.written else panic("she saved once")
   layout_file.save("plan.json", plan, known: none)
-  var again = opened()
+  var again = Driver.open("plan.json")
   expect lost_figures(again.press("")) == ("243.6", "1647.6")
   expect shows_two_strings(again.press("g"))
 }
 
 test "a file from before there was wiring opens as it was, with every panel on string 1" {
   io.save("plan.json", samples.old_file)
-  var user = opened()
+  var user = Driver.open("plan.json")
   expect lost_figures(user.press("")) == ("28.4", "278.9")
   asked = user.press("i").words().list().join(" ")
   expect asked.contains("Wiring area ") and asked.contains("Minimum 4 ")
@@ -200,7 +194,7 @@ test "a file from before there was wiring opens as it was, with every panel on s
 
 test "the page follows a panel while it's carried, and is never left over from another layout" {
   set_time_limit(120s)
-  var user = after_keys("{row_of_three}is\t2\r")
+  var user = after_keys("{readme_example}is\t2\r")
   for keys in ["k\t g", "w", "W", escape, "\t3", "gxg", "f", "f", "io\t1\r", "o50\r", "u", "b"] {
     screen = user.press(keys)
     plan = user.state.shown().plan
@@ -247,7 +241,7 @@ test "a strip stops only when more of its cells are in shadow than the tolerance
     (2, "87.1% 50.0% 0%", "0% 75.0% 75.0%"),
     (3, "87.1% 25.0% 0%", "0% 50.0% 75.0%"),
   )
-  var user = after_keys("{row_of_three}io\r{tolerating(tolerance)}")
+  var user = after_keys("{readme_example}io\r{tolerating(tolerance)}")
   early = user.press(left.repeat(9))
   expect early.contains("21 Dec 09:45") and shares_now(early) == morning
   late = user.press(right.repeat(18))
@@ -276,7 +270,7 @@ test "a landscape panel's strips tolerate shade along their length" {
 }
 
 test "area ignores the tolerance" {
-  var user = after_keys(row_of_three)
+  var user = after_keys(readme_example)
   before = user.press("")
   after = user.press(tolerating(3))
   expect lost_figures(after) == ("36.7", "479.9") and after == before
@@ -284,7 +278,7 @@ test "area ignores the tolerance" {
 
 test "the page's totals follow the tolerance of the layout on show, whichever wiring is in use" {
   set_time_limit(120s)
-  var user = after_keys("{row_of_three}i{each("a", "o", "s")}\t2\rkg")
+  var user = after_keys("{readme_example}i{each("a", "o", "s")}\t2\rkg")
   var totals = Set<Int>()
   for (keys, tolerance) in [
     (tolerating(1), 1),
@@ -310,7 +304,7 @@ test "the page's totals follow the tolerance of the layout on show, whichever wi
 }
 
 test "an obstacle's cost follows the tolerance" {
-  var user = after_keys("{row_of_three}io\r")
+  var user = after_keys("{readme_example}io\r")
   expect user.press("").contains("57.3 kWh in Dec, 1051.2 kWh a year")
   screen = user.press(tolerating(2))
   (month, year) = lost_figures(screen)
@@ -328,7 +322,7 @@ test "the tolerance is saved, flipped and undone with the rest" {
   expect user.session.has_quit()
   [_, plan] = user.written else panic("she saved twice")
   layout_file.save("plan.json", plan, known: none)
-  var again = opened()
+  var again = Driver.open("plan.json")
   expect shares_now(again.press(right.repeat(10))) == bypassing
   expect again.press("g").contains("Tolerance: 1 ")
 }
@@ -346,7 +340,7 @@ const with_no_tolerance = `
 
 test "a file from before there was a tolerance opens as it was, with 0" {
   io.save("plan.json", with_no_tolerance)
-  var user = opened()
+  var user = Driver.open("plan.json")
   expect lost_figures(user.press("")) == ("111.1", "2199.7")
   expect user.press("i").words().list().join(" ").contains("Tolerance 0 ")
   _ = user.press("\rq")
@@ -368,7 +362,7 @@ const with_two_vents = `
 
 test "a vent doesn't cost less than nothing, by tipping a string into being dimmed" {
   io.save("plan.json", with_two_vents)
-  var user = opened()
+  var user = Driver.open("plan.json")
   screen = user.press("\t")
   expect screen.contains("costs an estimated 0.0 kWh in Dec, 1.3 kWh a year")
   expect lost_figures(screen) == ("60.0", "1839.4")
@@ -383,6 +377,6 @@ test "a tolerance doesn't make a string bypass when dimming makes more" {
 }
 
 test "README.md's example loses what it says with a tolerance of 2" {
-  var user = after_keys("{row_of_three}{tolerating(2)}")
+  var user = after_keys("{readme_example}{tolerating(2)}")
   expect has_totals(user.press("g"), "479.9", "703.5", "1902.3")
 }
