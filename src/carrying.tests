@@ -1,9 +1,10 @@
 // These tests send keys faster than the year's figures can be worked out, while a piece is carried.
 import random
 import ./circuit { Wiring }
-import ./driver { Driver, escape, left, lost_figures, page_up, right, shift_tab, up }
+import ./driver { Driver, escape, left, page_up, right, shift_tab, up }
 import ./layout { Layout }
 import ./piece { Coordinate, Piece }
+import ./reading { lost_figures }
 import ./roof { Roof, sample_roof }
 import ./samples { laid_out, obstacle, panel, usual }
 

@@ -1,8 +1,9 @@
 // These tests enter chimneys as the installer would, and open them again from the file.
 import io
 import system { FakeDisk }
-import ./driver { Driver, answers, escape, lost_figures, readme_example }
+import ./driver { Driver, escape, readme_example }
 import ./layout_file
+import ./reading { answers, lost_figures, yearly_share }
 import ./roof { Roof, sample_roof }
 import ./samples { old_file, panel }
 
@@ -20,12 +21,6 @@ fn cells_taken(user: Driver) -> (Int, Int) {
   plan = user.state.working.plan
   area = plan.pieces[plan.pieces.size - 1].footprint(plan.site)
   (area.right - area.left, area.top - area.bottom)
-}
-
-// Returns the words for the year in a panel's row of the pane.
-fn yearly_share(screen: Str, number: Int) -> Text {
-  row = screen.lines()[3 + number].char_list()[80 - 33..]
-  row.map(letter => "{letter}").join("").words().list()[3..].join(" ")
 }
 
 const pair = [panel(12, 8), panel(19, 8)]

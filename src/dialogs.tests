@@ -1,4 +1,5 @@
-import ./driver { Driver, answers, escape, up }
+import ./driver { Driver, escape, up }
+import ./reading { answers }
 import ./roof { Roof, sample_roof }
 import ./samples { obstacle, panel, usual, with_depth }
 

@@ -71,18 +71,3 @@ pub fn Driver.press_on(edit self, file: Path, keys: Str) -> Text {
   @session.send_keys(keys, uses_alt: false)
   @render((plan, known) => layout_file.save(file, plan, known)).text()
 }
-
-// Returns what an obstacle's form shows in its fields, from the top.
-pub fn answers(screen: Str) -> List<Text> {
-  screen.lines().filter_map(line => {
-    title = try ["Height  ", "Width  ", "Depth  "].first_where(each => line.contains(each))
-    "{try (try line.cut_text(title).1).words().first()}"
-  })
-}
-
-// Returns the last two words of the pane's row of lost energy.
-pub fn lost_figures(screen: Str) -> (Text, Text) {
-  rest = screen.cut_text(" Lost  ").1 else panic("the pane has that row")
-  [month, year] = rest.cut('\n').0.words().list() else panic("it has two figures")
-  (month, year)
-}

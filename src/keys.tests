@@ -3,6 +3,7 @@ import ./driver {
 }
 import ./forecast
 import ./piece { Piece, Spot }
+import ./reading { figures }
 import ./roof { Roof, sample_roof }
 import ./samples { panel, usual }
 
@@ -95,12 +96,6 @@ test "Tab reaches every piece, and x removes it" {
   expect pieces_after(pieces, ["\t\tx"]) == [pieces[0], pieces[2]]
   expect pieces_after(pieces, ["{shift_tab}x"]) == [pieces[0], pieces[1]]
   expect pieces_after(pieces, ["\t\txu"]) == pieces
-}
-
-// Returns the words that follow a title in the side pane.
-fn figures(screen: Str, title: Str) -> List<Text> {
-  rest = screen.cut_text(" {title}  ").1 else panic("{title} isn't on the screen")
-  rest.cut('\n').0.words().map(word => "{word}")
 }
 
 test "a move out of the shade shows as a gain over the saved layout" {

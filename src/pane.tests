@@ -1,5 +1,6 @@
 import ./calendar { at }
 import ./piece { Piece }
+import ./reading { squeezed }
 import ./roof { Roof, sample_roof }
 import ./samples { laid_out, obstacle, panel }
 
@@ -13,7 +14,7 @@ fn lines_for(pieces: [Piece], when: Instant, chosen: Size? = none) -> List<Text>
     chosen,
     saved: none,
   )
-  frame.text().lines().map(text => text.words().list().join(" "))
+  frame.text().lines().map(text => squeezed(text))
 }
 
 const vent_and_panels = [obstacle(:vent, 20, 10, 2, 0.25), panel(0, 0), panel(19, 11)]

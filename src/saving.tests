@@ -2,9 +2,10 @@
 import io
 import random
 import system { FakeDisk, FsError }
-import ./driver { Driver, escape, lost_figures, readme_example, right }
+import ./driver { Driver, escape, readme_example, right }
 import ./layout { Layout }
 import ./layout_file { NotSaved }
+import ./reading { has_row, lost_figures }
 import ./roof { sample_roof }
 
 with Fs, Disk = FakeDisk.new()
@@ -45,7 +46,7 @@ test "after k, q and Esc, hers is compared with theirs, and each later k asks ag
   theirs = in_file()
   screen = a.press_on(file, "kq{escape}")
   expect not is_asking(screen) and lost_figures(screen) == ("36.7", "479.9")
-  expect screen.words().list().join(" ").contains("Saved: lost 26.9 343.2")
+  expect has_row(screen, "Saved: lost 26.9 343.2")
   expect a.press_on(file, "R") == screen
   expect lost_figures(a.press_on(file, "f")) == ("26.9", "343.2")
   expect a.press_on(file, "fq").contains("Quit without saving?")

@@ -10,6 +10,7 @@ import ./layout { Layout }
 import ./loss { Tally }
 import ./pane
 import ./piece { Piece, Spot }
+import ./reading { pane_lines }
 import ./roof { Roof, sample_roof }
 import ./samples { obstacle, panel, usual }
 import ./shade { Scene }
@@ -113,19 +114,6 @@ fn check_plan(edit user: Driver, fresh: Forecast) -> List<Spied> {
   seen
 }
 
-// Returns the pane's lines, with single spaces between their words.
-fn pane_lines(frame: Frame) -> List<Text> {
-  text = frame.text()
-  text.lines()[2..frame.rows - 4].map(line => {
-    var words = ""
-    for letter in line.pad_end(frame.columns).char_list()[frame.columns - 33..] {
-      words.push_char(letter)
-    }
-
-    words.words().list().join(" ")
-  })
-}
-
 fn tenths(top: Int, bottom: Int) -> Text {
   rounded = (20 * top + bottom) / (2 * bottom)
   if rounded == 0 and top > 0 { "<0.1" } else { "{rounded / 10}.{rounded % 10}" }
@@ -195,7 +183,7 @@ fn check_pane(frame: Frame, fresh: Forecast, saved: Forecast?) {
     expected.push("Output change {gain(part, other.months[month])} {gain(year, other.year)}")
   }
 
-  expect pane_lines(frame).filter(line => not line.is_empty()) == expected
+  expect pane_lines(frame.text(), frame.columns).filter(line => not line.is_empty()) == expected
 }
 
 // Each bar is the lowest that's tall enough, in eighths of the worst month's loss.
@@ -330,7 +318,7 @@ test "a month's figures add up the shadows that the arrow keys show in it" {
     Driver.on(site, [obstacle(:chimney, 4, 0, 1.2, 0.5), panel(0, 2), panel(6, 2)], (80, 21))
   plan = user.state.working.plan
   expect user.press("S{up.repeat(6)}").contains(" 1 Feb ")
-  lines = pane_lines(user.frame())
+  lines = pane_lines(user.press(""))
 
   var lost = [0, 0], unshaded = 0, visited = Set<Instant>()
   for _ in 0..28 {
@@ -499,7 +487,7 @@ test "a roof and a list that scroll still show each panel's own shadows and figu
 
     shares =
       [now, fresh.months[11], fresh.year].map(span => percent(span.lost[index], span.unshaded))
-    lines = pane_lines(user.frame())
+    lines = pane_lines(user.press(""))
     expect lines.has("{index + 1} {shares.join(" ")}{if index == 21 { " worst" } else { "" }}")
     expect lines.has("Worst: #22, {kwh(fresh.year.lost[21])} kWh a year")
   }
@@ -516,7 +504,7 @@ test "at every width, a figure is shown whole, or not at all, or is marked as cu
 
   // The pane has a comparison or the wiring page, and the status line has an obstacle's cost.
   wide = user.press(each("k\t", "g\t"))
-  whole = pane_lines(user.frame())
+  whole = pane_lines(wide, 120)
   for columns in 1..120 {
     user.session.resize((columns, 24))
     screen = user.press("")
@@ -526,7 +514,7 @@ test "at every width, a figure is shown whole, or not at all, or is marked as cu
       expect message.contains("wider") and not message.bytes.any(byte => byte.is_digit())
       expect not screen.contains("%") and not screen.contains("kWh")
     } else {
-      expect pane_lines(user.frame()) == whole
+      expect pane_lines(screen, columns) == whole
     }
 
     for row in [0, 1, 20] {

@@ -1,5 +1,6 @@
 import json
-import ./driver { Driver, escape, left, lost_figures, page_up, right }
+import ./driver { Driver, escape, left, page_up, right }
+import ./reading { lost_figures }
 import ./roof { sample_roof }
 import ./samples { laid_out, obstacle, panel, usual }
 
@@ -92,5 +93,6 @@ test "a window that's too narrow for the pane asks to be wider, and the keys sti
   expect screen.contains("12:15") and not screen.contains("28.4")
 
   user.session.resize((33, 24))
-  expect lost_figures(user.press("")) == ("28.4", "278.9") and not user.press("").contains("wider")
+  expect lost_figures(user.press(""), columns: 33) == ("28.4", "278.9")
+    and not user.press("").contains("wider")
 }

@@ -3,20 +3,16 @@ import io
 import system { FakeDisk }
 import ./calendar
 import ./circuit { Scheme, Wiring }
-import ./driver { Driver, escape, left, lost_figures, readme_example, right }
+import ./driver { Driver, escape, left, readme_example, right }
 import ./forecast { Forecast }
 import ./layout_file
 import ./pane
 import ./piece { Piece }
+import ./reading { has_row, has_totals, lost_figures, shares_now, squeezed, yearly_share }
 import ./roof { Roof, sample_roof }
 import ./samples { panel, usual }
 
 with Fs, Disk = FakeDisk.new()
-
-// Whether a line of the screen ends in these words, however they're spaced.
-fn has_row(screen: Str, row: Str) -> Bool {
-  screen.lines().any(line => " {line.words().list().join(" ")}".ends_with(" {row}"))
-}
 
 fn after_keys(keys: Str) -> Driver {
   var user = Driver.on(sample_roof)
@@ -81,7 +77,7 @@ test "accepting the form as it stands changes nothing" {
 
 test "the form shows the layout's tolerance, and keeps it when the rest is changed" {
   var user = Driver.on(sample_roof)
-  asked = user.press("i").words().list().join(" ")
+  asked = squeezed(user.press("i"))
   expect asked.contains("Tolerance 0 shaded cells in a strip, 0 to 3")
   _ = user.press("\t\t2\ri\r")
   expect user.state.asking is none and user.state.history.size == 1
@@ -102,7 +98,7 @@ test "which panel is the worst depends on the wiring" {
     ("is\t1\r\t\t2", "12.9%", "44.1% worst"),
   ] {
     screen = user.press(keys)
-    expect has_row(screen.lines()[4], first) and has_row(screen.lines()[5], second)
+    expect yearly_share(screen, 1) == first and yearly_share(screen, 2) == second
   }
 }
 
@@ -113,24 +109,18 @@ fn strings_of(user: Driver) -> List<Int> {
 test "deleting a panel changes what its own string loses, and no other" {
   var user = after_keys("{row_of_six}is\r\t\t\t\t2\t2\t2")
   before = user.press("")
-  expect lost_figures(before) == ("127.3", "2592.3") and has_row(before.lines()[4], "82.9% worst")
-  expect before.lines()[7..10].all(line => has_row(line, "14.8%"))
+  expect lost_figures(before) == ("127.3", "2592.3") and yearly_share(before, 1) == "82.9% worst"
+  expect [4, 5, 6].all(number => yearly_share(before, number) == "14.8%")
 
   after = user.press("\t\t\tx")
-  expect lost_figures(after) == ("80.0", "1678.3") and has_row(after.lines()[4], "72.7% worst")
-  expect after.lines()[6..9].all(line => has_row(line, "14.8%"))
+  expect lost_figures(after) == ("80.0", "1678.3") and yearly_share(after, 1) == "72.7% worst"
+  expect [3, 4, 5].all(number => yearly_share(after, number) == "14.8%")
   expect strings_of(user) == [1, 1, 2, 2, 2]
 
   expect user.press("u")
     .contains("Panel 2: 1.5 m from the left, 1.5 m up from the eave, on string 1")
   expect user.press("\t\t\t\tp").contains("on string 2")
   expect strings_of(user) == [1, 1, 1, 2, 2, 2, 2]
-}
-
-fn has_totals(screen: Str, area: Str, optimizers: Str, strings: Str) -> Bool {
-  has_row(screen, "area {area}")
-    and has_row(screen, "optimizers {optimizers}")
-    and has_row(screen, "strings {strings}")
 }
 
 test "the page compares the three wirings whichever is in use, and marks a short string" {
@@ -185,7 +175,7 @@ test "a file from before there was wiring opens as it was, with every panel on s
   io.save("plan.json", samples.old_file)
   var user = Driver.open("plan.json")
   expect lost_figures(user.press("")) == ("28.4", "278.9")
-  asked = user.press("i").words().list().join(" ")
+  asked = squeezed(user.press("i"))
   expect asked.contains("Wiring area ") and asked.contains("Minimum 4 ")
   expect user.press("\rg").contains(" S1  2 ")
   _ = user.press("q")
@@ -205,11 +195,13 @@ test "the page follows a panel while it's carried, and is never left over from a
   }
 }
 
+fn bottom_line(screen: Str) -> Text { squeezed(screen.lines()[23]) }
+
 test "the screen names the wiring of the layout on show, beside the keys that work" {
   var user = after_keys("pk")
-  expect has_row(user.press("io\r"), "Wiring: optimizers i wiring 1-9 string g wiring page")
-  expect has_row(user.press("f"), "Wiring: area g wiring page")
-  expect has_row(user.press("fis\r g"), "Wiring: strings g back to the panels")
+  expect bottom_line(user.press("io\r")) == "Wiring: optimizers i wiring 1-9 string g wiring page"
+  expect bottom_line(user.press("f")) == "Wiring: area g wiring page"
+  expect bottom_line(user.press("fis\r g")) == "Wiring: strings g back to the panels"
 }
 
 test "nine strings and the three wirings fit on 80 × 24" {
@@ -226,13 +218,6 @@ test "nine strings and the three wirings fit on 80 × 24" {
 }
 
 fn tolerating(cells: Int) -> Text { "i\t\t{cells}\r" }
-
-// Returns the pane's Now column, in the order of the panels.
-fn shares_now(screen: Str) -> Text {
-  rows = screen.lines()[4..]
-  end = rows.find_where(row => row.contains(" All ")) else panic("the pane has that row")
-  rows[..end].filter_map(row => row.words().first_where(word => word.ends_with("%"))).join(" ")
-}
 
 test "a strip stops only when more of its cells are in shadow than the tolerance" {
   (tolerance, morning, afternoon): (Int, Str, Str) = each(
@@ -342,7 +327,7 @@ test "a file from before there was a tolerance opens as it was, with 0" {
   io.save("plan.json", with_no_tolerance)
   var user = Driver.open("plan.json")
   expect lost_figures(user.press("")) == ("111.1", "2199.7")
-  expect user.press("i").words().list().join(" ").contains("Tolerance 0 ")
+  expect squeezed(user.press("i")).contains("Tolerance 0 ")
   _ = user.press("\rq")
   expect user.session.has_quit()
 }
