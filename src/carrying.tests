@@ -1,10 +1,10 @@
 // These tests send keys faster than the year's figures can be worked out, while a piece is carried.
 import random
 import ./circuit { Wiring }
-import ./driver { Driver, escape, left, page_up, right, shift_tab, up }
+import ./driver { Driver, escape, left, page_up, readme_example, right, shift_tab, up }
 import ./layout { Layout }
 import ./piece { Coordinate, Piece }
-import ./reading { lost_figures }
+import ./reading { figures, has_totals, lost_figures }
 import ./roof { Roof, sample_roof }
 import ./samples { laid_out, obstacle, panel, usual }
 
@@ -112,4 +112,15 @@ test "a held key is followed step by step, but once it's far behind, only when i
 test "q asks about a move that hasn't been drawn yet" {
   var user = Driver.start(small_roof())
   expect user.press("\t dq").contains("Quit without saving?") and not user.session.has_quit()
+}
+
+test "Esc drops a move that hasn't been drawn yet, but keeps the new date and page" {
+  var user = Driver.after(readme_example)
+  screen = user.press("\t\t DD{page_up.repeat(6)}g{escape}")
+  expect screen.contains("Panel 2: 1.5 m from the left") and screen.contains("21 Jun 12:00")
+  expect figures(screen, "S1 3") == ["9.8%", "8.2%", "18.1%", "short"]
+  expect has_totals(screen, "479.9", "1051.2", "2199.7")
+
+  // There's no move to undo, so this takes the chimney away.
+  expect has_totals(user.press("u"), "0.0", "0.0", "0.0")
 }

@@ -3,7 +3,7 @@ import io
 import system { FakeDisk }
 import ./driver { Driver, escape, readme_example }
 import ./layout_file
-import ./reading { answers, lost_figures, yearly_share }
+import ./reading { answers, lost_figures, squeezed, yearly_share }
 import ./roof { Roof, sample_roof }
 import ./samples { old_file, panel }
 
@@ -83,6 +83,14 @@ test "an old chimney keeps its depth when its height or width changes, and when 
   user = reopened(edit user)
   expect lost_figures(user.press("")) == lost and cells_taken(user) == (4, 3)
   expect answers(user.press("\t\t\te")) == ["2", "1", "0.38"]
+}
+
+test "an old chimney has a depth in the file only while its width isn't what it was" {
+  var user = on_old_file()
+  expect lost_figures(user.press_on("plan.json", "e\t1\rk")) == ("34.9", "341.2")
+  expect squeezed(io.read_text("plan.json")).contains(`"width": 1.00, "depth": { "sloping": 0.75 }`)
+  expect lost_figures(user.press_on("plan.json", "e\t0.75\rk")) == ("28.4", "278.9")
+  expect not io.read_text("plan.json").contains("depth")
 }
 
 test "an old chimney's depth can be corrected, but not into a panel" {

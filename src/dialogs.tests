@@ -1,4 +1,4 @@
-import ./driver { Driver, escape, up }
+import ./driver { Driver, escape, pasted, up }
 import ./reading { answers }
 import ./roof { Roof, sample_roof }
 import ./samples { obstacle, panel, usual, with_depth }
@@ -10,6 +10,11 @@ test "the roof's form sets the latitude, size, pitch and direction" {
   expect screen.contains("Roof 8 × 5.5 m, pitch 22°, facing 45° (NE), at 33.9°S")
   expect user.state.working.plan.site.eave_height == 6 and user.state.asking is none
   expect user.press("u").contains("Roof 10 × 6 m")
+}
+
+test "an answer can be pasted, with spaces around it" {
+  var user = Driver.start(none)
+  expect user.press("{pasted(" 33.9S ")}\r").lines()[0].ends_with("at 33.9°S")
 }
 
 test "a bad answer keeps the form open at that field" {

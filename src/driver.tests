@@ -19,8 +19,12 @@ pub const shift_down = "\x1b[1;2B"
 pub const shift_right = "\x1b[1;2C"
 pub const shift_tab = "\x1b[Z"
 pub const page_up = "\x1b[5~"
+pub const page_down = "\x1b[6~"
+pub const delete = "\x1b[3~"
 pub const ctrl_c = "\x03"
 pub const ctrl_z = "\x1a"
+
+pub fn pasted(text: Str) -> Text { "\x1b[200~{text}\x1b[201~" }
 
 // README.md's example, once the sample roof is accepted: a chimney below the second of three
 // panels.
@@ -39,6 +43,13 @@ pub fn Driver.start(saved: Layout?) -> Driver {
 }
 
 pub fn Driver.open(file: Path) -> Driver { Driver.start(layout_file.load(file)) }
+
+// Starts with no file, and accepts the sample roof. Then it types the keys.
+pub fn Driver.after(keys: Str) -> Driver {
+  var user = Driver.start(none)
+  _ = user.press("\r{keys}")
+  user
+}
 
 // Returns the screen once the planner has caught up with the keys.
 pub fn Driver.frame(edit self) -> Frame {

@@ -1,9 +1,10 @@
 import ./driver {
-  Driver, down, escape, left, page_up, right, shift_down, shift_right, shift_tab, up,
+  Driver, delete, down, escape, left, page_down, page_up, readme_example, right, shift_down,
+  shift_right, shift_tab, shift_up, up,
 }
 import ./forecast
 import ./piece { Piece, Spot }
-import ./reading { figures }
+import ./reading { figures, lost_figures }
 import ./roof { Roof, sample_roof }
 import ./samples { panel, usual }
 
@@ -16,6 +17,15 @@ test "the arrows scrub through the hours and the seasons" {
   expect user.press(page_up).contains("3 Feb 13:15")
 }
 
+test "a month keeps its day if it can, and the time goes round without changing the date" {
+  var user = Driver.after("")
+  expect user.press(shift_up.repeat(10)).contains("31 Dec 12:00")
+  expect user.press(page_down).contains("30 Nov 12:00")
+  expect user.press(page_down).contains("30 Oct 12:00")
+  expect user.press(shift_right.repeat(12)).contains("30 Oct 00:00")
+  expect user.press(left).contains("30 Oct 23:45")
+}
+
 fn pieces_after(pieces: [Piece], keys: [Str]) -> List<Piece> {
   var user = Driver.on(sample_roof, pieces)
   for group in keys { _ = user.press(group) }
@@ -26,6 +36,16 @@ test "the status line gives the cursor's place as a tape would" {
   var user = Driver.on(sample_roof)
   expect user.press("Dw").contains("Cursor: 1.5 m from the left, 0.75 m up from the eave")
   expect user.press("AASS").contains("0.5 m left of the roof, 1.25 m out from the eave")
+}
+
+test "the cursor goes past the ridge, and stops 50 m from the left side and the eave" {
+  var user = Driver.after("")
+  expect user.press("D".repeat(11) + "W".repeat(7))
+    .contains("Cursor: 1.5 m right of the roof, 1.5 m behind the ridge")
+  expect user.press("A".repeat(80) + "S".repeat(80))
+    .contains("Cursor: 49.5 m left of the roof, 49.5 m out from the eave")
+  expect user.press("a".repeat(8) + "s".repeat(8))
+    .contains("Cursor: 50 m left of the roof, 50 m out from the eave")
 }
 
 test "p places a panel, and repeating it lays a row" {
@@ -60,6 +80,18 @@ test "a refusal is explained until the next key" {
   expect user.press("Ap").contains("It has to be wholly on the roof.")
   expect not user.press(right).contains("wholly")
   expect user.press("x").contains("Nothing is under the cursor.")
+}
+
+test "a key that has nothing to work on says so, and changes nothing" {
+  var user = Driver.after("")
+  expect user.press("\t").contains("Nothing has been placed yet.")
+  expect user.press("u").contains("There's nothing to undo.")
+  expect user.press("b")
+    .contains("Nothing is saved yet. k saves this layout, to compare others with.")
+  expect user.press("{readme_example}r").contains("Only a panel can be turned.")
+  screen = user.press("\te")
+  expect screen.contains("Every panel is 1 × 1.75 m.") and user.state.asking is none
+  expect lost_figures(screen) == ("36.7", "479.9")
 }
 
 test "a panel can be carried across another, but not put down on it" {
@@ -127,6 +159,20 @@ test "f shows the saved layout with its own worst panel, and nothing can be chan
 test "b goes back to the saved layout, and can be undone" {
   expect pieces_after([], ["pkppb"]) == [panel(2, 2)]
   expect pieces_after([], ["pkpfbu"]) == [panel(2, 2), panel(6, 2)]
+}
+
+test "Enter puts a piece down, Esc leaves the saved layout, and Delete removes a piece" {
+  var user = Driver.after("{readme_example}k")
+  moved = user.press("\t\t DDDDD\r")
+  expect moved.contains("Panel 2: 6.5 m from the left") and user.state.carry is none
+  expect lost_figures(moved) == ("16.7", "249.1") and moved.contains("Worst: #1,")
+  flipped = user.press("f")
+  expect flipped.contains("SAVED LAYOUT") and lost_figures(flipped) == ("36.7", "479.9")
+  expect user.press(escape) == moved
+  expect lost_figures(user.press(delete)) == ("16.7", "246.8")
+  restored = user.press("b")
+  expect restored.contains("Back at the saved layout.")
+    and lost_figures(restored) == ("36.7", "479.9")
 }
 
 test "whatever keys are pressed, the flag is on the worst panel of the layout on show" (

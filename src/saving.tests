@@ -7,6 +7,7 @@ import ./layout { Layout }
 import ./layout_file { NotSaved }
 import ./reading { has_row, lost_figures }
 import ./roof { sample_roof }
+import ./samples { obstacle, panel }
 
 with Fs, Disk = FakeDisk.new()
 
@@ -102,6 +103,21 @@ test "whatever two planners type, only an R to the question about it replaces an
   }
 
   expect keys_that_wrote == Set.of(["k", "R"])
+}
+
+test "a file that's no longer a layout is left alone, with no question, until it's moved" {
+  io.make_folders(folder)
+  var user = Driver.after(readme_example)
+  _ = user.press_on(file, "k")
+  io.save(file, "notes")
+  screen = user.press_on(file, "\txk")
+  expect screen.contains("Not saved: the file is no longer a roof layout. Move it, and press k.")
+  expect not is_asking(screen) and user.press_on(file, "R") == screen
+  expect io.read_text(file) == "notes"
+
+  io.remove(file)
+  expect user.press_on(file, "k").contains("Saved.")
+  expect in_file()?.pieces == [panel(6, 6), panel(10, 6), obstacle(:chimney, 6, 2, 2, 0.75)]
 }
 
 test "k says so if the folder has gone, and saves once it's back" {

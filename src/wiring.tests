@@ -14,17 +14,11 @@ import ./samples { panel, usual }
 
 with Fs, Disk = FakeDisk.new()
 
-fn after_keys(keys: Str) -> Driver {
-  var user = Driver.on(sample_roof)
-  _ = user.press(keys)
-  user
-}
-
 // Like README.md's example, this has a chimney below its second panel.
 const row_of_six = "WppppppSAAAAc2\r"
 
 test "a chimney costs more with optimizers than by area, and more again on a short string" {
-  var user = after_keys(readme_example)
+  var user = Driver.after(readme_example)
   expect lost_figures(user.press("")) == ("36.7", "479.9")
   optimized = user.press("io\r")
   expect lost_figures(optimized) == ("57.3", "1051.2")
@@ -38,13 +32,13 @@ test "a chimney costs more with optimizers than by area, and more again on a sho
 }
 
 test "with the chimney gone, nothing is lost under any wiring" {
-  var user = after_keys(readme_example)
+  var user = Driver.after(readme_example)
   screen = user.press("i{each("a", "o", "s")}\rx")
   expect lost_figures(screen) == ("0.0", "0.0") and not screen.contains("orst")
 }
 
 test "a string drags down a panel that no shadow reaches, the more so with a higher minimum" {
-  var user = after_keys(row_of_six)
+  var user = Driver.after(row_of_six)
   screen = user.press("is\r")
   expect lost_figures(screen) == ("82.4", "1529.1") and has_row(screen, "6 0% 12.8% 10.7%")
   expect lost_figures(user.press("i\t5\r")) == ("180.3", "3575.4")
@@ -71,7 +65,7 @@ test "the form stays open after a bad answer" {
 }
 
 test "accepting the form as it stands changes nothing" {
-  user = after_keys("i\r")
+  user = Driver.after("i\r")
   expect user.state.asking is none and user.state.history.is_empty()
 }
 
@@ -107,7 +101,7 @@ fn strings_of(user: Driver) -> List<Int> {
 }
 
 test "deleting a panel changes what its own string loses, and no other" {
-  var user = after_keys("{row_of_six}is\r\t\t\t\t2\t2\t2")
+  var user = Driver.after("{row_of_six}is\r\t\t\t\t2\t2\t2")
   before = user.press("")
   expect lost_figures(before) == ("127.3", "2592.3") and yearly_share(before, 1) == "82.9% worst"
   expect [4, 5, 6].all(number => yearly_share(before, number) == "14.8%")
@@ -124,7 +118,7 @@ test "deleting a panel changes what its own string loses, and no other" {
 }
 
 test "the page compares the three wirings whichever is in use, and marks a short string" {
-  var user = after_keys("{row_of_six}gi{each("a", "o", "s")}\r")
+  var user = Driver.after("{row_of_six}gi{each("a", "o", "s")}\r")
   expect has_totals(user.press(""), "535.2", "1199.2", "1529.1")
   for (minimum, is_short) in [(6, false), (7, true)] {
     screen = user.press("i\t{minimum}\r")
@@ -184,7 +178,7 @@ test "a file from before there was wiring opens as it was, with every panel on s
 
 test "the page follows a panel while it's carried, and is never left over from another layout" {
   set_time_limit(120s)
-  var user = after_keys("{readme_example}is\t2\r")
+  var user = Driver.after("{readme_example}is\t2\r")
   for keys in ["k\t g", "w", "W", escape, "\t3", "gxg", "f", "f", "io\t1\r", "o50\r", "u", "b"] {
     screen = user.press(keys)
     plan = user.state.shown().plan
@@ -198,7 +192,7 @@ test "the page follows a panel while it's carried, and is never left over from a
 fn bottom_line(screen: Str) -> Text { squeezed(screen.lines()[23]) }
 
 test "the screen names the wiring of the layout on show, beside the keys that work" {
-  var user = after_keys("pk")
+  var user = Driver.after("pk")
   expect bottom_line(user.press("io\r")) == "Wiring: optimizers i wiring 1-9 string g wiring page"
   expect bottom_line(user.press("f")) == "Wiring: area g wiring page"
   expect bottom_line(user.press("fis\r g")) == "Wiring: strings g back to the panels"
@@ -226,7 +220,7 @@ test "a strip stops only when more of its cells are in shadow than the tolerance
     (2, "87.1% 50.0% 0%", "0% 75.0% 75.0%"),
     (3, "87.1% 25.0% 0%", "0% 50.0% 75.0%"),
   )
-  var user = after_keys("{readme_example}io\r{tolerating(tolerance)}")
+  var user = Driver.after("{readme_example}io\r{tolerating(tolerance)}")
   early = user.press(left.repeat(9))
   expect early.contains("21 Dec 09:45") and shares_now(early) == morning
   late = user.press(right.repeat(18))
@@ -237,7 +231,7 @@ const all_dimmed = "86.5% 86.5% 86.5% 86.5% 86.5% 86.5%"
 const bypassing = "0% 75.0% 100.0% 25.0% 0% 0%"
 
 test "a tolerance can leave a string enough strips to bypass" {
-  var user = after_keys("{row_of_six}is\r")
+  var user = Driver.after("{row_of_six}is\r")
   screen = user.press(right.repeat(10))
   expect screen.contains("21 Dec 14:30") and shares_now(screen) == all_dimmed
   expect shares_now(user.press(tolerating(1))) == bypassing
@@ -255,7 +249,7 @@ test "a landscape panel's strips tolerate shade along their length" {
 }
 
 test "area ignores the tolerance" {
-  var user = after_keys(readme_example)
+  var user = Driver.after(readme_example)
   before = user.press("")
   after = user.press(tolerating(3))
   expect lost_figures(after) == ("36.7", "479.9") and after == before
@@ -263,7 +257,7 @@ test "area ignores the tolerance" {
 
 test "the page's totals follow the tolerance of the layout on show, whichever wiring is in use" {
   set_time_limit(120s)
-  var user = after_keys("{readme_example}i{each("a", "o", "s")}\t2\rkg")
+  var user = Driver.after("{readme_example}i{each("a", "o", "s")}\t2\rkg")
   var totals = Set<Int>()
   for (keys, tolerance) in [
     (tolerating(1), 1),
@@ -289,7 +283,7 @@ test "the page's totals follow the tolerance of the layout on show, whichever wi
 }
 
 test "an obstacle's cost follows the tolerance" {
-  var user = after_keys("{readme_example}io\r")
+  var user = Driver.after("{readme_example}io\r")
   expect user.press("").contains("57.3 kWh in Dec, 1051.2 kWh a year")
   screen = user.press(tolerating(2))
   (month, year) = lost_figures(screen)
@@ -297,7 +291,7 @@ test "an obstacle's cost follows the tolerance" {
 }
 
 test "the tolerance is saved, flipped and undone with the rest" {
-  var user = after_keys("{row_of_six}is\rk{right.repeat(10)}{tolerating(1)}")
+  var user = Driver.after("{row_of_six}is\rk{right.repeat(10)}{tolerating(1)}")
   expect user.press("q").contains("Quit without saving?")
   expect shares_now(user.press("nf")) == all_dimmed and user.press("g").contains("Tolerance: 0 ")
   expect user.press("f").contains("Tolerance: 1 ") and user.press("u").contains("Tolerance: 0 ")
@@ -356,12 +350,12 @@ test "a vent doesn't cost less than nothing, by tipping a string into being dimm
 }
 
 test "a tolerance doesn't make a string bypass when dimming makes more" {
-  var user = after_keys("{row_of_six}is\t1\r{tolerating(each(0, 1))}")
+  var user = Driver.after("{row_of_six}is\t1\r{tolerating(each(0, 1))}")
   user.state.when = calendar.at(2, 3, 17, 30)
   expect shares_now(user.press("")) == "50.0% 50.0% 50.0% 50.0% 50.0% 50.0%"
 }
 
 test "README.md's example loses what it says with a tolerance of 2" {
-  var user = after_keys("{readme_example}{tolerating(2)}")
+  var user = Driver.after("{readme_example}{tolerating(2)}")
   expect has_totals(user.press("g"), "479.9", "703.5", "1902.3")
 }
