@@ -12,22 +12,22 @@ import ./picture { Painting }
 import ./piece { Kind, Obstacle, Orientation, Piece, Spot, StringNumber }
 import ./roof { Roof, sample_roof }
 
+// A box that's open over the plan, and takes every key.
+pub type Dialog = form(Subject, Form) | confirm_quit | confirm_replace
+
 pub data App {
   working: Forecast,
-  // What the file held when it was last read or written.
-  saved: Forecast? = none,
-  conflict: Conflict = :absent,
+  saved: Saved? = none,
   is_showing_saved: Bool = false,
   // The last forecast that `obstacle_cost` made, so that scrubbing doesn't make it again.
   without_obstacle: Forecast? = none,
   is_showing_wiring: Bool = false,
   // The last forecasts that `yearly_losses` made, one for each scheme, to revise next time.
   rewired: List<Forecast> = [],
-  is_confirming_quit: Bool = false,
   when: Instant = calendar.at(11, 21, 12),
   cursor: Spot = Spot { x: 2, y: 2 },
   carry: Carry? = none,
-  asking: Asking? = none,
+  dialog: Dialog? = none,
   // The last picture of the plan, so that it isn't painted again for each key that's waiting.
   painting: Frozen<Painting>? = none,
   history: List<Frozen<Layout>> = [],
@@ -39,17 +39,27 @@ pub fn App.new(take plan: Layout) -> App { App { working: Forecast.of(plan) } }
 
 // With nothing saved, it begins by asking about the roof.
 pub fn App.start(saved: Layout?) -> App {
-  claim result.saved?.plan == saved
+  claim result.saved_layout() == saved
   claim if saved is some(plan) { result.working.plan == plan }
 
   var state = App.new(saved else Layout.new(sample_roof))
-  if saved is none { state.ask_about_roof() } else { state.saved = state.working }
+  if saved is none {
+    state.ask_about_roof()
+  } else {
+    state.saved = Saved { forecast: state.working, is_own: true }
+  }
+
   state
 }
 
 // The plan and the pane both show this one.
 pub fn App.shown(self) -> read Forecast {
-  if @is_showing_saved and @saved is some(saved) { saved } else { @working }
+  if @is_showing_saved and @saved is some(saved) { saved.forecast } else { @working }
+}
+
+// What the pane compares that with.
+pub fn App.baseline(self) -> read Forecast? {
+  if not @is_showing_saved and @saved is some(saved) { saved.forecast } else { none }
 }
 
 // The piece that's being carried, or else the one under the cursor.

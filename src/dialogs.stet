@@ -8,9 +8,12 @@ import ./layout { Layout }
 import ./layout_file { NotSaved }
 
 pub fn show(edit state: App, write: fn(Layout, Layout?) fails NotSaved) {
-  if state.asking is some(asking) { form_dialog(edit state, copy asking.form, asking.subject) }
-  if state.is_confirming_quit { quit_dialog(edit state) }
-  if state.conflict is :asking { replace_dialog(edit state, write) }
+  match state.dialog {
+    none => {}
+    some(:form(subject, shown)) => form_dialog(edit state, shown, subject)
+    some(:confirm_quit) => quit_dialog(edit state)
+    some(:confirm_replace) => replace_dialog(edit state, write)
+  }
 }
 
 fn title_of(subject: Subject) -> Str {
@@ -40,10 +43,10 @@ fn form_dialog(edit state: App, shown: Form, subject: Subject) {
 
     ui.label("Type to replace  Tab or ↑↓ field  Enter done  Esc cancel", style: Style { dim: true })
     if ui.is_pressed(:enter) { state.submit() }
-    if ui.is_pressed(:escape) { state.asking = none }
+    if ui.is_pressed(:escape) { state.dialog = none }
     ui.intercept_keys(event => {
-      edit asking = state.asking else return false
-      fill_in(edit asking.form, event)
+      some(:form(_, current)) = edit state.dialog else return false
+      fill_in(edit current, event)
     })
   })
 }
@@ -66,9 +69,7 @@ fn quit_dialog(edit state: App) {
   ui.dialog("quit", "Quit without saving?", () => {
     ui.text("This layout has changes that aren't saved. To keep them, go back and press k.")
     if ui.is_pressed(:char('y'), help: "quit") { ui.quit() }
-    if ui.is_pressed(:escape, help: "go back") or ui.is_pressed(:char('n')) {
-      state.is_confirming_quit = false
-    }
+    if ui.is_pressed(:escape, help: "go back") or ui.is_pressed(:char('n')) { state.dialog = none }
 
     ui.key_help()
   })

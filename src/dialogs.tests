@@ -8,7 +8,7 @@ test "the roof's form sets the latitude, size, pitch and direction" {
   expect user.press("o").contains("Latitude")
   screen = user.press("33.9s\t8\t5.5\t22\tne\t6\r")
   expect screen.contains("Roof 8 × 5.5 m, pitch 22°, facing 45° (NE), at 33.9°S")
-  expect user.state.working.plan.site.eave_height == 6 and user.state.asking is none
+  expect user.state.working.plan.site.eave_height == 6 and user.state.dialog is none
   expect user.press("u").contains("Roof 10 × 6 m")
 }
 
@@ -26,7 +26,7 @@ test "a bad answer keeps the form open at that field" {
 test "a roof that would lose its pieces is refused, and Esc leaves it as it was" {
   var user = Driver.on(sample_roof, [panel(36, 0)])
   expect user.press("o\t5\r").contains("would leave a piece off the roof")
-  expect user.press(escape).contains("Roof 10 × 6 m") and user.state.asking is none
+  expect user.press(escape).contains("Roof 10 × 6 m") and user.state.dialog is none
 }
 
 test "each obstacle asks for its height as it's placed" {
@@ -41,7 +41,7 @@ test "each obstacle asks for its height as it's placed" {
 
 test "an obstacle that can't go there is refused before it asks" {
   var user = Driver.on(sample_roof)
-  expect user.press("t").contains("A tree has to stand off the roof.") and user.state.asking is none
+  expect user.press("t").contains("A tree has to stand off the roof.") and user.state.dialog is none
 }
 
 test "a chimney can be made narrower to fit a tight spot" {

@@ -50,10 +50,10 @@ pub fn handle(edit state: App, write: fn(Layout, Layout?) fails NotSaved) {
   }
 
   if typed('g') { state.request(:switch_page) }
-  if typed('k') { save(edit state, write) }
+  if typed('k') { state.try_to_save(write) }
   if typed('q') {
     state.catch_up()
-    if state.has_unsaved_work() { state.is_confirming_quit = true } else { ui.quit() }
+    if state.has_unsaved_work() { state.dialog = :confirm_quit } else { ui.quit() }
   }
 
   catch_up_at_a_pause(edit state)
@@ -126,19 +126,6 @@ fn arrange(edit state: App) {
   for string in 1..=last_string {
     if typed(Char('0' + u8(string))) { state.put_on_string(string) }
   }
-}
-
-fn save(edit state: App, write: fn(Layout, Layout?) fails NotSaved) {
-  if state.carry is not none {
-    state.catch_up()
-    return state.say("Not saved: put the piece down first, with Space.")
-  }
-
-  if state.is_showing_saved {
-    return state.say("Not saved: flip back to your layout first, with f.")
-  }
-
-  state.save(write)
 }
 
 fn carry(edit state: App) {

@@ -90,7 +90,7 @@ test "a key that has nothing to work on says so, and changes nothing" {
     .contains("Nothing is saved yet. k saves this layout, to compare others with.")
   expect user.press("{readme_example}r").contains("Only a panel can be turned.")
   screen = user.press("\te")
-  expect screen.contains("Every panel is 1 × 1.75 m.") and user.state.asking is none
+  expect screen.contains("Every panel is 1 × 1.75 m.") and user.state.dialog is none
   expect lost_figures(screen) == ("36.7", "479.9")
 }
 
@@ -230,7 +230,7 @@ test "whatever she's doing, k either saves her layout or says that it didn't" (c
     user.session.send_event(events[choice % events.size])
     _ = user.frame()
     if user.session.has_quit() { return }
-    if user.state.asking is not none or user.state.is_confirming_quit { _ = user.press(escape) }
+    if user.state.dialog is not none { _ = user.press(escape) }
 
     saves = user.written.size
     screen = user.press("k")

@@ -20,7 +20,13 @@ type Line = List<Run>
 fn line(text: Str, style: Style = Style {}) -> Line { [Run { text: " {text}", style }] }
 
 // `chosen` is the panel under the cursor, and `saved` is a layout to compare with.
-pub fn draw(edit frame: Frame, shown: Forecast, when: Instant, chosen: Size?, saved: Forecast?) {
+pub fn draw(
+  edit frame: Frame,
+  shown: Forecast,
+  when: Instant,
+  chosen: Size?,
+  saved: read Forecast?,
+) {
   // A figure that's cut short would read as a smaller one.
   if frame.columns < width { return ask_for_room(edit frame) }
 

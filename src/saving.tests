@@ -87,7 +87,8 @@ test "whatever two planners type, only an R to the question about it replaces an
     edit she = installers[rng.below(2)]
     key = rng.choice(single_keys) else panic("there are some")
     (before, mine) = (in_file(), she.user.state.working.plan)
-    is_saving = key == "k" and she.asked_about is none and not she.user.state.is_confirming_quit
+    is_saving =
+      key == "k" and she.asked_about is none and she.user.state.dialog is not some(:confirm_quit)
     is_replacing = key == "R" and she.asked_about is not none
     may_write = (is_saving and (before == mine or before == she.own))
       or (is_replacing and (before == mine or before == she.asked_about))

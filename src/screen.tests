@@ -411,7 +411,7 @@ test "after every key of a long session, the screen is true and only k has saved
     (before, saves) = (user.state.working.plan, user.written.size)
     can_save = user.state.carry is none and not user.press("").contains("SAVED LAYOUT")
     _ = user.press(keys)
-    if user.state.asking is not none { _ = user.press(escape) }
+    if user.state.dialog is some(:form(_, _)) { _ = user.press(escape) }
     expect user.written[saves..] == if keys == "k" and can_save { [before] } else { [] }
 
     saved = user.written.last().map(plan => forecast_for(edit known, plan))

@@ -37,13 +37,15 @@ pub fn show(edit state: App, write: fn(Layout, Layout?) fails NotSaved) {
     when == (old state).when and shown.plan == (old state).shown().plan
   }
 
-  // Only k and R save, and nothing else changes the layout that's kept for comparing.
+  // Only k and R save, and nothing else changes the layout that's kept for comparing, or asks about
+  // replacing it.
   claim before App.save(_, _) { last keys.typed(letter) returned true and letter == 'k' }
   claim before App.replace_theirs(_, _) { last keys.typed(letter) returned true and letter == 'R' }
   claim App.save_over.calls.size == App.save.calls.size + App.replace_theirs.calls.size
   claim if App.save never called and App.replace_theirs never called {
-    state.saved?.plan == (old state).saved?.plan
-      and (state.conflict is :absent) == ((old state).conflict is :absent)
+    identical(state.saved, (old state).saved)
+      and (state.dialog is not some(:confirm_replace)
+        or (old state).dialog is some(:confirm_replace))
   }
 
   header(state)
@@ -71,11 +73,10 @@ fn plan_and_pane(edit state: App) {
     (edit frame) => plan_view.draw(edit frame, edit painting, shown, state.when, cursor, marks)
   )
 
-  baseline = if state.is_showing_saved { none } else { state.saved }
   chosen_panel = if chosen is some(index) { shown.plan.panel_index(index) } else { none }
   ui.canvas(width: :fixed(pane.width), (edit frame) => match yearly_losses {
     some(losses) => pane.draw_wiring(edit frame, shown, state.when, losses)
-    none => pane.draw(edit frame, shown, state.when, chosen_panel, baseline)
+    none => pane.draw(edit frame, shown, state.when, chosen_panel, state.baseline())
   })
 
   state.painting = painting

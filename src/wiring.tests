@@ -59,14 +59,14 @@ test "the form stays open after a bad answer" {
     ("\t\tx", "Tolerance has to be a whole number"),
   )
   var user = Driver.on(sample_roof)
-  expect user.press("i{keys}\r").contains(problem) and user.state.asking is not none
+  expect user.press("i{keys}\r").contains(problem) and user.state.dialog is some(:form(_, _))
   _ = user.press(escape)
   expect not user.state.has_unsaved_work()
 }
 
 test "accepting the form as it stands changes nothing" {
   user = Driver.after("i\r")
-  expect user.state.asking is none and user.state.history.is_empty()
+  expect user.state.dialog is none and user.state.history.is_empty()
 }
 
 test "the form shows the layout's tolerance, and keeps it when the rest is changed" {
@@ -74,7 +74,7 @@ test "the form shows the layout's tolerance, and keeps it when the rest is chang
   asked = squeezed(user.press("i"))
   expect asked.contains("Tolerance 0 shaded cells in a strip, 0 to 3")
   _ = user.press("\t\t2\ri\r")
-  expect user.state.asking is none and user.state.history.size == 1
+  expect user.state.dialog is none and user.state.history.size == 1
   _ = user.press("is\t5\r")
   expect user.state.working.plan.wiring == Wiring { scheme: :strings, minimum: 5, tolerance: 2 }
 }
