@@ -77,7 +77,11 @@ fn App.chosen_or_complain(edit self) -> Size? {
 
 fn App.move_cursor(edit self, right: Int, up: Int) {
   target = @cursor.shifted(right, up) else return
-  if edit @carry is some(carry) { carry.held.at = carry.held.at.shifted(right, up) else return }
+  if edit @carry is some(carry) {
+    at = carry.held.at.shifted(right, up) else return
+    carry.hold(Piece { ..carry.held, at })
+  }
+
   @cursor = target
 }
 

@@ -49,6 +49,7 @@ pub fn handle(edit state: App, write: fn(Layout, Layout?) fails NotSaved) {
     if not state.is_showing_saved { arrange(edit state) }
   }
 
+  if not state.is_showing_saved and typed('r') { state.request(:turn) }
   if typed('g') { state.request(:switch_page) }
   if typed('k') { state.try_to_save(write) }
   if typed('q') {
@@ -56,17 +57,7 @@ pub fn handle(edit state: App, write: fn(Layout, Layout?) fails NotSaved) {
     if state.has_unsaved_work() { state.dialog = :confirm_quit } else { ui.quit() }
   }
 
-  catch_up_at_a_pause(edit state)
-}
-
-// About a second of a held key, since each key also has a step that clears the notice.
-const far_behind = 60
-
-// Once it's far behind, the planner waits for the key to be let go. Figures that it began sooner
-// would be out of date, and would hold up those for where the piece ends up.
-fn catch_up_at_a_pause(edit state: App) {
-  pause = if state.steps_behind() < far_behind { 1ms } else { 100ms }
-  if state.steps_behind() > 0 and ui.every("catch up", pause) { state.tick() }
+  if state.time_between_ticks() is some(period) and ui.every("catch up", period) { state.tick() }
 }
 
 pub fn typed(letter: Char) -> Bool { ui.is_pressed(:char(letter)) }
@@ -120,7 +111,6 @@ fn arrange(edit state: App) {
   if typed('o') { state.ask_about_roof() }
   if typed('i') { state.ask_about_wiring() }
   if typed(' ') { state.pick_up() }
-  if typed('r') { state.request(:turn) }
   if typed('x') or ui.is_pressed(:delete) { state.remove() }
   if typed('u') { state.undo() }
   for string in 1..=last_string {
@@ -129,7 +119,6 @@ fn arrange(edit state: App) {
 }
 
 fn carry(edit state: App) {
-  if typed('r') { state.request(:turn) }
   if typed(' ') or ui.is_pressed(:enter) { state.put_down() }
   if ui.is_pressed(:escape) { state.put_back() }
 }

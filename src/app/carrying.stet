@@ -1,20 +1,30 @@
 // Picking a piece up, and putting it down or back.
 part of app
 
-// A piece that has been picked up. `held` follows the cursor anywhere, while the layout keeps the
-// piece at the last place where it fitted, so that it can be carried across others.
+// A piece that has been picked up. `held` follows the cursor anywhere, so that it can be carried
+// across others, while the layout has it at `last_fit`, the last place where it fitted.
 pub data Carry {
   index: Size,
   held: Piece,
+  last_fit: Piece,
   before: Layout,
-  waiting: List<Step> = [],
-  // How many steps were waiting at the last `tick`.
-  waiting_at_tick: Size = 0,
+  backlog: Backlog = Backlog {},
+}
+
+// If it doesn't fit, `obstruction` says why.
+fn Carry.hold(edit self, moved: Piece) {
+  @held = moved
+  if @before.refusal(moved, replacing: @index) is none { @last_fit = moved }
+}
+
+fn Carry.layout(self) -> Layout {
+  @before.replacing(@index, @last_fit) catch _ { panic("it fitted there") }
 }
 
 pub fn App.pick_up(edit self) {
   index = @chosen_or_complain() else return
-  @carry = Carry { index, held: @working.plan.pieces[index], before: @working.plan }
+  held = @working.plan.pieces[index]
+  @carry = Carry { index, held, last_fit: held, before: @working.plan }
 }
 
 pub fn App.put_down(edit self) {
@@ -25,7 +35,7 @@ pub fn App.put_down(edit self) {
 }
 
 pub fn App.put_back(edit self) {
-  _ = @follow_waiting()  // They may have changed the time or the page, too.
+  @perform_backlog()  // The move is dropped, but not a change of time or page.
   carry = @carry.take() else return
   @cursor = carry.before.pieces[carry.index].at
   @working = @working.revised(carry.before)

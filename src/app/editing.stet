@@ -47,7 +47,7 @@ fn App.rotate(edit self) {
   other: Orientation = if orientation is :portrait { :landscape } else { :portrait }
   turned = Piece { ..current, shape: :panel(other) }
   if edit @carry is some(carry) {
-    carry.held = turned
+    carry.hold(turned)
   } else {
     @change_to(@working.plan.replacing(index, turned) catch reason { return @say(reason.message) })
   }
