@@ -1,4 +1,5 @@
-// The planner's state, and what the user can do to it. Nothing here draws on the screen.
+// The planner's state, and what's on show and under the cursor. Each part has one kind of thing
+// that the user can do to it. Nothing here draws on the screen.
 part app/caches, app/carrying, app/catching_up, app/editing, app/forms, app/saving
 
 import ./calendar { Instant }
@@ -17,22 +18,17 @@ pub type Dialog = form(Subject, Form) | confirm_quit | confirm_replace
 
 pub data App {
   working: Forecast,
+  history: List<Frozen<Layout>> = [],
   saved: Saved? = none,
   is_showing_saved: Bool = false,
-  // The last forecast that `obstacle_cost` made, so that scrubbing doesn't make it again.
-  without_obstacle: Forecast? = none,
   is_showing_wiring: Bool = false,
-  // The last forecasts that `yearly_losses` made, one for each scheme, to revise next time.
-  rewired: List<Forecast> = [],
   when: Instant = calendar.at(11, 21, 12),
   cursor: Spot = Spot { x: 2, y: 2 },
   carry: Carry? = none,
   dialog: Dialog? = none,
-  // The last picture of the plan, so that it isn't painted again for each key that's waiting.
-  painting: Frozen<Painting>? = none,
-  history: List<Frozen<Layout>> = [],
   // Why the last key did nothing, or what it did if that can't be seen.
   notice: Text = "",
+  caches: Caches = Caches {},
 }
 
 pub fn App.new(take plan: Layout) -> App { App { working: Forecast.of(plan) } }

@@ -59,7 +59,7 @@ pub fn show(edit state: App, write: fn(Layout, Layout?) fails NotSaved) {
 
 fn plan_and_pane(edit state: App) {
   yearly_losses = if state.is_showing_wiring { state.yearly_losses() } else { none }
-  var painting = state.painting
+  var painting = state.caches.painting
   (shown, cursor) = (state.shown(), state.cursor.cell())
   chosen = state.chosen()
   marks = Marks {
@@ -79,7 +79,7 @@ fn plan_and_pane(edit state: App) {
     none => pane.draw(edit frame, shown, state.when, chosen_panel, state.baseline())
   })
 
-  state.painting = painting
+  state.caches.painting = painting
 }
 
 fn header(state: App) {
