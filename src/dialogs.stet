@@ -8,6 +8,8 @@ import ./layout { Layout }
 import ./layout_file { NotSaved }
 
 pub fn show(edit state: App, write: fn(Layout, Layout?) fails NotSaved) {
+  claim if state.dialog is some(:confirm_replace) { (old state).dialog is some(:confirm_replace) }
+
   match state.dialog {
     none => {}
     some(:form(subject, shown)) => form_dialog(edit state, shown, subject)
@@ -80,7 +82,9 @@ fn replace_dialog(edit state: App, write: fn(Layout, Layout?) fails NotSaved) {
     ui.text("Someone else saved it. If you replace it with yours, theirs is lost.")
     ui.text("To see theirs first, go back and press f.")
     ui.label("Capital R replaces it  Esc goes back", style: Style { dim: true })
-    if keys.typed('R') {
+
+    // It's always open here, but a proof can't see that through the closure.
+    if state.dialog is some(:confirm_replace) and keys.typed('R') {
       state.replace_theirs(write)
     } else if ui.is_pressed(:escape) {
       state.keep_theirs()

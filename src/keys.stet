@@ -34,6 +34,10 @@ pub fn wiring_hints(state: App) -> Text {
 }
 
 pub fn handle(edit state: App, write: fn(Layout, Layout?) fails NotSaved) {
+  claim if App.save never called and state.dialog is some(:confirm_replace) {
+    (old state).dialog is some(:confirm_replace)
+  }
+
   // A notice lasts until the next key, but a second R mustn't hide what came of the first.
   ui.intercept_keys(event => {
     if event is not :key(:char('R'), :plain) { state.request(:clear_notice) }
@@ -103,6 +107,8 @@ fn browse(edit state: App) {
 }
 
 fn arrange(edit state: App) {
+  claim state.dialog is some(:form(_, _)) or state.dialog == (old state).dialog
+
   if typed('p') { state.add_panel() }
   if typed('c') { state.ask_about_new(:chimney) }
   if typed('v') { state.ask_about_new(:vent) }

@@ -37,15 +37,17 @@ pub fn show(edit state: App, write: fn(Layout, Layout?) fails NotSaved) {
     when == (old state).when and shown.plan == (old state).shown().plan
   }
 
-  // Only k and R save, and nothing else changes the layout that's kept for comparing, or asks about
-  // replacing it.
+  // Only k and R save, and nothing else changes the layout that's kept for comparing.
   claim before App.save(_, _) { last keys.typed(letter) returned true and letter == 'k' }
   claim before App.replace_theirs(_, _) { last keys.typed(letter) returned true and letter == 'R' }
   claim App.save_over.calls.size == App.save.calls.size + App.replace_theirs.calls.size
   claim if App.save never called and App.replace_theirs never called {
-    identical(state.saved, (old state).saved)
-      and (state.dialog is not some(:confirm_replace)
-        or (old state).dialog is some(:confirm_replace))
+    state.saved == (old state).saved
+  }
+
+  // Only a save opens the question about replacing someone else's layout.
+  claim if App.save never called and state.dialog is some(:confirm_replace) {
+    (old state).dialog is some(:confirm_replace)
   }
 
   header(state)
