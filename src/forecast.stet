@@ -3,9 +3,9 @@ import cores
 import ./calendar { Month, month_start, steps_per_year }
 import ./circuit { Wiring }
 import ./layout { Layout }
-import ./loss { Tally, lost_between, unshaded_between }
 import ./piece { Panel }
 import ./shade { Scene }
+import ./tally { Tally, lost_between, unshaded_between }
 
 pub type Forecast {
   pub readonly plan: Layout,
@@ -34,7 +34,7 @@ pub fn Forecast.of(take plan: Layout) -> Forecast {
 
   (scene, panels) = (Scene.of(plan), plan.panels())
   months = cores.map(all_months, month => {
-    loss.tally(scene, plan.wiring, panels, month_start(month), month_start(month + 1))
+    Tally.of(scene, plan.wiring, panels, month_start(month), month_start(month + 1))
   })
 
   with_year(plan, months)
@@ -114,12 +114,12 @@ pub proof fn removing_an_obstacle_never_costs(
   spec first = month_start(month)
   spec end = month_start(month + 1)
   layout.obstacle_leaves_the_panels(whole.plan, index)
-  loss.tally_adds_up(whole.months[month], scene, wiring, panels, first, end)
-  loss.tally_adds_up(cleared.months[month], fewer, wiring, panels, first, end)
-  loss.tally_adds_up(whole.year, scene, wiring, panels, 0, steps_per_year)
-  loss.tally_adds_up(cleared.year, fewer, wiring, panels, 0, steps_per_year)
-  loss.fewer_obstacles_never_cost_more(scene, fewer, wiring, panels, first, end)
-  loss.fewer_obstacles_never_cost_more(scene, fewer, wiring, panels, 0, steps_per_year)
+  tally.tally_adds_up(whole.months[month], scene, wiring, panels, first, end)
+  tally.tally_adds_up(cleared.months[month], fewer, wiring, panels, first, end)
+  tally.tally_adds_up(whole.year, scene, wiring, panels, 0, steps_per_year)
+  tally.tally_adds_up(cleared.year, fewer, wiring, panels, 0, steps_per_year)
+  tally.fewer_obstacles_never_cost_more(scene, fewer, wiring, panels, first, end)
+  tally.fewer_obstacles_never_cost_more(scene, fewer, wiring, panels, 0, steps_per_year)
 }
 
 pub spec fn yearly_loss(plan: Layout, index: Int) -> Int {

@@ -1,5 +1,6 @@
 import ./calendar { at }
 import ./circuit { Scheme }
+import ./loss
 import ./roof { Roof, sample_roof }
 import ./samples { laid_out, obstacle, panel, usual }
 

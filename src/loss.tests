@@ -1,12 +1,13 @@
 import random
 import vectors { vec3 }
-import ./calendar { at }
+import ./calendar { at, steps_per_year }
 import ./circuit { Scheme }
 import ./grid { Cell }
 import ./layout { Layout }
 import ./piece { Piece }
 import ./roof { Roof, sample_roof }
 import ./samples { laid_out, obstacle, panel, usual }
+import ./shade { Scene }
 import ./solid
 
 test "a panel's numbered cells are all of its cells, once each" (placed: Panel) {
@@ -35,19 +36,6 @@ test "a panel in full shadow keeps the light from the sky" {
 
 test "an hour of 1,000 W/m² makes the panel's rated output" {
   expect kilowatt_hours(1000 * 28 * 4).is_near(0.4, 1e-12)
-}
-
-// Clear skies put roughly 2,000 to 2,400 kWh/m² a year on a well-tilted roof at this latitude.
-test "a year of clear skies gives a believable output" {
-  plan = laid_out(sample_roof, [panel(0, 0)])
-  year = tally(Scene.of(plan), plan.wiring, plan.panels(), 0, steps_per_year)
-  expect 800.0 < kilowatt_hours(year.unshaded) < 960.0 and year.lost == [0]
-}
-
-test "panels that mirror each other across a chimney's noon line lose the same" {
-  plan = laid_out(sample_roof, [obstacle(:chimney, 19, 8, 2, 0.5), panel(14, 9), panel(22, 9)])
-  year = tally(Scene.of(plan), plan.wiring, plan.panels(), 0, steps_per_year)
-  expect year.lost[0] > 0 and year.lost[0] == year.lost[1]
 }
 
 // This slow model follows README.md, and works with what's made where the code works with what's

@@ -27,7 +27,7 @@ pub proof fn more_tolerance_never_costs_more_with_optimizers(
 }
 
 // The same light, with some shadows taken away or none.
-spec fn is_no_darker(lighter: Shade, now: Shade) -> Bool {
+pub spec fn is_no_darker(lighter: Shade, now: Shade) -> Bool {
   identical(lighter.light, now.light)
     and every cell: Cell { now.covers(cell) or not lighter.covers(cell) }
 }
@@ -134,48 +134,12 @@ proof fn string_runs_the_better_way(now: Shade, wiring: Wiring, panels: [Panel],
   }
 }
 
-// Taking obstacles away never makes the panels lose more in all, over any span of the year.
-pub proof fn fewer_obstacles_never_cost_more(
-  scene: Scene,
-  cleared: Scene,
-  wiring: Wiring,
-  panels: [Panel],
-  first: Int,
-  end: Int,
-) {
-  require cleared.site == scene.site, every each in cleared.obstacles { scene.obstacles.has(each) }
-  require has_shade_between(scene, first, end), has_shade_between(cleared, first, end)
-  claim panels.sum(panel => lost_between(cleared, wiring, panels, panel, first, end))
-    <= panels.sum(panel => lost_between(scene, wiring, panels, panel, first, end))
-  decreases max(end - first, 0)
-
-  if 0 <= first < end <= steps_per_year {
-    fewer_obstacles_never_cost_more(scene, cleared, wiring, panels, first, end - 1)
-    fewer_obstacles_shade_less(scene, cleared, end - 1)
-    less_shade_never_costs_more(
-      scene.shade_at(end - 1),
-      cleared.shade_at(end - 1),
-      wiring,
-      panels,
-      last_string,
-    )
-    last_instant_adds_up(scene, wiring, panels, first, end)
-    last_instant_adds_up(cleared, wiring, panels, first, end)
-  }
-}
-
-proof fn fewer_obstacles_shade_less(scene: Scene, cleared: Scene, when: Instant) {
-  require cleared.site == scene.site, every each in cleared.obstacles { scene.obstacles.has(each) }
-  require scene.shade_at(when) returns _, cleared.shade_at(when) returns _
-  claim is_no_darker(cleared.shade_at(when), scene.shade_at(when))
-}
-
 // What the strings numbered up to `last` lose.
-spec fn lost_up_to(now: Shade, wiring: Wiring, panels: [Panel], last: Int) -> Int {
+pub spec fn lost_up_to(now: Shade, wiring: Wiring, panels: [Panel], last: Int) -> Int {
   panels.sum(panel => if panel.string <= last { lost_at(now, wiring, panels, panel) } else { 0 })
 }
 
-proof fn less_shade_never_costs_more(
+pub proof fn less_shade_never_costs_more(
   now: Shade,
   lighter: Shade,
   wiring: Wiring,
@@ -198,44 +162,6 @@ proof fn last_string_adds_up(panels: [Panel], last: Int, amount: fn(Panel) -> In
   claim panels.sum(panel => if panel.string <= last { amount(panel) } else { 0 })
     == panels.sum(panel => if panel.string <= last - 1 { amount(panel) } else { 0 })
       + panels.filter(panel => panel.string == last).sum(amount)
-}
-
-proof fn last_instant_adds_up(scene: Scene, wiring: Wiring, panels: [Panel], first: Int, end: Int) {
-  require 0 <= first < end <= steps_per_year, scene.shade_at(end - 1) returns _
-  claim panels.sum(panel => lost_between(scene, wiring, panels, panel, first, end))
-    == panels.sum(panel => lost_between(scene, wiring, panels, panel, first, end - 1))
-      + lost_up_to(scene.shade_at(end - 1), wiring, panels, last_string)
-
-  spec now = scene.shade_at(end - 1)
-  sums_add_up(
-    panels,
-    panel => lost_between(scene, wiring, panels, panel, first, end),
-    panel => lost_between(scene, wiring, panels, panel, first, end - 1),
-    panel => if panel.string <= last_string { lost_at(now, wiring, panels, panel) } else { 0 },
-  )
-}
-
-proof fn sums_add_up(
-  panels: [Panel],
-  whole: fn(Panel) -> Int,
-  one: fn(Panel) -> Int,
-  other: fn(Panel) -> Int,
-) {
-  require every panel in panels { whole(panel) == one(panel) + other(panel) }
-  claim panels.sum(whole) == panels.sum(one) + panels.sum(other)
-}
-
-pub proof fn tally_adds_up(
-  span: Tally,
-  scene: Scene,
-  wiring: Wiring,
-  panels: [Panel],
-  first: Int,
-  end: Int,
-) {
-  require span.is_for(scene, wiring, panels, first, end)
-  claim span.lost.sum()
-    == panels.sum(panel => lost_between(scene, wiring, panels, panel, first, end))
 }
 
 // These two give the model as it was before there was a tolerance, when any cell stopped a strip

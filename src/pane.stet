@@ -3,9 +3,10 @@ import extra/tui { Frame, Run, Style }
 import ./calendar { Instant, Month, month_names, month_start }
 import ./circuit { Scheme }
 import ./forecast { Forecast }
-import ./loss { Tally }
+import ./loss
 import ./piece { last_string }
 import ./shade { Scene }
+import ./tally { Tally }
 
 pub const width = 33
 
@@ -105,7 +106,7 @@ fn spans_at(shown: Forecast, when: Instant) -> [Tally; 3] {
 
   claim result[2].is_for(scene, wiring, panels, 0, calendar.steps_per_year)
 
-  now = loss.tally(Scene.of(shown.plan), shown.plan.wiring, shown.plan.panels(), when, when + 1)
+  now = Tally.of(Scene.of(shown.plan), shown.plan.wiring, shown.plan.panels(), when, when + 1)
   [now, shown.months[calendar.month_of(when)], shown.year]
 }
 

@@ -7,7 +7,6 @@ import ./driver { Driver, down, escape, left, page_up, right, shift_right, shift
 import ./forecast { Forecast }
 import ./grid { Cell }
 import ./layout { Layout }
-import ./loss { Tally }
 import ./pane
 import ./piece { Piece, Spot }
 import ./reading { pane_lines }
@@ -15,6 +14,7 @@ import ./roof { Roof, sample_roof }
 import ./samples { obstacle, panel, usual }
 import ./shade { Scene }
 import ./sun
+import ./tally { Tally }
 import ./viewport { Viewport }
 
 const month_names = "Jan Feb Mar Apr May Jun Jul Aug Sep Oct Nov Dec"
@@ -152,7 +152,7 @@ fn check_pane(frame: Frame, fresh: Forecast, saved: Forecast?) {
     expected.push("No panels yet: p places one.")
   } else {
     spans = [
-      loss.tally(Scene.of(fresh.plan), fresh.plan.wiring, fresh.plan.panels(), when, when + 1),
+      Tally.of(Scene.of(fresh.plan), fresh.plan.wiring, fresh.plan.panels(), when, when + 1),
       part,
       year,
     ]
@@ -470,7 +470,7 @@ test "a roof and a list that scroll still show each panel's own shadows and figu
   for index in 0..24 { pieces.push(panel(index % 12 * 8, 5 + index / 12 * 30)) }
   var user = Driver.on(Roof { ..sample_roof, width: 25, length: 12 }, pieces)
   fresh = Forecast.of(user.state.working.plan)
-  now = loss.tally(
+  now = Tally.of(
     Scene.of(fresh.plan),
     fresh.plan.wiring,
     fresh.plan.panels(),
