@@ -2,16 +2,17 @@
 //
 // Energy is counted in whole units, so that sums are exact and ties are real. One unit is one watt
 // per square meter, on one cell, for one step of the calendar.
-part loss_rules
+part loss/relief_rules, loss/tolerance_rules, loss/wiring_rules
 
 import ./calendar
 import ./circuit { Strips, Tolerance, Wiring }
+import ./grid { Cell }
 import ./piece {
   Panel, StringNumber, cells_per_panel, cells_per_strip, last_string, strips_per_panel,
 }
 import ./shade { Shade }
+import ./sums { count_is_no_more }
 import ./sun { Light }
-import ./grid { Cell }
 
 // What a panel makes under 1,000 W/m².
 pub const panel_watts = 400

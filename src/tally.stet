@@ -6,6 +6,7 @@ import ./circuit { Wiring }
 import ./loss { losses_at, lost_at, on_string, unshaded }
 import ./piece { Panel, last_string }
 import ./shade { Scene, Shade }
+import ./sums { sums_add_up }
 
 // `unshaded` is the same for every panel, and `lost` has an entry for each.
 pub data Tally { unshaded: Int, lost: List<Int> }

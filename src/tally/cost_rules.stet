@@ -52,16 +52,6 @@ proof fn last_instant_adds_up(scene: Scene, wiring: Wiring, panels: [Panel], fir
   )
 }
 
-proof fn sums_add_up(
-  panels: [Panel],
-  whole: fn(Panel) -> Int,
-  one: fn(Panel) -> Int,
-  other: fn(Panel) -> Int,
-) {
-  require every panel in panels { whole(panel) == one(panel) + other(panel) }
-  claim panels.sum(whole) == panels.sum(one) + panels.sum(other)
-}
-
 pub proof fn tally_adds_up(
   span: Tally,
   scene: Scene,
