@@ -148,7 +148,7 @@ pub fn lost_by_area(now: Shade, panel: Panel) -> Int {
   now.light.direct * shaded_cells(now, panel)
 }
 
-pub fn on_string(panels: [Panel], string: StringNumber) -> List<Panel> {
+pub spec fn on_string(panels: [Panel], string: Int) -> [Panel] {
   panels.filter(panel => panel.string == string)
 }
 
@@ -161,7 +161,7 @@ pub spec fn lost_at(now: Shade, wiring: Wiring, panels: [Panel], panel: Panel) -
     :area => lost_by_area(now, panel)
     :optimizers =>
       circuit.lost_with_optimizer(now.light, shaded_strips(now, wiring.tolerance, panel))
-    :strings => lost_among(now, wiring, panels.filter(other => other.string == panel.string), panel)
+    :strings => lost_among(now, wiring, on_string(panels, panel.string), panel)
   }
 
   max(lost, lost_by_area(now, panel))
@@ -193,7 +193,7 @@ fn losses_on_strings(now: Shade, wiring: Wiring, panels: [Panel]) -> List<Int> {
   claim result.size == panels.size
   claim every index, panel in panels {
     result[index] == max(
-      lost_among(now, wiring, panels.filter(other => other.string == panel.string), panel),
+      lost_among(now, wiring, on_string(panels, panel.string), panel),
       lost_by_area(now, panel),
     )
   }
@@ -203,16 +203,14 @@ fn losses_on_strings(now: Shade, wiring: Wiring, panels: [Panel]) -> List<Int> {
   var sizes = [0; last_string + 1], shaded = [0; last_string + 1], lost = [0; last_string + 1]
   for index, panel in panels {
     invariant every number in 1..=last_string {
-      sizes[number] == panels[..index].filter(other => other.string == number).size
-        and shaded[number] == panels[..index]
-          .filter(other => other.string == number)
-          .sum(other => shaded_strips(now, tolerance, other))
+      sizes[number] == on_string(panels[..index], number).size
+        and shaded[number]
+          == on_string(panels[..index], number).sum(other => shaded_strips(now, tolerance, other))
     }
 
     invariant every number in 1..=last_string {
-      lost[number] == panels[..index]
-        .filter(other => other.string == number)
-        .sum(other => lost_if_bypassing(now, tolerance, other))
+      lost[number]
+        == on_string(panels[..index], number).sum(other => lost_if_bypassing(now, tolerance, other))
     }
 
     sizes[panel.string] += 1

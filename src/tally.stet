@@ -95,8 +95,7 @@ proof fn only_its_string_matters(
   end: Int,
 ) {
   claim if wiring.scheme is not :strings
-      or some_panels.filter(other => other.string == panel.string)
-        == others.filter(other => other.string == panel.string) {
+      or on_string(some_panels, panel.string) == on_string(others, panel.string) {
     lost_between(scene, wiring, some_panels, panel, first, end)
       == lost_between(scene, wiring, others, panel, first, end)
   }
@@ -110,16 +109,21 @@ proof fn only_its_string_matters(
 
 proof fn whole_string_is_kept(panels: [Panel], string: Int, keeps: fn(Panel) -> Bool) {
   claim if every panel in panels { panel.string != string or keeps(panel) } {
-    panels.filter(keeps).filter(other => other.string == string)
-      == panels.filter(other => other.string == string)
+    on_string(panels.filter(keeps), string) == on_string(panels, string)
   }
 }
 
 // Whether a panel is sure to lose just what it did among those `known`.
 fn is_unaffected(panel: Panel, wiring: Wiring, known: [Panel], panels: [Panel]) -> Bool {
   known.has(panel)
-    and (wiring.scheme is not :strings
-      or on_string(known, panel.string) == on_string(panels, panel.string))
+    and (wiring.scheme is not :strings or is_string_unchanged(panel.string, known, panels))
+}
+
+// `on_string` is only for claims, which mustn't share code with what they check.
+fn is_string_unchanged(string: Int, known: [Panel], panels: [Panel]) -> Bool {
+  claim result == (on_string(known, string) == on_string(panels, string))
+
+  known.filter(panel => panel.string == string) == panels.filter(panel => panel.string == string)
 }
 
 // Gives the same answer as `Tally.of`, but only works out the panels that a change can affect. This

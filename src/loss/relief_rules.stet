@@ -20,7 +20,7 @@ pub proof fn relief_never_costs_a_string_more(
   claim lost_by_string(lighter, Wiring { ..wiring, tolerance: higher }, panels, string)
     <= lost_by_string(now, wiring, panels, string)
 
-  spec members = panels.filter(panel => panel.string == string)
+  spec members = on_string(panels, string)
   prove every panel in members {
     shaded_strips(lighter, higher, panel) <= shaded_strips(now, wiring.tolerance, panel)
       and lost_by_area(lighter, panel) <= lost_by_area(now, panel)
@@ -113,5 +113,5 @@ pub proof fn less_shade_never_costs_more(
 proof fn last_string_adds_up(panels: [Panel], last: Int, amount: fn(Panel) -> Int) {
   claim panels.sum(panel => if panel.string <= last { amount(panel) } else { 0 })
     == panels.sum(panel => if panel.string <= last - 1 { amount(panel) } else { 0 })
-      + panels.filter(panel => panel.string == last).sum(amount)
+      + on_string(panels, last).sum(amount)
 }

@@ -8,7 +8,7 @@ spec fn ordinary_strips(now: Shade, panel: Panel) -> Strips {
 }
 
 spec fn ordinary_loss(now: Shade, wiring: Wiring, panels: [Panel], panel: Panel) -> Int {
-  string = panels.filter(other => other.string == panel.string)
+  string = on_string(panels, panel.string)
   shaded = string.sum(other => ordinary_strips(now, other))
   lost = (now.light.direct + now.light.diffuse) * 7 * shaded
   is_bypassing = circuit.should_bypass(now.light, wiring.minimum, string.size, shaded, lost)
@@ -29,7 +29,7 @@ pub proof fn no_tolerance_changes_nothing(
     lost_at(now, wiring, panels, panel) == ordinary_loss(now, wiring, panels, panel)
   }
 
-  spec string = panels.filter(other => other.string == panel.string)
+  spec string = on_string(panels, panel.string)
   spec strip_output = (now.light.direct + now.light.diffuse) * 7
   sum_scaled(
     string,

@@ -14,14 +14,14 @@ pub proof fn each_wiring_loses_at_least_the_last(
 }
 
 spec fn lost_by_string(now: Shade, wiring: Wiring, panels: [Panel], string: Int) -> Int {
-  panels.filter(panel => panel.string == string).sum(panel => lost_at(now, wiring, panels, panel))
+  on_string(panels, string).sum(panel => lost_at(now, wiring, panels, panel))
 }
 
 // Where Minimum lets a string bypass, it loses the less of what the two ways would really cost.
 proof fn string_runs_the_better_way(now: Shade, wiring: Wiring, panels: [Panel], string: Int) {
   require wiring.scheme is :strings
 
-  spec members = panels.filter(panel => panel.string == string)
+  spec members = on_string(panels, string)
   spec shaded = members.sum(panel => shaded_strips(now, wiring.tolerance, panel))
   spec bypassing = members.sum(panel => lost_if_bypassing(now, wiring.tolerance, panel))
   spec dimmed = members.size * now.light.direct * 28
@@ -65,7 +65,7 @@ pub proof fn shade_on_other_strings_costs_nothing(
 
   claim lost_at(now, wiring, panels, panel) == lost_at(altered, wiring, panels, panel)
 
-  spec string = panels.filter(other => other.string == panel.string)
+  spec string = on_string(panels, panel.string)
   prove every other in string {
     shaded_strips(now, wiring.tolerance, other) == shaded_strips(altered, wiring.tolerance, other)
       and lost_if_bypassing(now, wiring.tolerance, other)
