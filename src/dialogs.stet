@@ -32,7 +32,7 @@ fn form_dialog(edit state: App, shown: Form, subject: Subject) {
       is_active = index == shown.active
       ui.row(gap: 1, () => {
         ui.label(field.question.title, style: Style { bold: is_active }, width: :fixed(12))
-        text = if is_active and field.is_edited { "{field.text}_" } else { field.text }
+        text = if is_active and shown.is_typing { "{field.text}_" } else { field.text }
         ui.label(text, style: Style { reverse: is_active }, width: :fixed(11))
         ui.label(field.question.hint, style: Style { dim: true })
       })

@@ -20,15 +20,21 @@ pub table Question | title: Str    | hint: Str {
   tolerance        | "Tolerance"   | "shaded cells in a strip, 0 to 3"
 }
 
-// Where a field's text has come from, since the form opened.
-pub type Source = shown | copied_from_above | typed
+// Where a field's text has come from, since the form opened. One that's `copied_from` another goes
+// on following it, until it's typed in itself.
+pub type Source = shown | copied_from(Question) | typed
 
-// On each visit, a field's text is only a suggestion until it's been edited, so typing replaces it.
-pub data Field { question: Question, text: Text, is_edited: Bool = false, source: Source = :shown }
+pub data Field { question: Question, text: Text, source: Source = :shown }
 
-pub data Form { fields: List<Field>, active: Size = 0, problem: Text = "" }
+pub data Form {
+  fields: List<Field>,
+  active: Size = 0,
+  // Whether the active field has been edited on this visit. Until then, typing replaces its text.
+  is_typing: Bool = false,
+  problem: Text = "",
+}
 
-pub data BadAnswer { field: Size }
+pub data BadAnswer { question: Question }
 
 fn field(question: Question, value: Number) -> Field { Field { question, text: brief(value) } }
 
@@ -47,16 +53,14 @@ pub fn Form.for_roof(site: Roof) -> Form {
 
 pub fn Form.roof(self) -> Roof {
   Roof {
-    latitude: Latitude.of(@number(0)) else fail BadAnswer { field: 0 },
-    width: Side.of(@number(1)) else fail BadAnswer { field: 1 },
-    length: Side.of(@number(2)) else fail BadAnswer { field: 2 },
-    pitch: Pitch.of(@number(3)) else fail BadAnswer { field: 3 },
-    facing: Bearing.of(@number(4)) else fail BadAnswer { field: 4 },
-    eave_height: EaveHeight.of(@number(5)) else fail BadAnswer { field: 5 },
+    latitude: @number(:latitude, Latitude.of),
+    width: @number(:roof_width, Side.of),
+    length: @number(:roof_length, Side.of),
+    pitch: @number(:pitch, Pitch.of),
+    facing: @number(:facing, Bearing.of),
+    eave_height: @number(:eave_height, EaveHeight.of),
   }
 }
-
-const depth_field = 2
 
 pub fn Form.for_obstacle(obstacle: Obstacle, site: Roof) -> Form {
   Obstacle { kind, height, width, .. } = obstacle
@@ -75,21 +79,23 @@ pub fn Form.for_obstacle(obstacle: Obstacle, site: Roof) -> Form {
 
 pub fn Form.for_new(kind: Kind, site: Roof) -> Form {
   var form = Form.for_obstacle(Obstacle.usual(kind), site)
-  if kind is not :tree { form.fields[depth_field].source = :copied_from_above }
+  if kind is not :tree {
+    form.fields[form.position(:stack_depth)].source = :copied_from(:stack_width)
+  }
+
   form
 }
 
 pub fn Form.obstacle(self, original: Obstacle) -> Obstacle {
-  height = Height.of(@number(0)) else fail BadAnswer { field: 0 }
-  width = Width.of(@number(1)) else fail BadAnswer { field: 1 }
-
-  // An old chimney's depth is rounded for showing, so it mustn't be read back.
-  if original.kind is :tree or @fields[depth_field].source is :shown {
-    return original.resized(height, width)
+  if original.kind is :tree {
+    return original.resized(@number(:tree_height, Height.of), @number(:tree_width, Width.of))
   }
 
-  depth = Width.of(@number(depth_field)) else fail BadAnswer { field: depth_field }
-  Obstacle { kind: original.kind, height, width, depth: :level(depth) }
+  (height, width) = (@number(:stack_height, Height.of), @number(:stack_width, Width.of))
+
+  // An old chimney's depth is rounded for showing, so it mustn't be read back.
+  if @fields[@position(:stack_depth)].source is :shown { return original.resized(height, width) }
+  Obstacle { kind: original.kind, height, width, depth: :level(@number(:stack_depth, Width.of)) }
 }
 
 pub fn Form.for_wiring(wiring: Wiring) -> Form {
@@ -103,27 +109,35 @@ pub fn Form.for_wiring(wiring: Wiring) -> Form {
 }
 
 pub fn Form.wiring(self) -> Wiring {
-  word = @fields[0].text.trim().lower_ascii()
-  scheme = Scheme.all.first_where(each => word == each.name or word == each.name.first_bytes(1))
-    else fail BadAnswer { field: 0 }
   Wiring {
-    scheme,
-    minimum: Minimum.of(@whole_number(1)) else fail BadAnswer { field: 1 },
-    tolerance: Tolerance.of(@whole_number(2)) else fail BadAnswer { field: 2 },
+    scheme: @answer(:wiring, read_scheme),
+    minimum: @answer(:minimum, text => Minimum.of(try text.to_int())),
+    tolerance: @answer(:tolerance, text => Tolerance.of(try text.to_int())),
   }
 }
 
-fn Form.whole_number(self, index: Size) -> Int {
-  @fields[index].text.trim().to_int() else fail BadAnswer { field: index }
+fn Form.position(self, question: Question) -> Size {
+  @fields.find_where(each => each.question == question) else panic("this form asks that")
 }
 
-fn Form.number(self, index: Size) -> Number {
-  Field { question, text, .. } = @fields[index]
-  value = read_answer(question, text.trim().upper_ascii()) else fail BadAnswer { field: index }
-  Number.from_float(value, :half_up) else fail BadAnswer { field: index }
+// `accept` returns none for an answer that it refuses, here and in `number`.
+fn Form.answer<T>(self, question: Question, accept: fn(Str) -> T?) -> T {
+  accept(@fields[@position(question)].text.trim()) else fail BadAnswer { question }
 }
 
-fn read_answer(question: Question, text: Str) -> F64? {
+fn Form.number<T>(self, question: Question, accept: fn(Number) -> T?) -> T {
+  @answer(question, text => {
+    value = try read_float(question, text.upper_ascii())
+    accept(try Number.from_float(value, :half_up))
+  })
+}
+
+fn read_scheme(text: Str) -> Scheme? {
+  word = text.lower_ascii()
+  Scheme.all.first_where(each => word == each.name or word == each.name.first_bytes(1))
+}
+
+fn read_float(question: Question, text: Str) -> F64? {
   if question is :facing and roof.compass_points.find(text) is some(point) {
     return F64(point) * 22.5
   }
@@ -138,7 +152,7 @@ fn read_answer(question: Question, text: Str) -> F64? {
 
 pub fn Form.type_char(edit self, letter: Char) {
   edit current = @fields[@active]
-  if not current.is_edited { current.text.clear() }
+  if not @is_typing { current.text.clear() }
   current.text.push_char(letter)
   @note_edit()
 }
@@ -149,16 +163,17 @@ pub fn Form.erase(edit self) {
 }
 
 fn Form.note_edit(edit self) {
-  @fields[@active].is_edited = true
+  @is_typing = true
   @fields[@active].source = :typed
-  if @fields.get(@active + 1)?.source == :copied_from_above {
-    @fields[@active + 1].text = @fields[@active].text
+  Field { question, text, .. } = copy @fields[@active]
+  for edit other in @fields {
+    if other.source == :copied_from(question) { other.text = text }
   }
 }
 
 pub fn Form.go_to(edit self, index: Int) {
   @active = index.floor_mod(@fields.size)
-  @fields[@active].is_edited = false
+  @is_typing = false
 }
 
 table kind_of_answer(question: Question) -> Str {
@@ -168,7 +183,7 @@ table kind_of_answer(question: Question) -> Str {
 }
 
 pub fn Form.reject(edit self, answer: BadAnswer) {
-  @go_to(answer.field)
-  question = @fields[@active].question
+  question = answer.question
+  @go_to(@position(question))
   @problem = "{question.title} has to be {kind_of_answer(question)}: {question.hint}."
 }

@@ -1,13 +1,13 @@
 import ./roof { sample_roof }
 
-fn Form.answer(edit self, index: Size, text: Str) {
+fn Form.type_into(edit self, index: Size, text: Str) {
   @go_to(index)
   for letter in text.chars { @type_char(letter) }
 }
 
 fn roof_with(index: Size, answer: Str) -> Roof {
   var form = Form.for_roof(sample_roof)
-  form.answer(index, answer)
+  form.type_into(index, answer)
   form.roof()
 }
 
@@ -31,19 +31,20 @@ test "an answer that's out of range or isn't a number is refused" {
   expect roof_with(
     0,
     each("91", "-90.01", "-5S", "S", " ", "nan", "inf", "1e300", "4,5"),
-  ) fails BadAnswer { field: 0 }
-  expect roof_with(1, each("0.99", "50.01", "N")) fails BadAnswer { field: 1 }
-  expect roof_with(2, each("0.99", "50.01")) fails BadAnswer { field: 2 }
-  expect roof_with(5, each("-0.01", "100.01")) fails BadAnswer { field: 5 }
-  expect roof_with(3, each("-1", "90")) fails BadAnswer { field: 3 }
-  expect roof_with(4, each("361", "south")) fails BadAnswer { field: 4 }
+  ) fails BadAnswer { question: :latitude }
+  expect roof_with(1, each("0.99", "50.01", "N")) fails BadAnswer { question: :roof_width }
+  expect roof_with(2, each("0.99", "50.01")) fails BadAnswer { question: :roof_length }
+  expect roof_with(5, each("-0.01", "100.01")) fails BadAnswer { question: :eave_height }
+  expect roof_with(3, each("-1", "90")) fails BadAnswer { question: :pitch }
+  expect roof_with(4, each("361", "south")) fails BadAnswer { question: :facing }
 }
 
 test "an obstacle's height or width that's out of range is refused" {
   (index, answer) = each((0, "0.04"), (0, "100.01"), (1, "0"), (1, "50.01"))
   var form = Form.for_new(:tree, sample_roof)
-  form.answer(index, answer)
-  expect form.obstacle(Obstacle.usual(:tree)) fails BadAnswer { field } and field == index
+  form.type_into(index, answer)
+  expect form.obstacle(Obstacle.usual(:tree)) fails BadAnswer { question }
+    and question == form.fields[index].question
 }
 
 test "Backspace edits the suggestion where typing replaces it" {
@@ -55,8 +56,8 @@ test "Backspace edits the suggestion where typing replaces it" {
 
 test "a depth that's out of range is refused" {
   var form = Form.for_new(each(:chimney, :vent), sample_roof)
-  form.answer(2, each("0", "0.04", "50.01", "deep"))
-  expect form.obstacle(Obstacle.usual(:vent)) fails BadAnswer { field: 2 }
+  form.type_into(2, each("0", "0.04", "50.01", "deep"))
+  expect form.obstacle(Obstacle.usual(:vent)) fails BadAnswer { question: :stack_depth }
 }
 
 type Row = Int where 0 <= it <= 2
@@ -73,7 +74,7 @@ test "in any order of typing, Depth is what she typed there, or else follows Wid
   var form = if is_new { Form.for_new(kind, site) } else { Form.for_obstacle(original, site) }
   var typed: [Width?; 3] = [none, none, none]
   for (row, number) in steps {
-    form.answer(row, number.map(value => brief(value)) else "")
+    form.type_into(row, number.map(value => brief(value)) else "")
     typed[row] = number else typed[row]
   }
 
@@ -91,7 +92,7 @@ test "in any order of typing, Depth is what she typed there, or else follows Wid
 
 fn wiring_with(index: Size, answer: Str) -> Wiring {
   var form = Form.for_wiring(circuit.by_area)
-  form.answer(index, answer)
+  form.type_into(index, answer)
   form.wiring()
 }
 
@@ -99,17 +100,19 @@ test "a wiring is its name or its first letter, in either case" {
   expect wiring_with(0, each("a", "A", "Area")).scheme == :area
   expect wiring_with(0, each("o", "OPTIMIZERS")).scheme == :optimizers
   expect wiring_with(0, each("S", " strings ")).scheme == :strings
-  expect wiring_with(0, each("x", " ", "opt", "1")) fails BadAnswer { field: 0 }
+  expect wiring_with(0, each("x", " ", "opt", "1")) fails BadAnswer { question: :wiring }
 }
 
 test "a minimum is a whole number from 1 to 30" {
   expect wiring_with(1, "1").minimum == 1 and wiring_with(1, " 30").minimum == 30
   expect wiring_with(1, each("0", "31", "2.5", "2.999", "-4", " ", "four")) fails BadAnswer {
-    field: 1,
+    question: :minimum,
   }
 }
 
 test "a tolerance is a whole number from 0 to 3" {
   expect wiring_with(2, "0").tolerance == 0 and wiring_with(2, " 3").tolerance == 3
-  expect wiring_with(2, each("4", "-1", "1.5", "1.0", "x", " ")) fails BadAnswer { field: 2 }
+  expect wiring_with(2, each("4", "-1", "1.5", "1.0", "x", " ")) fails BadAnswer {
+    question: :tolerance,
+  }
 }
