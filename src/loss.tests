@@ -125,7 +125,7 @@ fn shadows_on(cells: [(Int, Int)]) -> Shade {
   clear = Scene { site: Roof { ..sample_roof, pitch: 0 }, obstacles: [] }.shade_at(at(2, 21, 12))
   shadows = cells.map(((x, y)) => shade.Shadow {
     caster: solid.Solid {
-      form: :block,
+      primitive: :block,
       center: vec3((F64(x) + 0.5) / 4.0, (F64(y) + 0.5) / 4.0, 0.0),
       radii: vec3(0.01, 0.01, 0.01),
     },

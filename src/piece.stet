@@ -94,8 +94,7 @@ pub table Kind | title: Str | usual_height: Height | usual_width: Width {
 }
 
 // A tree's height is from the ground, and its width is its crown's. A chimney's or a vent's height
-// is from the roof on its upper side. Old files give it no depth, and then it covers a square of
-// the sloping roof.
+// is from the roof on its upper side. `depth` is as the file has it, so read `front_to_back`.
 pub data Obstacle { kind: Kind, height: Height, width: Width, depth: Depth? }
   where kind is not :tree or depth is none, "a tree has no depth"
 
@@ -108,15 +107,22 @@ pub fn Obstacle.usual(kind: Kind) -> Obstacle {
   Obstacle(kind, kind.usual_height, kind.usual_width)
 }
 
+// Old files give no depth, which means that it's as long up the slope as it's wide.
 pub fn Obstacle.front_to_back(self) -> Depth { @depth else :sloping(@width) }
+
+// The reverse of `front_to_back`. An old chimney needs a depth once its width changes, or it would
+// grow up the slope too. It drops that again when the width is put back, so that it equals the one
+// that was opened: q has nothing to ask about, and the file is as it was.
+fn Depth.unless_implied_by(self, width: Width) -> Depth? {
+  if self == :sloping(width) { none } else { self }
+}
 
 pub fn Obstacle.resized(self, height: Height, width: Width) -> Obstacle {
   claim result.kind == @kind and result.height == height and result.width == width
   claim if @kind is not :tree { result.front_to_back() == @front_to_back() }
 
   if @kind is :tree or width == @width { return Obstacle { ..self, height, width } }
-  is_square_of_roof = @depth == :sloping(width)
-  Obstacle { ..self, height, width, depth: if is_square_of_roof { none } else { @front_to_back() } }
+  Obstacle { ..self, height, width, depth: @front_to_back().unless_implied_by(width) }
 }
 
 // The depth that the form shows. It's at least a centimeter, since a block with none has no cells.

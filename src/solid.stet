@@ -4,10 +4,10 @@ import ./grid { cell_meters }
 import ./piece { Obstacle, Piece }
 import ./roof { Roof, float, radians }
 
-pub type Form = block | ellipsoid
+pub type Primitive = block | ellipsoid
 
 // `radii` is half of its size along each axis.
-pub data Solid { form: Form, center: Vec3<F64>, radii: Vec3<F64> }
+pub data Solid { primitive: Primitive, center: Vec3<F64>, radii: Vec3<F64> }
 
 const trunk_radius = 0.125
 
@@ -31,7 +31,7 @@ fn stack(site: Roof, across: F64, along: F64, obstacle: Obstacle) -> Solid {
   (half_width, half_height) = (float(obstacle.width) / 2.0, float(obstacle.height) / 2.0)
   half_length = float(obstacle.length_up_slope(site)) / 2.0
   Solid {
-    form: :block,
+    primitive: :block,
     center: vec3(across, along * run, along * rise + half_height),
     radii: vec3(half_width, half_length * run, half_length * rise + half_height),
   }
@@ -49,12 +49,12 @@ fn tree(site: Roof, across: F64, along: F64, obstacle: Obstacle) -> List<Solid> 
   stem = float(obstacle.height) - half_crown
   [
     Solid {
-      form: :ellipsoid,
+      primitive: :ellipsoid,
       center: vec3(across, y, ground + stem),
       radii: vec3(spread, spread, half_crown),
     },
     Solid {
-      form: :block,
+      primitive: :block,
       center: vec3(across, y, ground + stem / 2.0),
       radii: vec3(trunk_radius, trunk_radius, stem / 2.0),
     },
@@ -63,7 +63,7 @@ fn tree(site: Roof, across: F64, along: F64, obstacle: Obstacle) -> List<Solid> 
 
 pub fn Solid.blocks(self, origin: Vec3<F64>, direction: Vec3<F64>) -> Bool {
   start = origin - @center
-  match @form {
+  match @primitive {
     :block => meets_block(start, direction, @radii)
     :ellipsoid => meets_unit_sphere(start.over(@radii), direction.over(@radii))
   }
