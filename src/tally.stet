@@ -157,6 +157,7 @@ pub fn Tally.revised(
     lost_between(scene, wiring, fresh, panel, first, end)
       == lost_between(scene, wiring, panels, panel, first, end)
   } by {
+    // A fresh panel's string has changed, so all of its panels are fresh.
     prove if wiring.scheme is :strings {
       on_string(known, panel.string) != on_string(panels, panel.string)
     } by {

@@ -36,6 +36,8 @@ pub proof fn relief_never_costs_a_string_more(
       panel => shaded_strips(lighter, higher, panel),
       panel => shaded_strips(now, wiring.tolerance, panel),
     )
+
+    // What each panel saves when it bypasses adds up over the string.
     sum_le(
       members,
       panel => lost_if_bypassing(lighter, higher, panel),

@@ -43,7 +43,6 @@ proof fn string_runs_the_better_way(now: Shade, wiring: Wiring, panels: [Panel],
   }
 
   if shaded == 0 {
-    prove every panel in members { shaded_strips(now, wiring.tolerance, panel) == 0 }
     prove every panel in members {
       lost_if_bypassing(now, wiring.tolerance, panel) <= now.light.direct * 28
     }
