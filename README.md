@@ -1,27 +1,36 @@
 # Roof Shade Planner
 
-Lay out solar panels and obstacles on a roof, then move through hours and seasons to see the shadows
-and what they cost. A side pane gives each panel's share of clear-sky output that's lost to shade:
-now, this month and over the year. The worst panel is red. All the figures are estimates.
+This is a full-screen terminal program for solar installers, who need to know what shade will cost a
+customer. You lay out panels, chimneys, vents and trees on a plan of the roof, and move through the
+hours and the seasons to watch the shadows. A side pane gives the share of clear-sky output that each
+panel loses now, this month and over the year, and the worst panel is red. All the figures are estimates.
+
+## Try it
+Build the planner, and give it the name of a file to save the layout in.
 
     stet build
     tmp/main smith.json
 
-The file is where the layout is saved, and is `roof-layout.json` if you name none. If it isn't there
-yet, the planner begins by asking about the roof, though its folder has to exist. It's best on 80 × 24
-or more, with 256 colors.
+If you name no file, it uses `roof-layout.json`. The file's folder has to exist. The planner works best
+in a window of 80 × 24 or more, with 256 colors.
 
-**Will that chimney cost much in December?** Press Enter to accept the sample roof. Type `Wppp` for a
-row of three panels, `SAc` for a chimney below the middle one, and `2` and Enter for its height. The
-status line says that it costs 36.7 kWh in December. Now `k` saves the layout. Tab twice to panel 2,
-carry it clear with Space, `DDDDD` and Space, and the pane shows what you gained.
+**Will that chimney cost much in December?**
+1. The file is new, so the planner asks about the roof. Press Enter to accept the sample one.
+2. Type `Wppp` to move the cursor up and lay a row of three panels.
+3. Type `SAc` to put a chimney below the middle panel, and then `2` and Enter for its height. The status
+   line says that it costs 36.7 kWh in December, and 479.9 kWh a year.
+4. Press `k` to save the layout.
+5. Press Tab twice to reach panel 2, and carry it clear with Space, `DDDDD` and Space. The pane shows that
+   the yearly loss has fallen to 249.1 kWh, and what you've gained over the saved layout.
 
 **Are optimizers worth selling?** Press `u` to put panel 2 back, and `g` for the wiring page. It
 shows that the row loses 479.9 kWh a year by area, 1051.2 with optimizers and 2199.7 as one string.
 
 **Are shade-tolerant panels worth it?** Press `i`, Tab twice, `2` and Enter for a Tolerance of 2.
-The loss falls to 703.5 kWh with optimizers, and 1902.3 as one string.
+The loss falls to 703.5 kWh with optimizers, and 1902.3 as one string. To leave without saving that,
+press `q` and `y`.
 
+## The keys
 | Keys | What they do |
 |-|-|
 | ← → | Change the time by 15 minutes, or with Shift by an hour |
@@ -72,64 +81,54 @@ figure follows the wiring, which the bottom line names.
 A shadow that's within the Tolerance stops no strip, but it still blocks the sun. So at any instant
 when its strips would cost a panel less than `area` does, it loses what `area` says.
 
-This has its limits. A strip is all or nothing, which is harsh at a Tolerance of 0. And a real inverter
-wouldn't start on a string of fewer panels than Minimum, which here runs and is only marked `short`.
+## Limits
+- A vent that's thinner than a cell casts a broken shadow, which can fall between the cells' centers.
+  So its cost with wiring is understated.
+- A strip is all or nothing, which is harsh at a Tolerance of 0.
+- A real inverter wouldn't start on a string of fewer panels than Minimum. Here it runs, and is only
+  marked `short`.
+- Only carrying a piece catches up with a held key. Holding `f` on a large roof's wiring page still
+  falls behind.
 
-## What's proved, and what's tested
-What's proved holds for every layout, though no proof
-says that the planner can't crash or stall.
+## What's proved, and what's only tested
+What's proved holds for every layout, but no proof says that the planner can't crash or stall. The keys,
+the forms and the screen are only tested, except where this says otherwise.
 
-The proofs stop short of what you type and read. Apart from what's listed below, the keys, the forms
-and the screen are only tested. That includes turning a loss into kWh or a percentage, the totals, the
-comparison with the saved layout, and each string's shares and `short`.
+**The shadows fall where they should.** It's proved that a cell is in shadow just when the sun shines on
+the roof and one of the obstacles shades it, and that no direct light counts when the sun is down or
+behind the roof. Both take the geometry as given, and that's only tested. The sun's place and strength
+are checked against an almanac and textbook formulas. The obstacles' shadows are checked against worked
+examples and a slow model, in both hemispheres.
 
-1. **Shadows.** Proved: a cell is in shadow just when the sun shines on the roof and one of the
-   layout's obstacles shades it, however many there are. Only tested: all the geometry. That's the
-   sun's place and strength, against an almanac and textbook formulas, and each obstacle's shape and
-   shadow, against worked examples and a slow model, on roofs of any size in both hemispheres.
-2. **No direct light.** Proved: none counts when the sun, as the program places it, is down or behind
-   the roof. Only tested: the angle at which it meets the roof, and what an unshaded panel makes.
-3. **Losses and the screen.** Proved: a panel's loss now, in a month or over the year adds up what the
-   model above gives for each quarter hour. Neither that nor the wiring page's three yearly totals is
-   ever left over from an earlier layout. The header, the plan and the pane work from the same instant
-   and layout, and the plan from the same shadows as the losses. Only tested: that strips run the long
-   way, and that each shadow is drawn in the right place and color.
-4. **The worst panel.** Proved, for every wiring: the one that's picked loses the most over the year, is
-   the first of any that tie, and there is one whenever any panel loses something. The plan marks that
-   panel and no other. Only tested: that the mark comes out red, the `!`, and the pane's flag.
-5. **Limits on a loss.** Proved: no panel loses more than it would make unshaded, and with no
-   obstacles none loses anything.
-6. **Placement.** Proved: every panel is wholly on the roof, and shares no cell with another piece.
-   A change to one piece leaves the rest alone. A chimney or a vent takes up just enough cells for its
-   width and its length up the slope. A change of roof keeps each piece's corner, height, width and
-   level depth, and is refused just when they wouldn't all fit. A file's pieces are checked as it's
-   read. Only tested: converting between a level depth and a length up the slope.
-7. **Saving.** Proved: the file is written only at `k` or `R`, and the saved text can't read back as a
-   different layout. `k` replaces only the layout that you opened or last saved, or one that's the same
-   as yours. What it finds in the file never becomes yours to replace with a later `k`. `R` saves only
-   while the question is open, and replaces only the layout that the last save found, or one that's the
-   same as yours. Only tested: that the question is drawn and holds off other keys, that your layout
-   reaches the file that you opened and opens again, that two planners take turns, that a crash during a
-   save leaves the file whole, that a failed save says why, and that a missing folder or a file with a
-   figure missing is refused.
-8. **Old layouts.** Proved: a new height or width alone leaves a chimney's or a vent's depth as it is.
-   Only tested: that an old file opens with exactly the losses that it had.
-9. **The order of the wirings.** Proved: at any instant and any Tolerance, a panel loses at least as
-   much with optimizers as by area, and at least as much on a string as with optimizers. Above a
-   Tolerance of 0, the first holds only because a smaller loss is raised to what `area` says.
-10. **Separate strings.** Proved: a panel's loss doesn't depend on the panels of other strings, or on
-    any shadow that misses its own string.
-11. **No Tolerance.** Proved: with a Tolerance of 0, any shaded cell stops its strip, and no loss has
-    to be raised to what `area` says. With `area`, Tolerance makes no difference. Only tested: that the
-    figures match those from before there was a Tolerance, and that a file with none opens with 0.
-12. **The Tolerance on show.** Proved: the losses of item 3, and an obstacle's cost, go by the Tolerance
-    of the layout on show. With optimizers, a higher one never costs a panel more. (On a string it can,
-    when a panel that was dimmed is now bypassed.)
-13. **Costs.** Proved: every obstacle has a cost, which is the loss with it less the loss without it,
-    and that's never below zero, in any month or over the year. At no instant does a higher Tolerance
-    make a string as a whole lose more, under any wiring.
-14. **What's on show.** Proved, beside items 3 and 4: a picture of the plan that's reused is just what
-    painting it again would give. While a piece is carried, a move or a turn changes nothing until the
-    planner catches up, which works out one layout's figures however many are waiting. Only tested:
-    that keys which come at once do what they do one by one, and how long the wait is
-    (slow/held_key.py).
+**The figures and the worst panel are those of the layout on show.** It's proved that a panel's loss adds
+up what the model above gives for each quarter hour, with that layout's wiring and Tolerance, and from
+the shadows that the plan paints. No loss, obstacle's cost, wiring total or picture is left over from
+another layout. If any panel loses something, the plan marks the first that loses the most over the
+year, and no other. What you then read is only tested: the kWh, the percentages, the pane's totals and
+flag, the comparison with the saved layout, and the places, colors and labels on the plan. What an
+unshaded panel makes, which way its strips run, and catching up with a held key are only tested too.
+
+**The costs and the wirings compare sensibly.** These are proved:
+- No panel loses more than it would make, and none loses anything if there are no obstacles. An
+  obstacle's cost is the loss with it less the loss without it, and is never below zero.
+- A panel loses at least as much with optimizers as by area, and at least as much on a string as with
+  optimizers. With a Tolerance, the first holds only because a smaller loss is raised to what `area` says.
+- A shadow that misses a panel's string costs that panel nothing.
+- A higher Tolerance never makes a string as a whole lose more, or a panel that has an optimizer. One
+  panel on a string can lose more, if it was dimmed and is now bypassed.
+
+**The pieces fit on the roof.** It's proved that every panel is wholly on the roof and shares no cell with
+another piece, and a file is checked for that as it's read. A change of roof keeps each piece's corner
+and the sizes in its form, and is refused just when they wouldn't all fit. Converting between a level
+depth and a length up the slope is only tested.
+
+**Saved work is safe.** It's proved that the file is written only at `k` or `R`, and that what's written
+can't read back as a different layout. `k` replaces only the layout that you opened or last saved. `R`
+works only while the question is open, and replaces only the layout that the question is about. Either
+may also replace a layout that's the same as yours. It's only tested that a saved layout opens again,
+that an old file opens with the figures that it had, and that a damaged one is refused. It's also only
+tested that the question holds off other keys, that two planners take turns, that a crash during a save
+leaves the file whole, and that a failed save says why.
+
+`stet prove` checks the proofs, and `stet test --scripts` runs the tests. The scripts in slow/ time the
+largest roof, and are run by hand.
